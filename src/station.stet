@@ -1,0 +1,156 @@
+// What's known of one station's data, and the timeline that follows from it.
+//
+// Only arrivals are recorded. Pending and lost are worked out from those and the time, so there's
+// nothing to keep in step, and late data needs no special case.
+import ./spans { Span, SpanSet }
+
+const name_punctuation = ascii_set("._-")
+
+// A name is passed to the retrieval command, so it mustn't look like an option or a path.
+fn is_name(text: Str) -> Bool {
+  first = text.get(0) else return false
+  not name_punctuation.has(first)
+    and text.bytes.all(c => c.is_letter() or c.is_digit() or name_punctuation.has(c))
+}
+
+pub type Name = Text
+  where is_name(it),
+    "has to be a letter or a digit, followed by letters, digits, dots, dashes or underscores"
+
+pub type Period = Duration where it > 0s, "has to be longer than 0s"
+
+pub type State = present | pending | lost
+
+// Only a pending segment is ever marked as promoted.
+pub data Segment { span: Span, state: State, is_promoted: Bool = false }
+
+pub type Station {
+  pub readonly since: Moment,  // where its timeline begins
+  pub readonly keeps: Period,  // how long it holds a reading before overwriting it
+  pub readonly received: SpanSet = SpanSet.new(),
+  pub readonly promoted: SpanSet = SpanSet.new(),
+}
+  // Nothing that has arrived is ever forgotten.
+  claim every method {
+    every t: Moment {
+      if (old @received).covers(t) { @received.covers(t) }
+    }
+  }
+
+pub fn Station.new(since: Moment, keeps: Period) -> Station {
+  claim every t: Moment { not result.received.covers(t) }
+
+  Station { since, keeps }
+}
+
+pub fn Station.configure(edit self, since: Moment, keeps: Period) {
+  @since = since
+  @keeps = keeps
+}
+
+pub spec fn Station.state_at(self, t: Moment, now: Moment) -> State {
+  if @received.covers(t) { :present } else if now - t > @keeps { :lost } else { :pending }
+}
+
+pub fn Station.receive(edit self, span: Span) {
+  // The span becomes present, whether it was pending or lost, and no other moment changes.
+  claim every t: Moment {
+    every now: Moment {
+      @state_at(t, now)
+        == if span.from <= t < span.to { :present } else { (old self).state_at(t, now) }
+    }
+  }
+
+  @received.add(span)
+}
+
+pub fn Station.promote(edit self, span: Span) { @promoted.add(span) }
+
+pub fn Station.demote(edit self, span: Span) {
+  @promoted = @promoted.minus(SpanSet.between(span.from, span.to))
+}
+
+fn Station.oldest_kept(self, now: Moment) -> Moment { now - @keeps }
+
+// Returns what's pending before `end`.
+pub fn Station.holes(self, end: Moment, now: Moment) -> SpanSet {
+  claim every t: Moment {
+    result.covers(t) == (@since <= t < end and t < now and @state_at(t, now) is :pending)
+  }
+
+  SpanSet.between(max(@since, @oldest_kept(now)), min(end, now)).minus(@received)
+}
+
+// Returns the part of the timeline that's between `from` and `to`. The whole of it runs from
+// `since` to `now`.
+pub fn Station.timeline(self, from: Moment, to: Moment, now: Moment) -> List<Segment> {
+  // The segments cover exactly that part, in order and with no overlap.
+  claim every t: Moment {
+    (from <= t < to and @since <= t < now)
+      == any part in result { part.span.from <= t < part.span.to }
+  }
+
+  claim every i in 0..result.size {
+    every j in i + 1..result.size { result[i].span.to <= result[j].span.from }
+  }
+
+  claim every part in result { @is_true_of(part, now) }
+
+  // Nobody is told that data is here when it isn't, or is gone while it can still be had.
+  claim every part in result {
+    every t: Moment {
+      if part.span.from <= t < part.span.to { (part.state is :present) == @received.covers(t) }
+    }
+  }
+
+  claim every part in result {
+    if part.state is :lost { now - part.span.to >= @keeps }
+  }
+
+  start = max(from, @since)
+  end = min(to, now)
+  var segments = List<Segment>(), reached = start
+  while reached < end {
+    invariant start <= reached <= max(start, end)
+    invariant every t: Moment {
+      (start <= t < reached) == any part in segments { part.span.from <= t < part.span.to }
+    }
+
+    invariant every part in segments { part.span.to <= reached }
+
+    segment = @first_segment(Span { from: reached, to: end }, now)
+    segments.push(segment)
+    reached = segment.span.to
+  }
+
+  segments
+}
+
+pub spec fn Station.is_true_of(self, segment: Segment, now: Moment) -> Bool {
+  every t: Moment {
+    if segment.span.from <= t < segment.span.to { @state_at(t, now) == segment.state }
+  }
+}
+
+fn Station.first_segment(self, window: Span, now: Moment) -> Segment {
+  claim result.span.from == window.from and result.span.to <= window.to
+  claim @is_true_of(result, now)
+
+  from = window.from
+  run = @received.first_run(window)
+  if run.is_covered {
+    return Segment { span: Span { from, to: run.to }, state: :present }
+  }
+
+  oldest_kept = @oldest_kept(now)
+  if from < oldest_kept {
+    return Segment { span: Span { from, to: min(run.to, oldest_kept) }, state: :lost }
+  }
+
+  promotion = @promoted.first_run(Span { from, to: run.to })
+  Segment {
+    span: Span { from, to: promotion.to },
+    state: :pending,
+    is_promoted: promotion.is_covered,
+  }
+}
