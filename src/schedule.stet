@@ -1,0 +1,152 @@
+// Decides which retrieval starts next. It knows nothing about processes, and none of it is saved:
+// after a restart nothing is running, and each feed has to show again that it's live.
+import ./joining
+import ./spans { Span, SpanSet }
+import ./station { Name, Period, Station }
+
+// How far a station's clock may be ahead of ours.
+pub const max_clock_skew = 1m
+
+pub data Policy { max_running: Size, max_lag: Period, join: Duration, max_request: Period }
+
+pub data Retrieval { station: Name, span: Span, is_promoted: Bool, overwritten_at: Moment }
+
+fn Retrieval.goes_before(self, other: Retrieval) -> Bool {
+  if @is_promoted != other.is_promoted {
+    @is_promoted
+  } else {
+    @overwritten_at < other.overwritten_at
+  }
+}
+
+// What's known of a station whose live feed has reported.
+pub data Link { live_until: Moment }
+
+// A report can only be from the future if our clock has been set back since. It then says nothing
+// about the feed.
+fn Link.is_from_future(self, now: Moment) -> Bool { @live_until - now > max_clock_skew }
+
+// `running` is keyed by station, so a station's thin link carries one retrieval at most.
+pub type Schedule {
+  pub readonly policy: Policy,
+  pub readonly links: Map<Name, Link> = Map(),
+  pub readonly running: Map<Name, Span> = Map(),
+}
+  claim @running.size <= @policy.max_running
+
+pub fn Schedule.new(policy: Policy) -> Schedule { Schedule { policy } }
+
+// Notes that a station's live feed has delivered data up to `until`.
+pub fn Schedule.hear_live(edit self, name: Name, until: Moment, now: Moment) {
+  edit link = @links.get_or_insert(name, Link { live_until: until })
+  if until > link.live_until or link.is_from_future(now) { link.live_until = until }
+}
+
+pub fn Schedule.is_behind(self, name: Name, now: Moment) -> Bool {
+  link = @links.get(name) else return true
+  now - link.live_until > @policy.max_lag or link.is_from_future(now)
+}
+
+// Whether a retrieval could be started for the moment `t`, if there were room for one.
+pub spec fn Schedule.can_ask(self, name: Name, station: Station, t: Moment, now: Moment) -> Bool {
+  link = @links.get(name) else return false
+  -max_clock_skew <= now - link.live_until <= @policy.max_lag
+    and not @running.has(name)
+    and station.since <= t < link.live_until
+    and t < now
+    and station.state_at(t, now) is :pending
+}
+
+pub spec fn Retrieval.is_as_urgent_as(self, station: Station, t: Moment) -> Bool {
+  if station.promoted.covers(t) {
+    @is_promoted and @overwritten_at <= t + station.keeps
+  } else {
+    @is_promoted or @overwritten_at <= t + station.keeps
+  }
+}
+
+// Whether a retrieval begins at a moment that can be asked for, and has that moment's urgency.
+pub spec fn Schedule.allows(self, retrieval: Retrieval, station: Station, now: Moment) -> Bool {
+  @can_ask(retrieval.station, station, retrieval.span.from, now)
+    and retrieval.is_promoted == station.promoted.covers(retrieval.span.from)
+    and retrieval.overwritten_at == retrieval.span.from + station.keeps
+}
+
+fn Schedule.next_for(self, name: Name, station: Station, now: Moment) -> Retrieval? {
+  claim if result is some(next) { next.station == name and @allows(next, station, now) }
+  claim every t: Moment {
+    if @can_ask(name, station, t, now) { result is some(next) and next.is_as_urgent_as(station, t) }
+  }
+
+  link = try @links.get(name)
+  if @is_behind(name, now) or @running.has(name) { return none }
+
+  // What's newer than the feed's last report is still on its way, and isn't a hole yet.
+  holes = station.holes(link.live_until, now)
+  promoted = holes.intersection(station.promoted)
+  urgent = joining.first_request(promoted, @policy.join, @policy.max_request)
+  span = try (urgent else joining.first_request(holes, @policy.join, @policy.max_request))
+  Retrieval {
+    station: name,
+    span,
+    is_promoted: urgent is not none,
+    overwritten_at: span.from + station.keeps,
+  }
+}
+
+fn Schedule.most_urgent(self, stations: Map<Name, Station>, now: Moment) -> Retrieval? {
+  claim if result is some(next) {
+    stations.get(next.station) is some(station) and @allows(next, station, now)
+  }
+
+  claim every name, station in stations {
+    every t: Moment {
+      if @can_ask(name, station, t, now) {
+        result is some(next) and next.is_as_urgent_as(station, t)
+      }
+    }
+  }
+
+  var best: Retrieval? = none
+  for name, station in stations {
+    candidate = @next_for(name, station, now) else continue
+    if best is some(leader) and not candidate.goes_before(leader) { continue }
+    best = candidate
+  }
+
+  best
+}
+
+// Returns the retrieval to start now, if there is one, and counts it as running.
+pub fn Schedule.start_next(edit self, stations: Map<Name, Station>, now: Moment) -> Retrieval? {
+  // A retrieval never competes with a live feed that's behind, or with another retrieval.
+  claim if result is some(next) {
+    @links.get(next.station) is some(link) and now - link.live_until <= @policy.max_lag
+  }
+
+  claim if result is some(next) {
+    not (old @running).has(next.station) and @running.has(next.station)
+  }
+
+  claim every name, _ in old @running { @running.has(name) }
+
+  // If there's room and anything can be asked for, the most urgent of it is.
+  claim if result is some(next) {
+    stations.get(next.station) is some(station) and (old self).allows(next, station, now)
+  }
+
+  claim every name, station in stations {
+    every t: Moment {
+      if old @running.size < @policy.max_running and (old self).can_ask(name, station, t, now) {
+        result is some(next) and next.is_as_urgent_as(station, t)
+      }
+    }
+  }
+
+  if @running.size >= @policy.max_running { return none }
+  next = try @most_urgent(stations, now)
+  @running[next.station] = next.span
+  next
+}
+
+pub fn Schedule.finish(edit self, name: Name) { @running.swap_remove(name) }

@@ -1,0 +1,70 @@
+import ./minutes { at, span }
+
+const policy = Policy { max_running: 2, max_lag: 5m, join: 2m, max_request: 20m }
+
+data Network { stations: Map<Name, Station> = Map(), schedule: Schedule = Schedule.new(policy) }
+
+// Adds a station whose feed has delivered all of the first 100 minutes, apart from these holes.
+fn Network.add(edit self, name: Name, keeps: Period, holes: [Span]) {
+  var station = Station.new(at(0), keeps)
+  for minute in 0..100 {
+    if not holes.any(hole => hole.has(at(minute))) { station.receive(span(minute, minute + 1)) }
+  }
+
+  @stations[name] = station
+  @schedule.hear_live(name, at(100), at(100))
+}
+
+fn Network.start(edit self, now: Int) -> (Name, Span)? {
+  next = try @schedule.start_next(@stations, at(now))
+  (next.station, next.span)
+}
+
+test "the hole that will be overwritten first goes first, even if it isn't the oldest" {
+  var network = Network {}
+  network.add("A", 10h, [span(10, 20)])
+  network.add("B", 2h, [span(50, 60), span(70, 80)])
+  network.add("C", 20h, [span(0, 5)])
+  expect network.start(100) == ("B", span(50, 60))
+  expect network.start(100) == ("A", span(10, 20))
+  expect network.start(100) is none
+  network.schedule.finish("B")
+  network.stations["B"].receive(span(50, 60))
+  expect network.start(100) == ("B", span(70, 80))
+}
+
+test "just the promoted part of a hole jumps the queue" {
+  var network = Network {}
+  network.add("A", 2h, [span(10, 20)])
+  network.add("B", 10h, [span(30, 90)])
+  network.stations["B"].promote(span(60, 65))
+  expect network.start(100) == ("B", span(60, 65))
+}
+
+test "nothing starts while the feed is behind" {
+  var network = Network {}
+  network.add("A", 10h, [span(10, 20)])
+  expect not network.schedule.is_behind("A", at(105))
+  expect network.start(106) is none
+  network.schedule.hear_live("A", at(150), at(200))  // It's back, but still catching up.
+  expect network.start(200) is none
+  network.schedule.hear_live("A", at(199), at(200))
+  network.schedule.hear_live("A", at(160), at(200))  // A packet may come out of order.
+  expect network.start(200) == ("A", span(10, 20))
+}
+
+test "a dead feed doesn't look live after the clock is set back" {
+  var network = Network {}
+  network.add("A", 10h, [span(10, 20)])
+  expect network.start(50) is none
+  network.schedule.hear_live("A", at(50), at(50))
+  expect network.start(50) == ("A", span(10, 20))
+}
+
+test "neither lost data nor data that's still on its way is asked for" {
+  var network = Network {}
+  network.add("A", 50m, [span(10, 20)])
+  expect network.start(104) is none
+  network.add("B", 50m, [span(40, 60)])
+  expect network.start(104) == ("B", span(54, 60))
+}
