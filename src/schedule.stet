@@ -1,13 +1,20 @@
 // Decides which retrieval starts next. It knows nothing about processes, and none of it is saved:
 // after a restart nothing is running, and each feed has to show again that it's live.
 import ./joining
+import ./retries { Retries }
 import ./spans { Span, SpanSet }
 import ./station { Name, Period, Station }
 
 // How far a station's clock may be ahead of ours.
 pub const max_clock_skew = 1m
 
-pub data Policy { max_running: Size, max_lag: Period, join: Duration, max_request: Period }
+pub data Policy {
+  max_running: Size,
+  max_lag: Period,
+  join: Duration,
+  max_request: Period,
+  retry: Period,
+}
 
 pub data Retrieval { station: Name, span: Span, is_promoted: Bool, overwritten_at: Moment }
 
@@ -20,17 +27,29 @@ fn Retrieval.goes_before(self, other: Retrieval) -> Bool {
 }
 
 // What's known of a station whose live feed has reported.
-pub data Link { live_until: Moment }
+pub data Link { live_until: Moment, retries: Retries = Retries.new() }
 
 // A report can only be from the future if our clock has been set back since. It then says nothing
 // about the feed.
 fn Link.is_from_future(self, now: Moment) -> Bool { @live_until - now > max_clock_skew }
 
+// A retrieval that's running, and how much of its span was missing when it started.
+pub data Attempt { span: Span, missing: Duration }
+
+fn missing_in(span: Span, station: Station) -> Duration {
+  var total = 0s
+  for hole in SpanSet.between(span.from, span.to).minus(station.received).spans {
+    total += hole.length()
+  }
+
+  total
+}
+
 // `running` is keyed by station, so a station's thin link carries one retrieval at most.
 pub type Schedule {
   pub readonly policy: Policy,
   pub readonly links: Map<Name, Link> = Map(),
-  pub readonly running: Map<Name, Span> = Map(),
+  pub readonly running: Map<Name, Attempt> = Map(),
 }
   claim @running.size <= @policy.max_running
 
@@ -55,6 +74,7 @@ pub spec fn Schedule.can_ask(self, name: Name, station: Station, t: Moment, now:
     and station.since <= t < link.live_until
     and t < now
     and station.state_at(t, now) is :pending
+    and not link.retries.is_waiting(t, now)
 }
 
 pub spec fn Retrieval.is_as_urgent_as(self, station: Station, t: Moment) -> Bool {
@@ -82,7 +102,7 @@ fn Schedule.next_for(self, name: Name, station: Station, now: Moment) -> Retriev
   if @is_behind(name, now) or @running.has(name) { return none }
 
   // What's newer than the feed's last report is still on its way, and isn't a hole yet.
-  holes = station.holes(link.live_until, now)
+  holes = station.holes(link.live_until, now).minus(link.retries.waiting(now))
   promoted = holes.intersection(station.promoted)
   urgent = joining.first_request(promoted, @policy.join, @policy.max_request)
   span = try (urgent else joining.first_request(holes, @policy.join, @policy.max_request))
@@ -145,8 +165,26 @@ pub fn Schedule.start_next(edit self, stations: Map<Name, Station>, now: Moment)
 
   if @running.size >= @policy.max_running { return none }
   next = try @most_urgent(stations, now)
-  @running[next.station] = next.span
+  @running[next.station] = Attempt {
+    span: next.span,
+    missing: missing_in(next.span, stations[next.station]),
+  }
+
   next
 }
 
-pub fn Schedule.finish(edit self, name: Name) { @running.swap_remove(name) }
+// Ends a station's retrieval. If that filled anything, the rest can be asked for at once.
+pub fn Schedule.finish(edit self, name: Name, station: Station, now: Moment) {
+  attempt = @running.swap_remove(name) else panic("only a running retrieval finishes")
+  edit link = @links.get(name) else panic("a retrieval only starts on a live link")
+  link.retries.forget_before(station.oldest_kept(now))
+  if missing_in(attempt.span, station) < attempt.missing {
+    link.retries.forget(attempt.span)
+  } else {
+    link.retries.postpone(attempt.span, @policy.retry, now)
+  }
+}
+
+pub fn Schedule.retry_now(edit self, name: Name, span: Span) {
+  if edit @links.get(name) is some(link) { link.retries.forget(span) }
+}

@@ -1,6 +1,6 @@
 import ./minutes { at, span }
 
-const policy = Policy { max_running: 2, max_lag: 5m, join: 2m, max_request: 20m }
+const policy = Policy { max_running: 2, max_lag: 5m, join: 2m, max_request: 20m, retry: 1m }
 
 data Network { stations: Map<Name, Station> = Map(), schedule: Schedule = Schedule.new(policy) }
 
@@ -20,6 +20,11 @@ fn Network.start(edit self, now: Int) -> (Name, Span)? {
   (next.station, next.span)
 }
 
+fn Network.finish(edit self, name: Name, received: [Span], now: Int) {
+  for part in received { @stations[name].receive(part) }
+  @schedule.finish(name, @stations[name], at(now))
+}
+
 test "the hole that will be overwritten first goes first, even if it isn't the oldest" {
   var network = Network {}
   network.add("A", 10h, [span(10, 20)])
@@ -28,8 +33,7 @@ test "the hole that will be overwritten first goes first, even if it isn't the o
   expect network.start(100) == ("B", span(50, 60))
   expect network.start(100) == ("A", span(10, 20))
   expect network.start(100) is none
-  network.schedule.finish("B")
-  network.stations["B"].receive(span(50, 60))
+  network.finish("B", [span(50, 60)], 100)
   expect network.start(100) == ("B", span(70, 80))
 }
 
@@ -67,4 +71,38 @@ test "neither lost data nor data that's still on its way is asked for" {
   expect network.start(104) is none
   network.add("B", 50m, [span(40, 60)])
   expect network.start(104) == ("B", span(54, 60))
+}
+
+test "the rest of a partial retrieval is asked for at once" {
+  var network = Network {}
+  network.add("A", 10h, [span(10, 20)])
+  expect network.start(100) == ("A", span(10, 20))
+  network.finish("A", [span(10, 13)], 100)
+  expect network.start(100) == ("A", span(13, 20))
+}
+
+test "a hole that the station can't fill doesn't hold up its others" {
+  var network = Network {}
+  network.add("A", 10h, [span(10, 40)])
+  expect network.start(100) == ("A", span(10, 30))
+  network.finish("A", [span(0, 10)], 100)  // It only sent what was here already.
+  expect network.start(100) == ("A", span(30, 40))
+  network.finish("A", [span(30, 40)], 100)
+  expect network.start(100) is none
+  network.schedule.retry_now("A", span(15, 16))
+  expect network.start(100) == ("A", span(15, 16))
+}
+
+test "the wait between tries doubles, up to 64 times the first" {
+  var network = Network {}, tries = List<Int>()
+  network.add("A", 100h, [span(10, 20)])
+  for now in 100..300 {
+    network.stations["A"].receive(span(now - 1, now))
+    network.schedule.hear_live("A", at(now), at(now))
+    if network.start(now) is none { continue }
+    tries.push(now - 100)
+    network.finish("A", [], now)
+  }
+
+  expect tries == [0, 1, 3, 7, 15, 31, 63, 127, 191]
 }

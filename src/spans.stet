@@ -9,6 +9,7 @@ pub fn Span.between(from: Moment, to: Moment) -> Span? {
 }
 
 pub fn Span.has(self, moment: Moment) -> Bool { @from <= moment < @to }
+pub fn Span.overlaps(self, other: Span) -> Bool { @from < other.to and other.from < @to }
 pub fn Span.length(self) -> Duration { @to - @from }
 
 // A set of moments, kept as the fewest spans that cover it, in order.

@@ -70,7 +70,7 @@ pub fn Station.demote(edit self, span: Span) {
   @promoted = @promoted.minus(SpanSet.between(span.from, span.to))
 }
 
-fn Station.oldest_kept(self, now: Moment) -> Moment { now - @keeps }
+pub fn Station.oldest_kept(self, now: Moment) -> Moment { now - @keeps }
 
 // Returns what's pending before `end`.
 pub fn Station.holes(self, end: Moment, now: Moment) -> SpanSet {
