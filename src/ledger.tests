@@ -1,0 +1,45 @@
+import sim
+import system { FakeDisk, FakeLog }
+import ./minutes { Length, Minute, Piece, at }
+
+with Fs, Disk, FileInfo, FileControl = FakeDisk.new(), Log = FakeLog.new()
+
+type Step = configure(Minute, Length) | receive(Piece) | promote(Piece) | demote(Piece)
+
+fn Step.change(self) -> Change {
+  match self {
+    :configure(since, keeps) => :configured(at(since), 1m * keeps)
+    :receive(piece) => :received(piece.as_span())
+    :promote(piece) => :promoted(piece.as_span())
+    :demote(piece) => :demoted(piece.as_span())
+  }
+}
+
+test "a power cut loses no change, with or without checkpoints" (
+  steps: List<(Bool, Step)>,
+  has_checkpoints: Bool,
+) {
+  var ledger = Ledger.open("state")
+  if has_checkpoints { ledger.journal.set_checkpoint_size(1) }
+  added = Change.configured(at(0), 1h)
+  ledger.commit([Entry { station: "A", change: added }, Entry { station: "B", change: added }])
+  for (is_a, step) in steps {
+    ledger.commit([Entry { station: if is_a { "A" } else { "B" }, change: step.change() }])
+  }
+
+  Disk.restart(Sim.below(9))
+  expect Ledger.open("state").stations == ledger.stations
+}
+
+test "a checkpoint holds a history that's longer than one record" {
+  var ledger = Ledger.open("state")
+  ledger.journal.set_checkpoint_size(1)
+  ledger.commit([Entry { station: "A", change: :configured(at(0), 1h) }])
+  ledger.commit(List.filled_by(2500, i => Entry {
+    station: "A",
+    change: :received(minutes.span(2 * i, 2 * i + 1)),
+  }))
+
+  Disk.restart(0)
+  expect Ledger.open("state").stations["A"].received.spans.size == 2500
+}
