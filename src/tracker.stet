@@ -1,0 +1,86 @@
+// The daemon's state, and what each request does to it.
+import error
+import ./ledger { Entry, Ledger }
+import ./protocol { Arrival, Reply, Request }
+import ./schedule { Policy, Schedule, max_clock_skew }
+import ./station { Name, Station }
+
+type Refusal = unknown_station(Name) | in_future
+
+Refusal is Shown {
+  fn text(self) -> LogLine {
+    match self {
+      :unknown_station(name) => "there's no station {name}"
+      :in_future => "the span ends in the future"
+    }
+  }
+}
+
+pub type Tracker { ledger: Ledger, schedule: Schedule }
+
+pub fn Tracker.open(folder: Path, policy: Policy) -> Tracker {
+  Tracker { ledger: Ledger.open(folder), schedule: Schedule.new(policy) }
+}
+
+pub fn Tracker.answer(edit self, request: Request, now: Moment) -> Reply {
+  match request {
+    :add(add) => @add(add, now)
+    :arrived(arrived) => Reply.recorded(@record(arrived.arrivals, now))
+    :show(show) => @show(show, now)
+  } catch e {
+    reason = match e {
+      Refusal(refusal) => "{refusal}"
+      error.Error(cause) => "it couldn't be saved: {cause}"
+    }
+
+    :failed(protocol.Failed { reason })
+  }
+}
+
+fn Tracker.find(self, name: Name) -> read Station {
+  @ledger.stations.get(name) else fail Refusal.unknown_station(name)
+}
+
+fn Tracker.add(edit self, add: protocol.Add, now: Moment) -> Reply {
+  since = add.since else @ledger.stations.get(add.station)?.since else now
+  @ledger.commit([Entry { station: add.station, change: :configured(since, add.keeps_seconds) }])
+  :done
+}
+
+// A station whose clock has jumped ahead would hide the holes that are yet to come.
+fn Tracker.refusal_of(self, arrival: Arrival, now: Moment) -> Refusal? {
+  if not @ledger.stations.has(arrival.station) { return :unknown_station(arrival.station) }
+  if arrival.span.to - now > max_clock_skew { :in_future } else { none }
+}
+
+// Saves the arrivals with one write. One that's refused doesn't keep the others out.
+pub fn Tracker.record(edit self, arrivals: [Arrival], now: Moment) -> protocol.Recorded {
+  var accepted = List<Arrival>(), refused = List<protocol.Refused>()
+  for index, arrival in arrivals {
+    if @refusal_of(arrival, now) is some(refusal) {
+      refused.push(protocol.Refused { index, reason: "{refusal}" })
+    } else {
+      accepted.push(arrival)
+    }
+  }
+
+  if not accepted.is_empty() {
+    @ledger.commit(accepted.map(arrival => Entry {
+      station: arrival.station,
+      change: :received(arrival.span),
+    }))
+  }
+
+  for arrival in accepted {
+    if arrival.via is :live { @schedule.hear_live(arrival.station, arrival.span.to, now) }
+  }
+
+  protocol.Recorded { refused }
+}
+
+fn Tracker.show(self, show: protocol.Show, now: Moment) -> Reply {
+  found = @find(show.station)
+  :timeline(protocol.Timeline {
+    segments: found.timeline(show.from else found.since, show.to else now, now),
+  })
+}
