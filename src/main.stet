@@ -1,1 +1,114 @@
-fn main() {}
+// The command line. `serve` runs the daemon, and the other commands call it.
+import cli
+import io
+import net
+import settings
+import sockets
+import system
+import ./client
+import ./daemon
+import ./protocol { Arrival, Request, Via }
+import ./report
+import ./schedule { Jobs, Policy }
+import ./spans { Span }
+import ./station { Name, Period }
+
+// Tracks missing seismometer data, and retrieves it before the stations overwrite it.
+// Times are RFC 3339, such as 2027-01-07T09:30:00Z. A span includes FROM, and stops just before TO.
+data Gapfill {
+  socket: cli.Setting?,  // the daemon's socket, if not $GAPFILL_SOCKET or ./gapfill.sock
+  command: Subcommand,
+}
+
+type Subcommand =
+  | serve(Serve)  // run the daemon
+  | add(station: Name, Add)  // begin to track a station, or change its settings
+  | live(station: Name, from: Moment, to: Moment)  // report data that came by the live feed
+  | late(station: Name, from: Moment, to: Moment)  // report data that came any other way
+  | show(station: Name, Window)  // list a station's present, pending and lost spans
+
+data Serve {
+  state: cli.File,           // the folder for the journal
+  jobs: Jobs = 4,            // how many retrievals may run at once
+  max_lag: Period = 5m,      // a live feed whose newest data is older than this is behind
+  join: Margin = 2m,         // holes that are this close are asked for together
+  max_request: Period = 1h,  // the longest span to ask for at once
+  retry: Period = 1m,        // the first wait before asking again for a span that didn't come
+}
+
+data Add {
+  keeps: Period,   // how long the station holds its readings, such as 3d
+  since: Moment?,  // where its timeline begins, if not when it's first added
+}
+
+data Window {
+  from: Moment?,  // leave out what's before this
+  to: Moment?,    // leave out what's after this
+}
+
+type Margin = Duration where it >= 0s, "can't be negative"
+
+Gapfill is cli.Cli { socket as "--socket PATH", command as "COMMAND" }
+Serve is cli.Cli { state as "--state FOLDER" }
+
+fn serve(socket: net.Host, options: Serve) -> u8 {
+  policy = Policy {
+    max_running: options.jobs,
+    max_lag: options.max_lag,
+    join: options.join,
+    max_request: options.max_request,
+    retry: options.retry,
+  }
+
+  sockets.receive_signals(
+    [:term, :int, :hup],
+    signals => daemon.run(socket, options.state.path(), policy, signals),
+  )
+  0
+}
+
+fn arrival(via: Via, station: Name, from: Moment, to: Moment) -> Request {
+  span = Span.between(from, to) else fail cli.invalid("gapfill", "TO has to be after FROM")
+  :arrived(protocol.Arrived { arrivals: [Arrival { via, station, span }] })
+}
+
+// Sends a request, prints the reply and returns the exit code.
+fn ask(socket: net.Host, request: Request) -> u8 {
+  match client.call(socket, request) {
+    :done => {}
+    :failed(_) => panic("`call` fails on this reply")
+    :recorded(recorded) => if recorded.refused.first() is some(refused) {
+      return io.report(1, "gapfill: {system.unquoted_line(refused.reason)}")
+    }
+    :timeline(timeline) => io.with_stdout(print => print(report.timeline(timeline)))
+  }
+
+  0
+}
+
+fn choose_socket(option: Setting?) -> net.Host {
+  path = option else settings.text("GAPFILL_SOCKET") else "gapfill.sock"
+  settings.parse_socket(path) else fail cli.invalid("gapfill", "the socket's path is empty")
+}
+
+fn run(options: Gapfill) -> u8 {
+  socket = choose_socket(options.socket?.setting())
+  match options.command {
+    :serve(serving) => serve(socket, serving)
+    :add(station, add) =>
+      ask(socket, :add(protocol.Add { station, keeps_seconds: add.keeps, since: add.since }))
+    :live(station, from, to) => ask(socket, arrival(:live, station, from, to))
+    :late(station, from, to) => ask(socket, arrival(:late, station, from, to))
+    :show(station, window) =>
+      ask(socket, :show(protocol.Show { station, from: window.from, to: window.to }))
+  }
+}
+
+fn main() -> u8 {
+  run(cli.read<Gapfill>("gapfill")) catch e {
+    match e {
+      cli.Error(usage) => cli.report(usage)
+      else => io.report(1, "gapfill: {e}")
+    }
+  }
+}

@@ -8,8 +8,10 @@ import ./station { Name, Period, Station }
 // How far a station's clock may be ahead of ours.
 pub const max_clock_skew = 1m
 
+pub type Jobs = Int where it >= 1
+
 pub data Policy {
-  max_running: Size,
+  max_running: Jobs,
   max_lag: Period,
   join: Duration,
   max_request: Period,
