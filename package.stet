@@ -5,3 +5,4 @@ limits src/main.stet
   may edit $--state
   may listen on $--socket, $GAPFILL_SOCKET, ./gapfill.sock
   may connect to $--socket, $GAPFILL_SOCKET, ./gapfill.sock
+  may run $--fetch *

@@ -3,21 +3,72 @@ import net
 import sockets
 import tasks
 import ./callers { Callers }
-import ./schedule { Policy }
+import ./fetching { Fetcher }
 import ./tracker { Tracker }
 
-type Daemon { tracker: Tracker, callers: Callers }
+// How often to look for retrievals to start. Looking at each report would cost much more.
+const tick = 1s
 
-// Runs until a signal arrives.
-pub fn run(socket: net.Host, state: Path, policy: Policy, signals: sockets.SignalQueue) {
-  // The journal's lock comes first, so that a second daemon stops before it touches the socket.
-  tracker = Tracker.open(state, policy)
-  var daemon = Daemon { tracker, callers: Callers.listen(socket) }
+type Daemon { tracker: Tracker, fetcher: Fetcher, callers: Callers, next_tick: MonotonicTime }
+
+// Runs until a signal has arrived, and the retrievals have stopped.
+pub fn run(
+  take tracker: Tracker,
+  take fetcher: Fetcher,
+  socket: net.Host,
+  signals: sockets.SignalQueue,
+) {
+  var daemon = Daemon {
+    tracker,
+    fetcher,
+    callers: Callers.listen(socket),
+    next_tick: Clock.monotonic(),
+  }
+
   Log.line("listening at {socket}")
 
-  while not tasks.is_canceled() {
-    (_, signal) = tasks.race(() => daemon.callers.wait(), () => signals.next())
-    if signal is not none { return }
-    daemon.callers.serve(request => daemon.tracker.answer(request, Clock.now()))
+  loop {
+    if Clock.monotonic() >= daemon.next_tick { daemon.on_tick() }
+    was_signaled = daemon.wait(signals, daemon.next_tick - Clock.monotonic())
+    daemon.handle_events()
+    if was_signaled { break }
   }
+
+  // A command that's stopped may still report what it got, by its output or by the socket.
+  Log.line("stopping")
+  daemon.fetcher.stop()
+  while not daemon.fetcher.is_idle() {
+    _ = daemon.wait(signals, forever)
+    daemon.handle_events()
+  }
+}
+
+fn Daemon.on_tick(edit self) {
+  @tracker.repair_journal()
+
+  // A start takes time, so the clock is read for each.
+  while @tracker.start_retrieval(Clock.now()) is some(retrieval) { @fetcher.start(retrieval) }
+  @next_tick = Clock.monotonic() + tick
+}
+
+// Waits for a caller, a command, a signal or the timeout. Returns true if there was a signal.
+fn Daemon.wait(edit self, signals: sockets.SignalQueue, timeout: Duration) -> Bool {
+  (_, signal) = tasks.cancel_when_with(
+    edit @fetcher,
+    () => tasks.race(() => @callers.wait(), () => signals.next(timeout)),
+    (edit fetcher) => fetcher.wait(),
+  )
+  signal is not none
+}
+
+fn Daemon.handle_events(edit self) {
+  @callers.serve(request => @tracker.answer(request, Clock.now()))
+  @fetcher.handle_events(event => match event {
+    :received(name, spans) => @tracker.record_retrieved(name, spans, Clock.now())
+    // After a retrieval that got nothing, the next waits for the tick, so that a command which
+    // fails at once isn't run in a tight loop.
+    :ended(name) => if @tracker.finish_retrieval(name, Clock.now()) {
+      @next_tick = Clock.monotonic()
+    }
+  })
 }

@@ -7,11 +7,13 @@ import sockets
 import system
 import ./client
 import ./daemon
+import ./fetching { Fetcher }
 import ./protocol { Arrival, Request, Via }
 import ./report
 import ./schedule { Jobs, Policy }
 import ./spans { Span }
 import ./station { Name, Period }
+import ./tracker { Tracker }
 
 // Tracks missing seismometer data, and retrieves it before the stations overwrite it.
 // Times are RFC 3339, such as 2027-01-07T09:30:00Z. A span includes FROM, and stops just before TO.
@@ -29,6 +31,8 @@ type Subcommand =
 
 data Serve {
   state: cli.File,           // the folder for the journal
+  fetch: cli.Setting,        // the retrieval command, which is given STATION FROM TO
+  timeout: Period = 15m,     // how long a retrieval may take
   jobs: Jobs = 4,            // how many retrievals may run at once
   max_lag: Period = 5m,      // a live feed whose newest data is older than this is behind
   join: Margin = 2m,         // holes that are this close are asked for together
@@ -49,7 +53,7 @@ data Window {
 type Margin = Duration where it >= 0s, "can't be negative"
 
 Gapfill is cli.Cli { socket as "--socket PATH", command as "COMMAND" }
-Serve is cli.Cli { state as "--state FOLDER" }
+Serve is cli.Cli { state as "--state FOLDER", fetch as "--fetch PROGRAM" }
 
 fn serve(socket: net.Host, options: Serve) -> u8 {
   policy = Policy {
@@ -60,10 +64,12 @@ fn serve(socket: net.Host, options: Serve) -> u8 {
     retry: options.retry,
   }
 
-  sockets.receive_signals(
-    [:term, :int, :hup],
-    signals => daemon.run(socket, options.state.path(), policy, signals),
-  )
+  sockets.receive_signals([:term, :int, :hup], signals => {
+    // The journal's lock comes first, so that a second daemon stops before it touches the socket.
+    tracker = Tracker.open(options.state.path(), policy)
+    daemon.run(tracker, Fetcher.new(options.fetch, options.timeout), socket, signals)
+  })
+
   0
 }
 

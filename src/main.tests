@@ -1,16 +1,20 @@
 // These tests run the real daemon and its commands on a simulated machine, whose clock begins just
 // after 09:00 on 2027-03-01.
+import exec { Script }
 import tasks
+import unix
 import server/scenarios {
   CommandResult, HostProcess, becomes_true, power_loss, run_command, start_command, set_disk_fault,
   wait,
 }
 
+with scenarios
+
 fn stamp(clock: Str) -> Text { "2027-03-01T{clock}:00Z" }
 fn times(from: Str, to: Str) -> Text { "{stamp(from)} {stamp(to)}" }
 
 fn start_daemon(options: Str = "") -> HostProcess {
-  process = start_command("serve --state state {options}")
+  process = start_command("serve --fetch fetch --state state {options}")
   expect becomes_true(10s, () => process.stderr().contains("listening"))
   process
 }
@@ -20,6 +24,7 @@ fn succeed(arguments: Str) { expect run_command(arguments) == CommandResult {} }
 // Runs a scene in which the daemon tracks station A, from 05:00. It keeps three hours.
 fn with_station(scene: fn(HostProcess)) {
   scenarios.run(main, autostart: false, () => {
+    Exec.register("fetch", Script {})
     process = start_daemon()
     succeed("add A --keeps 3h --since {stamp("05:00")}")
     scene(process)
@@ -33,7 +38,7 @@ fn outline(name: Str) -> Text {
   shown.stdout.lines().map(line => "{line[11..16]} {line.words().list()[3..].join(" ")}").join(", ")
 }
 
-test "what has arrived is shown" with scenarios {
+test "what has arrived is shown" {
   with_station(_ => {
     succeed("live A {times("05:30", "07:00")}")
     succeed("late A 2027-03-01T03:00:00.25-05:00 {stamp("09:00")}")
@@ -47,7 +52,7 @@ test "what has arrived is shown" with scenarios {
   })
 }
 
-test "mistakes are explained" with scenarios {
+test "mistakes are explained" {
   with_station(_ => {
     expect run_command("show B")
       == CommandResult { exit_code: 1, stderr: "gapfill: there's no station B\n" }
@@ -61,14 +66,14 @@ test "mistakes are explained" with scenarios {
   })
 }
 
-test "a second daemon leaves the first alone" with scenarios {
+test "a second daemon leaves the first alone" {
   with_station(_ => {
-    expect run_command("serve --state {each("state", "other")}").exit_code == 1
+    expect run_command("serve --fetch fetch --state {each("state", "other")}").exit_code == 1
     expect outline("A") == "07:00 pending"
   })
 }
 
-test "a report that can't be saved fails, and works once there's room" with scenarios {
+test "a report that can't be saved fails, and works once there's room" {
   with_station(_ => {
     set_disk_fault(:full)
     refused = run_command("live A {times("08:00", "09:00")}")
@@ -80,7 +85,7 @@ test "a report that can't be saved fails, and works once there's room" with scen
   })
 }
 
-test "reports that are made at once and acknowledged survive any failure" with scenarios {
+test "reports that are made at once and acknowledged survive any failure" {
   with_station(_ => {
     reports = [("07:10", "07:20"), ("07:30", "07:40"), ("07:50", "08:00")]
     results =
@@ -91,5 +96,82 @@ test "reports that are made at once and acknowledged survive any failure" with s
     for index, (from, to) in reports {
       if results[index].exit_code == 0 { expect shown.contains("{from} present, {to} pending") }
     }
+  })
+}
+
+// Returns the retrievals so far, as in "A 07:00-08:00".
+fn retrievals() -> List<Text> {
+  Exec.calls
+    .filter(call => call[0] == "fetch")
+    .map(call => "{call[1]} {call[2][11..16]}-{call[3][11..16]}")
+}
+
+// Leaves station A live, with one hole.
+fn outage(from: Str, to: Str) {
+  succeed("live A {times("05:00", from)}")
+  succeed("live A {times(to, "09:00")}")
+}
+
+test "a retrieval closes what it reports and no more, whatever its exit code" {
+  code = each(0, 1)
+  with_station(_ => {
+    line = times("07:10", "07:25")
+    Exec.register_once("fetch", Script {
+      code,
+      steps: [
+        :stdout("hello\n{"x".repeat(5000)}\n{line[..30]}"),
+        :sleep(1s),
+        :stdout("{line[30..]}\n{stamp("07:30")} 2027-03-01T12:45:00+05"),
+      ],
+    })
+
+    outage("07:10", "07:50")
+    wait(10s)
+    expect retrievals() == ["A 07:10-07:50", "A 07:25-07:50"]
+    expect outline("A") == "07:00 present, 07:25 pending, 07:50 present"
+  })
+}
+
+test "no retrieval starts until the feed has caught up, or after it falls behind" {
+  with_station(_ => {
+    succeed("live A {times("05:00", "07:10")}")
+    succeed("live A {times("07:50", "08:50")}")
+    succeed("late A {times("08:50", "09:00")}")
+    wait(10s)
+    expect retrievals() == []
+    succeed("live A {times("08:50", "08:56")}")
+    wait(2m)
+    expect retrievals() == ["A 07:10-07:50"]
+  })
+}
+
+test "after a restart, an interrupted retrieval waits for the feed" {
+  signal: unix.SignalKind = each(:term, :kill)
+  with_station(process => {
+    Exec.register("fetch", Script { steps: [:stdout("{times("07:10", "07:20")}\n"), :sleep(1h)] })
+    outage("07:10", "07:50")
+    wait(3s)
+    process.signal(signal)
+    expect process.wait_for_exit(10s) == if signal is :term { 0 } else { 137 }
+    _ = start_daemon()
+    wait(3s)
+    expect retrievals() == ["A 07:10-07:50"]
+    succeed("live A {times("08:59", "09:00")}")
+    wait(3s)
+    expect retrievals() == ["A 07:10-07:50", "A 07:20-07:50"]
+  })
+}
+
+test "a retrieval that hangs is killed, and one that can't start is tried again" {
+  scenarios.run(main, autostart: false, () => {
+    Exec.register("fetch", Script { steps: [:sleep(24h)], ignores_signals: true })
+    process = start_daemon("--timeout 10s --retry 5s")
+    succeed("add A --keeps 3h --since {stamp("05:00")}")
+    outage("07:10", "07:50")
+    expect becomes_true(20s, () => process.stderr().contains("took too long"))
+    Exec.register("fetch", Script { runnable: false })
+    expect becomes_true(20s, () => process.stderr().contains("couldn't start"))
+    Exec.register("fetch", Script { steps: [:stdout("{times("07:10", "07:50")}\n")] })
+    expect becomes_true(20s, () => outline("A") == "07:00 present")
   })
 }

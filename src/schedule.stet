@@ -175,16 +175,20 @@ pub fn Schedule.start_next(edit self, stations: Map<Name, Station>, now: Moment)
   next
 }
 
-// Ends a station's retrieval. If that filled anything, the rest can be asked for at once.
-pub fn Schedule.finish(edit self, name: Name, station: Station, now: Moment) {
+// Ends a station's retrieval. Returns true if that filled anything, in which case the rest can be
+// asked for at once.
+pub fn Schedule.finish(edit self, name: Name, station: Station, now: Moment) -> Bool {
   attempt = @running.swap_remove(name) else panic("only a running retrieval finishes")
   edit link = @links.get(name) else panic("a retrieval only starts on a live link")
   link.retries.forget_before(station.oldest_kept(now))
-  if missing_in(attempt.span, station) < attempt.missing {
+  has_helped = missing_in(attempt.span, station) < attempt.missing
+  if has_helped {
     link.retries.forget(attempt.span)
   } else {
     link.retries.postpone(attempt.span, @policy.retry, now)
   }
+
+  has_helped
 }
 
 pub fn Schedule.retry_now(edit self, name: Name, span: Span) {

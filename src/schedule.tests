@@ -22,7 +22,7 @@ fn Network.start(edit self, now: Int) -> (Name, Span)? {
 
 fn Network.finish(edit self, name: Name, received: [Span], now: Int) {
   for part in received { @stations[name].receive(part) }
-  @schedule.finish(name, @stations[name], at(now))
+  _ = @schedule.finish(name, @stations[name], at(now))
 }
 
 test "the hole that will be overwritten first goes first, even if it isn't the oldest" {

@@ -2,7 +2,8 @@
 import error
 import ./ledger { Entry, Ledger }
 import ./protocol { Arrival, Reply, Request }
-import ./schedule { Policy, Schedule, max_clock_skew }
+import ./schedule { Policy, Retrieval, Schedule, max_clock_skew }
+import ./spans { Span }
 import ./station { Name, Station }
 
 type Refusal = unknown_station(Name) | in_future
@@ -83,4 +84,26 @@ fn Tracker.show(self, show: protocol.Show, now: Moment) -> Reply {
   :timeline(protocol.Timeline {
     segments: found.timeline(show.from else found.since, show.to else now, now),
   })
+}
+
+pub fn Tracker.repair_journal(edit self) { @ledger.repair() }
+
+pub fn Tracker.start_retrieval(edit self, now: Moment) -> Retrieval? {
+  @schedule.start_next(@ledger.stations, now)
+}
+
+// What can't be recorded stays pending, and so it's asked for again.
+pub fn Tracker.record_retrieved(edit self, name: Name, spans: [Span], now: Moment) {
+  recorded = @record(spans.map(span => Arrival { via: :late, station: name, span }), now) catch e {
+    return Log.line("{name}: what was retrieved couldn't be saved: {e}")
+  }
+
+  for refused in recorded.refused {
+    Log.line("{name}: ignoring a retrieved span: {refused.reason}")
+  }
+}
+
+// Returns true if the retrieval filled anything.
+pub fn Tracker.finish_retrieval(edit self, name: Name, now: Moment) -> Bool {
+  @schedule.finish(name, @ledger.stations[name], now)
 }

@@ -1,0 +1,100 @@
+// Runs the retrieval commands. Each is run as `PROGRAM STATION FROM TO`, and prints `FROM TO` for
+// each span that it has stored. Those lines are all that counts: its exit code is only logged.
+import children
+import cli
+import exec { any_argument }
+import ./lines
+import ./report { timestamp }
+import ./schedule { Retrieval }
+import ./spans { Span }
+import ./station { Name }
+
+// How long a command has to report what it got, between SIGTERM and SIGKILL.
+const grace = 5s
+
+pub type Event = received(Name, List<Span>) | ended(Name)
+
+pub type Fetcher {
+  program: cli.Setting,
+  timeout: Duration,
+  commands: children.Children<Name>,
+  outputs: Map<Name, lines.Splitter> = Map(),
+}
+
+pub fn Fetcher.new(program: cli.Setting, timeout: Duration) -> Fetcher {
+  Fetcher { program, timeout, commands: children.Children<Name>.new(0) }
+}
+
+// A command that can't be started ends at once, like one that failed.
+pub fn Fetcher.start(edit self, retrieval: Retrieval) {
+  name = retrieval.station
+  from = timestamp(retrieval.span.from)
+  to = timestamp(retrieval.span.to)
+  Log.line("{name}: asking for {retrieval.span.from} to {retrieval.span.to}")
+
+  // In a tree, whatever the command starts ends with it, even if the daemon is killed.
+  options = exec.Start { output: :pipe, error: :inherit, group: :tree(0s) }
+  program = @program.setting()
+  started =
+    exec.start("{program} {any_argument(name)} {any_argument(from)} {any_argument(to)}", options)
+  if not @commands.add(name, started, @timeout, exec.StopOptions { grace }) {
+    panic("a station has one retrieval at a time")
+  }
+
+  @outputs[name] = lines.Splitter.new()
+}
+
+// Asks every command to stop. Their last lines and their ends still come as events.
+pub fn Fetcher.stop(edit self) {
+  for name, _ in @outputs { @commands.stop(name) }
+}
+
+pub fn Fetcher.is_idle(self) -> Bool { @commands.is_empty() }
+
+// Waits until there are events to handle. Canceling it loses nothing.
+pub fn Fetcher.wait(edit self) { @commands.wait() }
+
+pub fn Fetcher.handle_events(edit self, handle: fn(Event)) {
+  while @commands.next() is some(event) {
+    match take event {
+      :output(name, chunk) => handle(:received(name, @read_spans(name, chunk)))
+      :exited(name, outcome) => {
+        handle(:received(name, @read_spans(name, none)))
+        _ = @outputs.swap_remove(name)
+        Log.line("{name}: the retrieval {describe(outcome.status)}")
+        handle(:ended(name))
+      }
+      :error(_, _) | :writable(_) => {}
+    }
+  }
+}
+
+fn Fetcher.read_spans(edit self, name: Name, take chunk: List<u8>?) -> List<Span> {
+  var spans = List<Span>()
+  for line in @outputs[name].split(chunk) {
+    match line {
+      :whole(text) => if text.words().list() is [from, to]
+          and lines.parse_span(from, to) is some(span) {
+        spans.push(span)
+      } else {
+        Log.line("{name}: ignoring output that isn't a span: {text.utf8_lossy()}")
+      }
+      :faulty(fault) => Log.line("{name}: ignoring output: {fault.message}")
+    }
+  }
+
+  spans
+}
+
+fn describe(status: exec.ExitStatus) -> LogLine {
+  match status {
+    :exited(0) => "finished"
+    :exited(code) => "failed with exit code {code}"
+    :killed(signal) => "was killed by signal {signal}"
+    :timed_out => "took too long"
+    :needs_terminal => "needed a terminal"
+    :too_large | :canceled => "was stopped"
+    :not_runnable => "couldn't start: it isn't a program"
+    :failed(cause) => "couldn't start: {cause}"
+  }
+}
