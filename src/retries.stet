@@ -6,17 +6,25 @@ import ./station { Period }
 // The delay stops doubling here, so that a link which has been mended is soon tried again.
 const max_delay_factor = 64
 
-data Failure { span: Span, at: Moment, delay: Duration }
+data Pause { began: Moment, length: Duration }
 
-pub type Retries { failures: List<Failure> = [] }
+// A pause that begins in the future doesn't count, or setting the clock back would lengthen it.
+fn Pause.is_on(self, now: Moment) -> Bool { 0s <= now - @began < @length }
+
+data Failure { span: Span, pause: Pause }
+
+pub type Retries {
+  failures: List<Failure> = [],
+  wasted: Duration = 0s,  // the time that retrievals have taken since one last filled anything
+  rest: Pause? = none,    // a pause for the whole station
+}
 
 pub fn Retries.new() -> Retries { Retries {} }
 
-// A failure from the future doesn't count, or setting the clock back would lengthen its delay.
+pub fn Retries.is_resting(self, now: Moment) -> Bool { @rest is some(rest) and rest.is_on(now) }
+
 pub spec fn Retries.is_waiting(self, t: Moment, now: Moment) -> Bool {
-  any failure in @failures {
-    failure.span.has(t) and 0s <= now - failure.at < failure.delay
-  }
+  any failure in @failures { failure.span.has(t) and failure.pause.is_on(now) }
 }
 
 // Returns what mustn't be asked for again yet.
@@ -27,27 +35,46 @@ pub fn Retries.waiting(self, now: Moment) -> SpanSet {
   for at, failure in @failures {
     invariant every t: Moment {
       waiting.covers(t)
-        == any done in @failures[..at] { done.span.has(t) and 0s <= now - done.at < done.delay }
+        == any done in @failures[..at] { done.span.has(t) and done.pause.is_on(now) }
     }
 
-    if 0s <= now - failure.at < failure.delay { waiting.add(failure.span) }
+    if failure.pause.is_on(now) { waiting.add(failure.span) }
   }
 
   waiting
 }
 
 // Sets a span aside for `first_delay`, or for twice as long as any of it was last time.
-pub fn Retries.postpone(edit self, span: Span, first_delay: Period, now: Moment) {
+//
+// The whole station also rests, for as long as its earlier failures in a row took. Otherwise a few
+// stations whose retrievals hang would keep every job busy, since they always have another hole.
+pub fn Retries.note_failure(
+  edit self,
+  span: Span,
+  took: Duration,
+  first_delay: Period,
+  now: Moment,
+) {
+  max_delay = first_delay * max_delay_factor
   var delay: Duration = first_delay
   for failure in @failures {
-    if failure.span.overlaps(span) { delay = max(delay, failure.delay * 2) }
+    if failure.span.overlaps(span) { delay = max(delay, failure.pause.length * 2) }
   }
 
   @forget(span)
-  @failures.push(Failure { span, at: now, delay: min(delay, first_delay * max_delay_factor) })
+  @failures.push(Failure { span, pause: Pause { began: now, length: min(delay, max_delay) } })
+  @rest = Pause { began: now, length: min(@wasted, max_delay) }
+  @wasted += max(took, 0s)  // It's negative if the clock was set back meanwhile.
 }
 
-pub fn Retries.forget(edit self, span: Span) {
+// Lets a span be asked for at once, and ends the station's rest.
+pub fn Retries.clear(edit self, span: Span) {
+  @forget(span)
+  @wasted = 0s
+  @rest = none
+}
+
+fn Retries.forget(edit self, span: Span) {
   var kept = List<Failure>()
   for failure in @failures {
     if Span.between(failure.span.from, min(failure.span.to, span.from)) is some(earlier) {

@@ -36,7 +36,7 @@ pub data Link { live_until: Moment, retries: Retries = Retries.new() }
 fn Link.is_from_future(self, now: Moment) -> Bool { @live_until - now > max_clock_skew }
 
 // A retrieval that's running, and how much of its span was missing when it started.
-pub data Attempt { span: Span, missing: Duration }
+pub data Attempt { span: Span, started: Moment, missing: Duration }
 
 fn missing_in(span: Span, station: Station) -> Duration {
   var total = 0s
@@ -76,6 +76,7 @@ pub spec fn Schedule.can_ask(self, name: Name, station: Station, t: Moment, now:
     and station.since <= t < link.live_until
     and t < now
     and station.state_at(t, now) is :pending
+    and not link.retries.is_resting(now)
     and not link.retries.is_waiting(t, now)
 }
 
@@ -101,7 +102,7 @@ fn Schedule.next_for(self, name: Name, station: Station, now: Moment) -> Retriev
   }
 
   link = try @links.get(name)
-  if @is_behind(name, now) or @running.has(name) { return none }
+  if @is_behind(name, now) or @running.has(name) or link.retries.is_resting(now) { return none }
 
   // What's newer than the feed's last report is still on its way, and isn't a hole yet.
   holes = station.holes(link.live_until, now).minus(link.retries.waiting(now))
@@ -169,6 +170,7 @@ pub fn Schedule.start_next(edit self, stations: Map<Name, Station>, now: Moment)
   next = try @most_urgent(stations, now)
   @running[next.station] = Attempt {
     span: next.span,
+    started: now,
     missing: missing_in(next.span, stations[next.station]),
   }
 
@@ -183,14 +185,14 @@ pub fn Schedule.finish(edit self, name: Name, station: Station, now: Moment) -> 
   link.retries.forget_before(station.oldest_kept(now))
   has_helped = missing_in(attempt.span, station) < attempt.missing
   if has_helped {
-    link.retries.forget(attempt.span)
+    link.retries.clear(attempt.span)
   } else {
-    link.retries.postpone(attempt.span, @policy.retry, now)
+    link.retries.note_failure(attempt.span, now - attempt.started, @policy.retry, now)
   }
 
   has_helped
 }
 
 pub fn Schedule.retry_now(edit self, name: Name, span: Span) {
-  if edit @links.get(name) is some(link) { link.retries.forget(span) }
+  if edit @links.get(name) is some(link) { link.retries.clear(span) }
 }

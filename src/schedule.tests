@@ -15,6 +15,11 @@ fn Network.add(edit self, name: Name, keeps: Period, holes: [Span]) {
   @schedule.hear_live(name, at(100), at(100))
 }
 
+fn Network.feed(edit self, name: Name, now: Int) {
+  @stations[name].receive(span(now - 1, now))
+  @schedule.hear_live(name, at(now), at(now))
+}
+
 fn Network.start(edit self, now: Int) -> (Name, Span)? {
   next = try @schedule.start_next(@stations, at(now))
   (next.station, next.span)
@@ -97,12 +102,27 @@ test "the wait between tries doubles, up to 64 times the first" {
   var network = Network {}, tries = List<Int>()
   network.add("A", 100h, [span(10, 20)])
   for now in 100..300 {
-    network.stations["A"].receive(span(now - 1, now))
-    network.schedule.hear_live("A", at(now), at(now))
+    network.feed("A", now)
     if network.start(now) is none { continue }
     tries.push(now - 100)
     network.finish("A", [], now)
   }
 
   expect tries == [0, 1, 3, 7, 15, 31, 63, 127, 191]
+}
+
+test "a station whose retrievals hang gives the others a turn" {
+  var network = Network { schedule: Schedule.new(Policy { ..policy, max_running: 1 }) }
+  network.add("HUNG", 10h, [span(0, 90)])
+  network.add("GOOD", 20h, [span(0, 90)])
+  var turns = List<Text>()
+  for now in 100..220 by 15 {
+    network.feed("HUNG", now)
+    network.feed("GOOD", now)
+    (name, asked) = network.start(now) else panic("both stations have holes")
+    network.finish(name, if name == "GOOD" { [asked][..] } else { [] }, now + 15)
+    turns.push(name)
+  }
+
+  expect turns.join(" ") == "HUNG HUNG GOOD HUNG GOOD GOOD HUNG GOOD"
 }
