@@ -28,6 +28,7 @@ type Subcommand =
   | live(station: Name, from: Moment, to: Moment)  // report data that came by the live feed
   | late(station: Name, from: Moment, to: Moment)  // report data that came any other way
   | show(station: Name, Window)  // list a station's present, pending and lost spans
+  | status(stations: List<Name>, Window)  // sum up these stations, or all of them
 
 data Serve {
   state: cli.File,           // the folder for the journal
@@ -87,6 +88,7 @@ fn ask(socket: net.Host, request: Request) -> u8 {
       return io.report(1, "gapfill: {system.unquoted_line(refused.reason)}")
     }
     :timeline(timeline) => io.with_stdout(print => print(report.timeline(timeline)))
+    :summaries(summaries) => io.with_stdout(print => print(report.summaries(summaries)))
   }
 
   0
@@ -107,6 +109,8 @@ fn run(options: Gapfill) -> u8 {
     :late(station, from, to) => ask(socket, arrival(:late, station, from, to))
     :show(station, window) =>
       ask(socket, :show(protocol.Show { station, from: window.from, to: window.to }))
+    :status(stations, window) =>
+      ask(socket, :status(protocol.Status { stations, from: window.from, to: window.to }))
   }
 }
 

@@ -175,3 +175,23 @@ test "a retrieval that hangs is killed, and one that can't start is tried again"
     expect becomes_true(20s, () => outline("A") == "07:00 present")
   })
 }
+
+test "status sums up each station" {
+  with_station(_ => {
+    Exec.register("fetch", Script { steps: [:sleep(1h)] })
+    outage("07:10", "07:50")
+    succeed("add C --keeps 1m --since {stamp("08:00")}")
+    succeed("add B --keeps 3d --since {stamp("08:00")}")
+    succeed("live B {times("08:00", "08:10")}")
+    wait(2s)
+    expect run_command("status --to {stamp("08:30")}").stdout == """
+      STATION  FEED     PRESENT  PENDING   LOST  RETRIEVING
+      A        live     2h50m0s    40m0s     0s  2027-03-01T07:10:00Z 2027-03-01T07:50:00Z
+      B        behind     10m0s    20m0s     0s  -
+      C        unheard       0s       0s  30m0s  -
+
+      """
+    expect run_command("status B").stdout.lines().size == 2
+    expect run_command("status B X").exit_code == 1
+  })
+}

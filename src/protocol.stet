@@ -4,7 +4,7 @@ import time
 import ./spans { Span }
 import ./station { Name, Segment }
 
-pub type Request = add(Add) | arrived(Arrived) | show(Show)
+pub type Request = add(Add) | arrived(Arrived) | show(Show) | status(Status)
 
 pub Request is Json { tag = :member("request") }
 
@@ -20,7 +20,15 @@ pub type Via = live | late
 
 pub data Show { station: Name, from: Moment? = none, to: Moment? = none }
 
-pub type Reply = done | failed(Failed) | recorded(Recorded) | timeline(Timeline)
+// An empty list of stations means all of them.
+pub data Status { stations: List<Name> = [], from: Moment? = none, to: Moment? = none }
+
+pub type Reply =
+  | done
+  | failed(Failed)
+  | recorded(Recorded)
+  | timeline(Timeline)
+  | summaries(Summaries)
 
 pub Reply is Json { tag = :member("reply") }
 
@@ -31,3 +39,15 @@ pub data Recorded { refused: List<Refused> }
 pub data Refused { index: Size, reason: Text }
 
 pub data Timeline { segments: List<Segment> }
+
+pub data Summaries { stations: List<Summary> }
+
+pub data Summary {
+  station: Name,
+  is_behind: Bool,
+  live_until: Moment?,  // none if the feed hasn't reported since the daemon started
+  retrieving: Span?,
+  present_seconds: time.Seconds,
+  pending_seconds: time.Seconds,
+  lost_seconds: time.Seconds,
+}

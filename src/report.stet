@@ -1,7 +1,7 @@
 // How replies are shown to people.
 import time
 import unicode
-import ./protocol { Timeline }
+import ./protocol { Summaries, Summary, Timeline }
 
 // RFC 3339 in UTC, with a fraction of a second only where there is one.
 pub fn timestamp(moment: Moment) -> Text { "{time.Timestamp.of(moment)}" }
@@ -14,4 +14,28 @@ pub fn timeline(shown: Timeline) -> Text {
     if segment.is_promoted { "{segment.state.name} (promoted)" } else { segment.state.name },
   ])
   unicode.format_table(rows, [:left, :left, :right])
+}
+
+pub fn summaries(shown: Summaries) -> Text {
+  var rows: List<List<Text>> = [["STATION", "FEED", "PRESENT", "PENDING", "LOST", "RETRIEVING"]]
+  for summary in shown.stations {
+    rows.push([
+      summary.station,
+      feed(summary),
+      time.format_duration(summary.present_seconds),
+      time.format_duration(summary.pending_seconds),
+      time.format_duration(summary.lost_seconds),
+      if summary.retrieving is some(span) {
+        "{timestamp(span.from)} {timestamp(span.to)}"
+      } else {
+        "-"
+      },
+    ])
+  }
+
+  unicode.format_table(rows, [:left, :left, :right, :right, :right])
+}
+
+fn feed(summary: Summary) -> Str {
+  if summary.live_until is none { "unheard" } else if summary.is_behind { "behind" } else { "live" }
 }

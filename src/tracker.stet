@@ -4,7 +4,7 @@ import ./ledger { Entry, Ledger }
 import ./protocol { Arrival, Reply, Request }
 import ./schedule { Policy, Retrieval, Schedule, max_clock_skew }
 import ./spans { Span }
-import ./station { Name, Station }
+import ./station { Name, Segment, State, Station }
 
 type Refusal = unknown_station(Name) | in_future
 
@@ -27,7 +27,11 @@ pub fn Tracker.answer(edit self, request: Request, now: Moment) -> Reply {
   match request {
     :add(add) => @add(add, now)
     :arrived(arrived) => Reply.recorded(@record(arrived.arrivals, now))
-    :show(show) => @show(show, now)
+    :show(show) => {
+      segments = @timeline(show.station, show.from, show.to, now)
+      Reply.timeline(protocol.Timeline { segments })
+    }
+    :status(status) => @status(status, now)
   } catch e {
     reason = match e {
       Refusal(refusal) => "{refusal}"
@@ -79,11 +83,41 @@ pub fn Tracker.record(edit self, arrivals: [Arrival], now: Moment) -> protocol.R
   protocol.Recorded { refused }
 }
 
-fn Tracker.show(self, show: protocol.Show, now: Moment) -> Reply {
-  found = @find(show.station)
-  :timeline(protocol.Timeline {
-    segments: found.timeline(show.from else found.since, show.to else now, now),
+fn Tracker.timeline(self, name: Name, from: Moment?, to: Moment?, now: Moment) -> List<Segment> {
+  found = @find(name)
+  found.timeline(from else found.since, to else now, now)
+}
+
+// Returns the stations that a request names, or all of them if it names none.
+fn Tracker.chosen(self, names: [Name]) -> List<Name> {
+  for name in names { _ = @find(name) }
+  if names.is_empty() { @ledger.stations.keys().sorted() } else { copy names }
+}
+
+fn Tracker.status(self, status: protocol.Status, now: Moment) -> Reply {
+  stations = @chosen(status.stations).map(name => {
+    segments = @timeline(name, status.from, status.to, now)
+    protocol.Summary {
+      station: name,
+      is_behind: @schedule.is_behind(name, now),
+      live_until: @schedule.links.get(name)?.live_until,
+      retrieving: @schedule.running.get(name)?.span,
+      present_seconds: total(segments, :present),
+      pending_seconds: total(segments, :pending),
+      lost_seconds: total(segments, :lost),
+    }
   })
+
+  :summaries(protocol.Summaries { stations })
+}
+
+fn total(segments: [Segment], state: State) -> Duration {
+  var sum = 0s
+  for segment in segments {
+    if segment.state == state { sum += segment.span.length() }
+  }
+
+  sum
 }
 
 pub fn Tracker.repair_journal(edit self) { @ledger.repair() }

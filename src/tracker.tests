@@ -1,6 +1,5 @@
 import system { FakeDisk, FakeLog }
 import ./minutes { at, span }
-import ./station { State }
 
 with Fs, Disk, FileInfo, FileControl = FakeDisk.new(), Log = FakeLog.new()
 
