@@ -29,6 +29,8 @@ type Subcommand =
   | late(station: Name, from: Moment, to: Moment)  // report data that came any other way
   | show(station: Name, Window)  // list a station's present, pending and lost spans
   | status(stations: List<Name>, Window)  // sum up these stations, or all of them
+  | promote(time: Moment, stations: List<Name>, Around)  // retrieve the minutes around TIME first
+  | demote(time: Moment, stations: List<Name>, Around)  // undo a promotion
 
 data Serve {
   state: cli.File,           // the folder for the journal
@@ -49,6 +51,11 @@ data Add {
 data Window {
   from: Moment?,  // leave out what's before this
   to: Moment?,    // leave out what's after this
+}
+
+data Around {
+  before: Margin = 2m,  // how long before TIME to begin
+  after: Period = 10m,  // how long after TIME to end
 }
 
 type Margin = Duration where it >= 0s, "can't be negative"
@@ -77,6 +84,13 @@ fn serve(socket: net.Host, options: Serve) -> u8 {
 fn arrival(via: Via, station: Name, from: Moment, to: Moment) -> Request {
   span = Span.between(from, to) else fail cli.invalid("gapfill", "TO has to be after FROM")
   :arrived(protocol.Arrived { arrivals: [Arrival { via, station, span }] })
+}
+
+fn promotion(time: Moment, stations: [Name], around: Around) -> protocol.Promotion {
+  protocol.Promotion {
+    stations,
+    span: Span { from: time - around.before, to: time + around.after },
+  }
 }
 
 // Sends a request, prints the reply and returns the exit code.
@@ -111,6 +125,8 @@ fn run(options: Gapfill) -> u8 {
       ask(socket, :show(protocol.Show { station, from: window.from, to: window.to }))
     :status(stations, window) =>
       ask(socket, :status(protocol.Status { stations, from: window.from, to: window.to }))
+    :promote(time, stations, around) => ask(socket, :promote(promotion(time, stations, around)))
+    :demote(time, stations, around) => ask(socket, :demote(promotion(time, stations, around)))
   }
 }
 

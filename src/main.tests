@@ -195,3 +195,27 @@ test "status sums up each station" {
     expect run_command("status B X").exit_code == 1
   })
 }
+
+test "the minutes around an earthquake go first, unless they're demoted again" {
+  is_demoted = each(false, true)
+  with_station(_ => {
+    expect run_command("promote {stamp("08:00")}").stdout.contains("12m0s")
+    expect outline("A") == "07:00 pending, 07:58 pending (promoted), 08:10 pending"
+    if is_demoted { succeed("demote {stamp("08:00")} A") }
+    outage("07:10", "08:05")
+    wait(5s)
+    expect retrievals().join(", ")
+      == if is_demoted { "A 07:10-08:05" } else { "A 07:58-08:05, A 07:10-07:58" }
+  })
+}
+
+test "a promotion doesn't wait out an earlier failure" {
+  with_station(_ => {
+    outage("07:10", "07:50")
+    wait(3s)
+    expect run_command("promote {stamp("07:20")} A X").exit_code == 1
+    expect run_command("promote {stamp("07:30")} A --before 0s --after 1m").exit_code == 0
+    wait(3s)
+    expect retrievals() == ["A 07:10-07:50", "A 07:30-07:31"]
+  })
+}

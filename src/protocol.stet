@@ -4,7 +4,13 @@ import time
 import ./spans { Span }
 import ./station { Name, Segment }
 
-pub type Request = add(Add) | arrived(Arrived) | show(Show) | status(Status)
+pub type Request =
+  | add(Add)
+  | arrived(Arrived)
+  | show(Show)
+  | status(Status)
+  | promote(Promotion)
+  | demote(Promotion)
 
 pub Request is Json { tag = :member("request") }
 
@@ -22,6 +28,7 @@ pub data Show { station: Name, from: Moment? = none, to: Moment? = none }
 
 // An empty list of stations means all of them.
 pub data Status { stations: List<Name> = [], from: Moment? = none, to: Moment? = none }
+pub data Promotion { stations: List<Name> = [], span: Span }
 
 pub type Reply =
   | done

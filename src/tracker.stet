@@ -32,6 +32,8 @@ pub fn Tracker.answer(edit self, request: Request, now: Moment) -> Reply {
       Reply.timeline(protocol.Timeline { segments })
     }
     :status(status) => @status(status, now)
+    :promote(promotion) => @promote(promotion, now)
+    :demote(promotion) => @demote(promotion)
   } catch e {
     reason = match e {
       Refusal(refusal) => "{refusal}"
@@ -118,6 +120,21 @@ fn total(segments: [Segment], state: State) -> Duration {
   }
 
   sum
+}
+
+// Replies with how much of the span each station is missing.
+fn Tracker.promote(edit self, promotion: protocol.Promotion, now: Moment) -> Reply {
+  stations = @chosen(promotion.stations)
+  span = promotion.span
+  @ledger.commit(stations.map(name => Entry { station: name, change: :promoted(span) }))
+  for name in stations { @schedule.retry_now(name, span) }
+  @status(protocol.Status { stations, from: span.from, to: span.to }, now)
+}
+
+fn Tracker.demote(edit self, promotion: protocol.Promotion) -> Reply {
+  stations = @chosen(promotion.stations)
+  @ledger.commit(stations.map(name => Entry { station: name, change: :demoted(promotion.span) }))
+  :done
 }
 
 pub fn Tracker.repair_journal(edit self) { @ledger.repair() }
