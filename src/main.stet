@@ -8,6 +8,7 @@ import system
 import ./client
 import ./daemon
 import ./fetching { Fetcher }
+import ./intake
 import ./protocol { Arrival, Request, Via }
 import ./report
 import ./schedule { Jobs, Policy }
@@ -27,6 +28,7 @@ type Subcommand =
   | add(station: Name, Add)  // begin to track a station, or change its settings
   | live(station: Name, from: Moment, to: Moment)  // report data that came by the live feed
   | late(station: Name, from: Moment, to: Moment)  // report data that came any other way
+  | intake  // read live and late reports from standard input, one on each line
   | show(station: Name, Window)  // list a station's present, pending and lost spans
   | status(stations: List<Name>, Window)  // sum up these stations, or all of them
   | promote(time: Moment, stations: List<Name>, Around)  // retrieve the minutes around TIME first
@@ -121,6 +123,7 @@ fn run(options: Gapfill) -> u8 {
       ask(socket, :add(protocol.Add { station, keeps_seconds: add.keeps, since: add.since }))
     :live(station, from, to) => ask(socket, arrival(:live, station, from, to))
     :late(station, from, to) => ask(socket, arrival(:late, station, from, to))
+    :intake => if intake.run(socket) { 0 } else { 1 }
     :show(station, window) =>
       ask(socket, :show(protocol.Show { station, from: window.from, to: window.to }))
     :status(stations, window) =>

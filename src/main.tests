@@ -219,3 +219,35 @@ test "a promotion doesn't wait out an earlier failure" {
     expect retrievals() == ["A 07:10-07:50", "A 07:30-07:31"]
   })
 }
+
+test "intake names each bad line, and records the others" {
+  with_station(_ => {
+    input = """
+      live A {times("07:00", "07:10")}
+
+      live X {times("07:10", "07:20")}
+      live A {times("07:30", "07:20")}
+      late A {times("08:00", "09:00")}
+      late A {times("07:10", "08:00")}
+      """
+    stderr = """
+      gapfill: line 3: there's no station X
+      gapfill: line 4: expected live or late, a station, a time and a later time
+      gapfill: line 6: the line doesn't end with a newline
+
+      """
+    expect run_command("intake", input: input) == CommandResult { exit_code: 1, stderr }
+    expect outline("A") == "07:00 present, 07:10 pending, 08:00 present"
+  })
+}
+
+test "intake passes lines on as they come, and says where it lost the daemon" {
+  with_station(process => {
+    feed = start_command("intake")
+    feed.type_text("live A {times("07:00", "08:00")}\n")
+    expect becomes_true(1s, () => outline("A") == "07:00 present, 08:00 pending")
+    process.signal(:kill)
+    feed.type_text("live A {times("08:00", "09:00")}\n")
+    expect feed.wait_for_exit(5s) == 1 and feed.stderr().contains("the lines from 2 on")
+  })
+}
