@@ -1,0 +1,86 @@
+#!/usr/bin/env python3
+"""Tests the built program, $PROGRAM, with a large network and with callers that misbehave."""
+import json
+import os
+import socket
+import subprocess
+import time
+
+PROGRAM = os.environ["PROGRAM"]
+STATIONS = 300
+MINUTES = 1440
+NOW = int(time.time())
+
+
+def stamp(seconds_ago):
+    return time.strftime("%Y-%m-%dT%H:%M:%SZ", time.gmtime(NOW - seconds_ago))
+
+
+def run(*arguments, stdin=None):
+    began = time.monotonic()
+    done = subprocess.run([PROGRAM, *arguments], input=stdin, stdout=subprocess.PIPE, text=True, check=True)
+    print(f"{arguments[0]}: {time.monotonic() - began:.2f} s")
+    return [line.split() for line in done.stdout.splitlines()]
+
+
+def connect():
+    connection = socket.socket(socket.AF_UNIX)
+    connection.connect("gapfill.sock")
+    connection.settimeout(60)
+    return connection
+
+
+def call(request):
+    with connect() as connection:
+        connection.sendall(request)
+        connection.shutdown(socket.SHUT_WR)
+        return json.loads(connection.makefile().readline())
+
+
+def start_daemon():
+    daemon = subprocess.Popen([PROGRAM, "serve", "--state", "state", "--fetch", "true"])
+    while daemon.poll() is None:
+        try:
+            connect().close()
+            return daemon
+        except OSError:
+            time.sleep(0.05)
+    raise SystemExit("the daemon didn't start")
+
+
+def check_totals():
+    rows = run("status", "--to", stamp(0))[1:]
+    assert [row[2:5] for row in rows] == [["18h0m0s", "6h0m0s", "0s"]] * STATIONS, rows[0]
+
+
+daemon = start_daemon()
+try:
+    stalled = connect()
+    stalled.sendall(b'{"request":')
+    for bad, reason in [
+        (b"\xff\n", "bad request"),
+        (b'{"request":"add","station":"-rf","keeps_seconds":60}\n', "bad request"),
+        (b'{"request":"add","station":"A","keeps_seconds":0}\n', "bad request"),
+        (b'{"request":"status"}', "newline"),
+        (b" " * (5 << 20), "too long"),
+    ]:
+        assert reason in call(bad)["reason"], bad[:80]
+
+    for n in range(STATIONS):
+        add = {"request": "add", "station": f"S{n}", "keeps_seconds": 259200, "since": stamp(MINUTES * 60)}
+        assert call(json.dumps(add).encode() + b"\n") == {"reply": "done"}
+
+    # Every station misses a quarter of every minute for a day.
+    spans = [f"{stamp(m * 60 + 45)} {stamp(m * 60)}" for m in reversed(range(MINUTES))]
+    run("intake", stdin="".join(f"live S{n} {span}\n" for span in spans for n in range(STATIONS)))
+    check_totals()
+    assert len(run("show", "S0", "--to", stamp(0))) == 2 * MINUTES
+    assert len(run("promote", stamp(3600))) == 1 + STATIONS
+
+    daemon.kill()
+    daemon.wait()
+    daemon = start_daemon()
+    check_totals()
+finally:
+    daemon.kill()
+    daemon.wait()
