@@ -49,7 +49,7 @@ fn Tracker.find(self, name: Name) -> read Station {
 }
 
 fn Tracker.add(edit self, add: protocol.Add, now: Moment) -> Reply {
-  since = add.since else @ledger.stations.get(add.station)?.since else now
+  since = add.since else @ledger.stations.get(add.station)?.since else now.round_down(1s)
   @ledger.commit([Entry { station: add.station, change: :configured(since, add.keeps_seconds) }])
   :done
 }
@@ -87,7 +87,8 @@ pub fn Tracker.record(edit self, arrivals: [Arrival], now: Moment) -> protocol.R
 
 fn Tracker.timeline(self, name: Name, from: Moment?, to: Moment?, now: Moment) -> List<Segment> {
   found = @find(name)
-  found.timeline(from else found.since, to else now, now)
+  as_of = now.round_down(1s)  // The clock's microseconds would only clutter the answer.
+  found.timeline(from else found.since, to else as_of, as_of)
 }
 
 // Returns the stations that a request names, or all of them if it names none.

@@ -48,3 +48,10 @@ test "adding a station again changes how long it keeps data, and nothing else" {
   expect tracker.answer(:add(protocol.Add { station: "A", keeps_seconds: 2h }), at(100)) is :done
   expect tracker.states("A", 100) == [:pending, :present]
 }
+
+test "the clock puts no fractions of a second in a timeline" {
+  var tracker = Tracker.open("state", policy)
+  _ = tracker.answer(:add(protocol.Add { station: "A", keeps_seconds: 1h }), at(0) + 300ms)
+  expect tracker.timeline("A", none, none, at(70) + 900ms).map(segment => segment.span)
+    == [span(0, 10), span(10, 70)]
+}
