@@ -31,8 +31,9 @@ type Subcommand =
   | intake  // read live and late reports from standard input, one on each line
   | show(station: Name, Window)  // list a station's present, pending and lost spans
   | status(stations: List<Name>, Window)  // sum up these stations, or all of them
-  | promote(time: Moment, stations: List<Name>, Around)  // retrieve the minutes around TIME first
-  | demote(time: Moment, stations: List<Name>, Around)  // undo a promotion
+  // retrieve the minutes around a time first
+  | promote(quake: Moment, stations: List<Name>, Around)
+  | demote(quake: Moment, stations: List<Name>, Around)  // undo a promotion
 
 data Serve {
   state: cli.File,           // the folder for the journal
@@ -54,10 +55,12 @@ data Window {
   from: Moment?,  // leave out what's before this
   to: Moment?,    // leave out what's after this
 }
+  where not (from is some(start) and to is some(end) and end <= start),
+    "--to has to be after --from"
 
 data Around {
-  before: Margin = 2m,  // how long before TIME to begin
-  after: Period = 10m,  // how long after TIME to end
+  before: Margin = 2m,  // how long before the quake to begin
+  after: Period = 10m,  // how long after the quake to end
 }
 
 type Margin = Duration where it >= 0s, "can't be negative"
@@ -88,11 +91,10 @@ fn arrival(via: Via, station: Name, from: Moment, to: Moment) -> Request {
   :arrived(protocol.Arrived { arrivals: [Arrival { via, station, span }] })
 }
 
-fn promotion(time: Moment, stations: [Name], around: Around) -> protocol.Promotion {
-  protocol.Promotion {
-    stations,
-    span: Span { from: time - around.before, to: time + around.after },
-  }
+fn promotion(quake: Moment, stations: [Name], around: Around) -> protocol.Promotion {
+  span = Span.between(quake - around.before, quake + around.after)
+    else fail cli.invalid("gapfill", "QUAKE is out of range")
+  protocol.Promotion { stations, span }
 }
 
 // Sends a request, prints the reply and returns the exit code.
@@ -128,8 +130,8 @@ fn run(options: Gapfill) -> u8 {
       ask(socket, :show(protocol.Show { station, from: window.from, to: window.to }))
     :status(stations, window) =>
       ask(socket, :status(protocol.Status { stations, from: window.from, to: window.to }))
-    :promote(time, stations, around) => ask(socket, :promote(promotion(time, stations, around)))
-    :demote(time, stations, around) => ask(socket, :demote(promotion(time, stations, around)))
+    :promote(quake, stations, around) => ask(socket, :promote(promotion(quake, stations, around)))
+    :demote(quake, stations, around) => ask(socket, :demote(promotion(quake, stations, around)))
   }
 }
 

@@ -59,6 +59,7 @@ test "mistakes are explained" {
     expect run_command("live A {times("08:00", "10:00")}")
       == CommandResult { exit_code: 1, stderr: "gapfill: the span ends in the future\n" }
     expect run_command("live A {times("08:00", "08:00")}").exit_code == 2
+    expect run_command("show A --from {stamp("08:00")} --to {stamp("07:00")}").exit_code == 2
     expect run_command("add a/b --keeps 1h").exit_code == 2
     expect run_command("add B --keeps 0s").exit_code == 2
     expect run_command("--socket elsewhere show A").stderr.contains("no answer from the daemon")
