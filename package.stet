@@ -6,3 +6,5 @@ limits src/main.stet
   may listen on $--socket, $GAPFILL_SOCKET, ./gapfill.sock
   may connect to $--socket, $GAPFILL_SOCKET, ./gapfill.sock
   may run $--fetch *
+  only src/ledger may use files
+  only src/fetching may use programs
