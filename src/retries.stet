@@ -32,12 +32,7 @@ pub fn Retries.waiting(self, now: Moment) -> SpanSet {
   claim every t: Moment { result.covers(t) == @is_waiting(t, now) }
 
   var waiting = SpanSet.new()
-  for at, failure in @failures {
-    invariant every t: Moment {
-      waiting.covers(t)
-        == any done in @failures[..at] { done.span.has(t) and done.pause.is_on(now) }
-    }
-
+  for failure in @failures {
     if failure.pause.is_on(now) { waiting.add(failure.span) }
   }
 

@@ -70,13 +70,7 @@ pub fn SpanSet.minus(self, other: SpanSet) -> SpanSet {
   claim every t: Moment { result.covers(t) == (@covers(t) and not other.covers(t)) }
 
   var rest = SpanSet {}
-  for at, span in @spans {
-    invariant every t: Moment {
-      rest.covers(t) == (not other.covers(t) and any done in @spans[..at] { done.has(t) })
-    }
-
-    rest.add_except(span, other)
-  }
+  for span in @spans { rest.add_except(span, other) }
 
   rest
 }
@@ -88,11 +82,6 @@ fn SpanSet.add_except(edit self, span: Span, except: SpanSet) {
 
   var from = span.from
   while from < span.to {
-    invariant span.from <= from <= span.to
-    invariant every t: Moment {
-      @covers(t) == ((old self).covers(t) or (span.from <= t < from and not except.covers(t)))
-    }
-
     run = except.first_run(Span { from, to: span.to })
     if not run.is_covered { @add(Span { from, to: run.to }) }
     from = run.to

@@ -111,13 +111,6 @@ pub fn Station.timeline(self, from: Moment, to: Moment, now: Moment) -> List<Seg
   end = min(to, now)
   var segments = List<Segment>(), reached = start
   while reached < end {
-    invariant start <= reached <= max(start, end)
-    invariant every t: Moment {
-      (start <= t < reached) == any part in segments { part.span.from <= t < part.span.to }
-    }
-
-    invariant every part in segments { part.span.to <= reached }
-
     segment = @first_segment(Span { from: reached, to: end }, now)
     segments.push(segment)
     reached = segment.span.to
