@@ -19,3 +19,26 @@
 6. Of the holes that can be asked for, promoted ones go first, and then those closest to being
    overwritten.
 7. What the daemon has acknowledged survives a crash or a power cut.
+
+## Other rules
+- A station's timeline runs from its `--since` to the current whole second. Data from before it is
+  kept, and shows if `--since` is moved back.
+- A report for a station that hasn't been added is refused. A station can't be removed.
+- A span that ends over a minute in the future is refused whole.
+- What's newer than a feed's last report is pending, but isn't asked for, since it's on its way.
+- Late and retrieved data never make a feed count as live. `status` calls a feed `unheard` until its
+  first report since the daemon started.
+- A retrieval that's running carries on if its feed falls behind, or something else is promoted.
+- A span that a retrieval reports counts even if it's outside what was asked for.
+- If a retrieval fills anything, the rest can be asked for at once. Otherwise its span waits for
+  `--retry`, doubling each time up to 64 times that, while the station's other holes get a turn.
+- After two or more such failures in a row, the whole station also rests for as long as the earlier
+  ones took, up to the same limit.
+- A promotion ends the wait for its span, and its stations' rests. A restart ends all of them.
+- A retrieval command that can't be started is logged, and counts as a failure.
+- `demote` clears its whole span, including any overlap with another promotion.
+- `intake` names each bad line and carries on. It stops if the daemon can't be reached or can't save.
+- A last line with no newline is ignored, from `intake` or a retrieval, since it may have been cut.
+- SIGTERM, SIGINT and SIGHUP stop the daemon, with exit code 0. No retrieval outlives it.
+- A request on the socket may be 4 MiB, and a caller that's silent for 10 s is dropped. Beyond 128
+  callers at once, the others wait.
