@@ -61,12 +61,28 @@ pub fn Station.receive(edit self, span: Span) {
     }
   }
 
+  claim identical(self, Station { ..old self, received: @received })
+
   @received.add(span)
 }
 
-pub fn Station.promote(edit self, span: Span) { @promoted.add(span) }
+pub fn Station.promote(edit self, span: Span) {
+  claim every t: Moment {
+    @promoted.covers(t) == ((old @promoted).covers(t) or span.from <= t < span.to)
+  }
+
+  claim identical(self, Station { ..old self, promoted: @promoted })
+
+  @promoted.add(span)
+}
 
 pub fn Station.demote(edit self, span: Span) {
+  claim every t: Moment {
+    @promoted.covers(t) == ((old @promoted).covers(t) and not (span.from <= t < span.to))
+  }
+
+  claim identical(self, Station { ..old self, promoted: @promoted })
+
   @promoted = @promoted.minus(SpanSet.between(span.from, span.to))
 }
 
@@ -121,7 +137,10 @@ pub fn Station.timeline(self, from: Moment, to: Moment, now: Moment) -> List<Seg
 
 pub spec fn Station.is_true_of(self, segment: Segment, now: Moment) -> Bool {
   every t: Moment {
-    if segment.span.from <= t < segment.span.to { @state_at(t, now) == segment.state }
+    if segment.span.from <= t < segment.span.to {
+      @state_at(t, now) == segment.state
+        and segment.is_promoted == (segment.state is :pending and @promoted.covers(t))
+    }
   }
 }
 
