@@ -13,7 +13,7 @@ import ./protocol { Arrival, Request, Via }
 import ./report
 import ./schedule { Jobs, Policy }
 import ./spans { Span }
-import ./station { Name, Period }
+import ./station { Margin, Name, Period }
 import ./tracker { Tracker }
 
 // Tracks missing seismometer data, and retrieves it before the stations overwrite it.
@@ -62,8 +62,6 @@ data Around {
   before: Margin = 2m,  // how long before the quake to begin
   after: Period = 10m,  // how long after the quake to end
 }
-
-type Margin = Duration where it >= 0s, "can't be negative"
 
 Gapfill is cli.Cli { socket as "--socket PATH", command as "COMMAND" }
 Serve is cli.Cli { state as "--state FOLDER", fetch as "--fetch PROGRAM" }

@@ -3,7 +3,7 @@
 import ./joining
 import ./retries { Retries }
 import ./spans { Span, SpanSet }
-import ./station { Name, Period, Station }
+import ./station { Margin, Name, Period, Station }
 
 // How far a station's clock may be ahead of ours.
 pub const max_clock_skew = 1m
@@ -13,7 +13,7 @@ pub type Jobs = Int where it >= 1
 pub data Policy {
   max_running: Jobs,
   max_lag: Period,
-  join: Duration,
+  join: Margin,
   max_request: Period,
   retry: Period,
 }
@@ -88,6 +88,42 @@ pub spec fn Retrieval.is_as_urgent_as(self, station: Station, t: Moment) -> Bool
   }
 }
 
+// Whether `t` is one of the moments that a retrieval is for. Any others in it only join those up.
+pub spec fn Schedule.wants(
+  self,
+  retrieval: Retrieval,
+  station: Station,
+  t: Moment,
+  now: Moment,
+) -> Bool {
+  @can_ask(retrieval.station, station, t, now)
+    and (not retrieval.is_promoted or station.promoted.covers(t))
+}
+
+// Whether a retrieval goes on through the holes that are near each other, and no further.
+pub spec fn Schedule.ends_well(self, retrieval: Retrieval, station: Station, now: Moment) -> Bool {
+  span = retrieval.span
+  stops_at_a_hole = @wants(retrieval, station, span.to - 1us, now)
+  joins_only_near_holes = every t: Moment {
+    if span.from <= t < span.to {
+      any next: Moment {
+        0s <= next - t <= @policy.join and @wants(retrieval, station, next, now)
+      }
+    }
+  }
+
+  joins_all_that_fit = every t: Moment {
+    if span.to <= t and @wants(retrieval, station, t, now) {
+      t - span.to > @policy.join or t - span.from >= @policy.max_request
+    }
+  }
+
+  span.to - span.from <= @policy.max_request
+    and stops_at_a_hole
+    and joins_only_near_holes
+    and joins_all_that_fit
+}
+
 // Whether a retrieval begins at a moment that can be asked for, and has that moment's urgency.
 pub spec fn Schedule.allows(self, retrieval: Retrieval, station: Station, now: Moment) -> Bool {
   @can_ask(retrieval.station, station, retrieval.span.from, now)
@@ -97,6 +133,7 @@ pub spec fn Schedule.allows(self, retrieval: Retrieval, station: Station, now: M
 
 fn Schedule.next_for(self, name: Name, station: Station, now: Moment) -> Retrieval? {
   claim if result is some(next) { next.station == name and @allows(next, station, now) }
+  claim if result is some(next) { @ends_well(next, station, now) }
   claim every t: Moment {
     if @can_ask(name, station, t, now) { result is some(next) and next.is_as_urgent_as(station, t) }
   }
@@ -121,6 +158,8 @@ fn Schedule.most_urgent(self, stations: Map<Name, Station>, now: Moment) -> Retr
   claim if result is some(next) {
     stations.get(next.station) is some(station) and @allows(next, station, now)
   }
+
+  claim if result is some(next) { @ends_well(next, stations[next.station], now) }
 
   claim every name, station in stations {
     every t: Moment {
@@ -164,6 +203,14 @@ pub fn Schedule.start_next(edit self, stations: Map<Name, Station>, now: Moment)
         result is some(next) and next.is_as_urgent_as(station, t)
       }
     }
+  }
+
+  claim if result is some(next) { (old self).ends_well(next, stations[next.station], now) }
+
+  // A link is never spent on asking for what's been overwritten, or is still on its way.
+  claim if result is some(next) {
+    now - next.span.from <= stations[next.station].keeps
+      and next.span.to <= min(now, @links[next.station].live_until)
   }
 
   if @running.size >= @policy.max_running { return none }

@@ -18,6 +18,7 @@ pub type Name = Text
     "has to be a letter or a digit, followed by letters, digits, dots, dashes or underscores"
 
 pub type Period = Duration where it > 0s, "has to be longer than 0s"
+pub type Margin = Duration where it >= 0s, "can't be negative"
 
 pub type State = present | pending | lost
 
