@@ -19,12 +19,26 @@ pub type Retries {
   rest: Pause? = none,    // a pause for the whole station
 }
 
-pub fn Retries.new() -> Retries { Retries {} }
+pub fn Retries.new() -> Retries {
+  claim every t: Moment {
+    every now: Moment { not result.holds_back(t, now) }
+  }
+
+  Retries {}
+}
 
 pub fn Retries.is_resting(self, now: Moment) -> Bool { @rest is some(rest) and rest.is_on(now) }
 
+spec fn sets_aside(failures: [Failure], t: Moment, now: Moment) -> Bool {
+  any failure in failures { failure.span.has(t) and failure.pause.is_on(now) }
+}
+
 pub spec fn Retries.is_waiting(self, t: Moment, now: Moment) -> Bool {
-  any failure in @failures { failure.span.has(t) and failure.pause.is_on(now) }
+  sets_aside(@failures, t, now)
+}
+
+pub spec fn Retries.holds_back(self, t: Moment, now: Moment) -> Bool {
+  @is_resting(now) or @is_waiting(t, now)
 }
 
 // Returns what mustn't be asked for again yet.
@@ -50,9 +64,34 @@ pub fn Retries.note_failure(
   first_delay: Period,
   now: Moment,
 ) {
+  // Just that span is set aside, and neither its wait nor the rest lasts long.
+  claim every t: Moment {
+    every later: Moment {
+      if not span.has(t) { @is_waiting(t, later) == (old self).is_waiting(t, later) }
+    }
+  }
+
+  claim every t: Moment {
+    every later: Moment {
+      if span.has(t) and 0s <= later - now < first_delay { @is_waiting(t, later) }
+    }
+  }
+
+  claim every t: Moment {
+    every later: Moment {
+      if span.has(t) and @is_waiting(t, later) { 0s <= later - now < first_delay * 64 }
+    }
+  }
+
+  claim every later: Moment {
+    if @is_resting(later) { 0s <= later - now < first_delay * 64 }
+  }
+
   max_delay = first_delay * max_delay_factor
   var delay: Duration = first_delay
   for failure in @failures {
+    invariant delay >= first_delay
+
     if failure.span.overlaps(span) { delay = max(delay, failure.pause.length * 2) }
   }
 
@@ -64,14 +103,32 @@ pub fn Retries.note_failure(
 
 // Lets a span be asked for at once, and ends the station's rest.
 pub fn Retries.clear(edit self, span: Span) {
+  claim every t: Moment {
+    every later: Moment {
+      @holds_back(t, later) == ((old self).is_waiting(t, later) and not span.has(t))
+    }
+  }
+
   @forget(span)
   @wasted = 0s
   @rest = none
 }
 
 fn Retries.forget(edit self, span: Span) {
+  claim every t: Moment {
+    every later: Moment {
+      @is_waiting(t, later) == ((old self).is_waiting(t, later) and not span.has(t))
+    }
+  }
+
   var kept = List<Failure>()
-  for failure in @failures {
+  for done, failure in @failures {
+    invariant every t: Moment {
+      every later: Moment {
+        sets_aside(kept, t, later) == (sets_aside(@failures[..done], t, later) and not span.has(t))
+      }
+    }
+
     if Span.between(failure.span.from, min(failure.span.to, span.from)) is some(earlier) {
       kept.push(Failure { ..failure, span: earlier })
     }
@@ -85,5 +142,11 @@ fn Retries.forget(edit self, span: Span) {
 }
 
 pub fn Retries.forget_before(edit self, moment: Moment) {
+  claim every t: Moment {
+    every later: Moment {
+      if @holds_back(t, later) { (old self).holds_back(t, later) }
+    }
+  }
+
   @failures.retain(failure => failure.span.to > moment)
 }

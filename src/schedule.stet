@@ -54,8 +54,32 @@ pub type Schedule {
   pub readonly running: Map<Name, Attempt> = Map(),
 }
   claim @running.size <= @policy.max_running
+  claim every name, _ in @running { @links.has(name) }
+  claim every method { @policy == old @policy }
 
-pub fn Schedule.new(policy: Policy) -> Schedule { Schedule { policy } }
+  // Only the end of a retrieval makes anything wait.
+  claim every method except [finish] {
+    every name: Name {
+      every t: Moment {
+        every now: Moment {
+          if @holds_back(name, t, now) { (old self).holds_back(name, t, now) }
+        }
+      }
+    }
+  }
+
+  claim every method except [start_next, finish] { identical(@running, old @running) }
+
+pub fn Schedule.new(policy: Policy) -> Schedule {
+  claim result.policy == policy and result.links.is_empty() and result.running.is_empty()
+
+  Schedule { policy }
+}
+
+// Whether an earlier failure keeps the moment `t` from being asked for.
+pub spec fn Schedule.holds_back(self, name: Name, t: Moment, now: Moment) -> Bool {
+  @links.get(name) is some(link) and link.retries.holds_back(t, now)
+}
 
 // Notes that a station's live feed has delivered data up to `until`.
 pub fn Schedule.hear_live(edit self, name: Name, until: Moment, now: Moment) {
@@ -76,8 +100,7 @@ pub spec fn Schedule.can_ask(self, name: Name, station: Station, t: Moment, now:
     and station.since <= t < link.live_until
     and t < now
     and station.state_at(t, now) is :pending
-    and not link.retries.is_resting(now)
-    and not link.retries.is_waiting(t, now)
+    and not @holds_back(name, t, now)
 }
 
 pub spec fn Retrieval.is_as_urgent_as(self, station: Station, t: Moment) -> Bool {
@@ -191,6 +214,9 @@ pub fn Schedule.start_next(edit self, stations: Map<Name, Station>, now: Moment)
   }
 
   claim every name, _ in old @running { @running.has(name) }
+  claim every name, _ in @running {
+    (old @running).has(name) or (result is some(next) and next.station == name)
+  }
 
   // If there's room and anything can be asked for, the most urgent of it is.
   claim if result is some(next) {
@@ -227,6 +253,34 @@ pub fn Schedule.start_next(edit self, stations: Map<Name, Station>, now: Moment)
 // Ends a station's retrieval. Returns true if that filled anything, in which case the rest can be
 // asked for at once.
 pub fn Schedule.finish(edit self, name: Name, station: Station, now: Moment) -> Bool {
+  // That station is free again, and so is its job.
+  claim every other: Name {
+    @running.has(other) == (other != name and (old @running).has(other))
+  }
+
+  claim @running.size == old @running.size - 1
+
+  // Only a retrieval that filled nothing makes anything wait. That's at its own station, and is
+  // over within 64 times the first wait.
+  claim every other: Name {
+    every t: Moment {
+      every later: Moment {
+        if @holds_back(other, t, later) and not (old self).holds_back(other, t, later) {
+          other == name and not result and 0s <= later - now < @policy.retry * 64
+        }
+      }
+    }
+  }
+
+  // Its span can be asked for at once if it filled anything, and otherwise gives the others a turn.
+  claim every t: Moment {
+    every later: Moment {
+      if (old @running)[name].span.has(t) and 0s <= later - now < @policy.retry {
+        @holds_back(name, t, later) == not result
+      }
+    }
+  }
+
   attempt = @running.swap_remove(name) else panic("only a running retrieval finishes")
   edit link = @links.get(name) else panic("a retrieval only starts on a live link")
   link.retries.forget_before(station.oldest_kept(now))
@@ -241,5 +295,11 @@ pub fn Schedule.finish(edit self, name: Name, station: Station, now: Moment) -> 
 }
 
 pub fn Schedule.retry_now(edit self, name: Name, span: Span) {
+  claim every t: Moment {
+    every now: Moment {
+      if span.has(t) { not @holds_back(name, t, now) }
+    }
+  }
+
   if edit @links.get(name) is some(link) { link.retries.clear(span) }
 }
