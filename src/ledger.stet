@@ -21,40 +21,112 @@ const entries_per_checkpoint_record = 1000
 
 pub type Ledger { pub readonly stations: Map<Name, Station>, journal: wal.BlockingLog }
 
+// All that's known of one moment at one station.
+pub data Facts { since: Moment, keeps: Period, is_received: Bool, is_promoted: Bool }
+
+// This is none if there's no such station.
+pub spec fn facts(stations: Map<Name, Station>, name: Name, t: Moment) -> Facts? {
+  station = try stations.get(name)
+  Facts {
+    since: station.since,
+    keeps: station.keeps,
+    is_received: station.received.covers(t),
+    is_promoted: station.promoted.covers(t),
+  }
+}
+
+// What a change means for the moment `t` at its station.
+pub spec fn Change.effect(self, was: Facts?, t: Moment) -> Facts? {
+  match self {
+    :configured(since, keeps) => Facts {
+      since,
+      keeps,
+      is_received: was?.is_received else false,
+      is_promoted: was?.is_promoted else false,
+    }
+    :received(span) => if span.has(t) { Facts { ..try was, is_received: true } } else { was }
+    :promoted(span) => if span.has(t) { Facts { ..try was, is_promoted: true } } else { was }
+    :demoted(span) => if span.has(t) { Facts { ..try was, is_promoted: false } } else { was }
+  }
+}
+
+pub spec fn effect(entries: [Entry], was: Facts?, name: Name, t: Moment) -> Facts? {
+  entry = entries.last() else return was
+  earlier = effect(entries[..entries.size - 1], was, name, t)
+  if entry.station == name { entry.change.effect(earlier, t) } else { earlier }
+}
+
+// Whether these entries, and nothing else, turned one set of stations into the other.
+pub spec fn leads_to(was: Map<Name, Station>, entries: [Entry], now: Map<Name, Station>) -> Bool {
+  every name: Name {
+    every t: Moment {
+      facts(now, name, t) == effect(entries, facts(was, name, t), name, t)
+    }
+  }
+}
+
 // Makes the folder if it's missing. Fails if another process has it open.
 pub fn Ledger.open(folder: Path) -> Ledger {
   var stations = Map<Name, Station>()
-  journal = wal.open_blocking(folder, "journal", saved => {
-    record = bytes.try_decode<Record>(saved) else return false
-    if not record.entries.all(entry => can_apply(stations, entry)) { return false }
-    for entry in record.entries { apply(edit stations, entry) }
-    true
-  })
-
+  journal = wal.open_blocking(folder, "journal", saved => replay(edit stations, saved))
   Ledger { stations, journal }
+}
+
+// Returns false if the record makes no sense here.
+fn replay(edit stations: Map<Name, Station>, saved: [u8]) -> Bool {
+  // Whatever `commit` has saved is accepted, and has the effect that it had then.
+  claim every record: Record {
+    if bytes.spells(saved, record) and can_apply(old stations, record.entries) {
+      result and leads_to(old stations, record.entries, stations)
+    }
+  }
+
+  record = bytes.try_decode<Record>(saved) else return false
+  if not can_apply(stations, record.entries) { return false }
+  apply(edit stations, record.entries)
+  true
 }
 
 // Returns once the entries are on disk and in effect. This is the only way to change a station.
 pub fn Ledger.commit(edit self, take entries: List<Entry>) {
-  require entries.all(entry => can_apply(@stations, entry))
+  require can_apply(@stations, entries)
   claim if succeeds { wal.BlockingLog.append returned _ }
+  claim wal.BlockingLog.append.calls.size <= 1
+  claim before wal.BlockingLog.append(_, saved) { bytes.spells(saved, Record { entries }) }
+  claim if succeeds { leads_to(old @stations, entries, @stations) }
   claim if fails { identical(@stations, old @stations) }
 
   record = Record { entries }
   @journal.append(bytes.encode(record))
-  for entry in record.entries { apply(edit @stations, entry) }
+  apply(edit @stations, record.entries)
   @journal.checkpoint_if_due(put => dump(@stations, put))
 }
 
 // Call this regularly, so that the journal recovers once a full or failing disk has been mended.
 pub fn Ledger.repair(edit self) { _ = @journal.repair() }
 
-fn can_apply(stations: Map<Name, Station>, entry: Entry) -> Bool {
-  entry.change is :configured(_, _) or stations.has(entry.station)
+fn can_apply(stations: Map<Name, Station>, entries: [Entry]) -> Bool {
+  entries.all(entry => entry.change is :configured(_, _) or stations.has(entry.station))
 }
 
-fn apply(edit stations: Map<Name, Station>, entry: Entry) {
-  require can_apply(stations, entry)
+fn apply(edit stations: Map<Name, Station>, entries: [Entry]) {
+  claim leads_to(old stations, entries, stations)
+
+  for done, entry in entries {
+    invariant leads_to(old stations, entries[..done], stations)
+
+    apply_one(edit stations, entry)
+  }
+}
+
+fn apply_one(edit stations: Map<Name, Station>, entry: Entry) {
+  claim every name: Name {
+    every t: Moment {
+      was = facts(old stations, name, t)
+      facts(stations, name, t)
+        == if name == entry.station { entry.change.effect(was, t) } else { was }
+    }
+  }
 
   name = entry.station
   match entry.change {

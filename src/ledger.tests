@@ -1,3 +1,4 @@
+import error
 import sim
 import system { FakeDisk, FakeLog }
 import ./minutes { Length, Minute, Piece, at }
@@ -42,4 +43,14 @@ test "a checkpoint holds a history that's longer than one record" {
 
   Disk.restart(0)
   expect Ledger.open("state").stations["A"].received.spans.size == 2500
+}
+
+test "a journal with a record that makes no sense isn't opened without it" {
+  orphan = Entry { station: "B", change: :received(minutes.span(0, 1)) }
+  var ledger = Ledger.open("state")
+  ledger.commit([Entry { station: "A", change: :configured(at(0), 1h) }])
+  ledger.journal.append(each(bytes.encode(Record { entries: [orphan] }), copy "junk".bytes))
+  ledger.commit([Entry { station: "A", change: :received(minutes.span(0, 1)) }])
+  Disk.restart(0)
+  expect Ledger.open("state") fails error.Error { cause: :damaged, .. }
 }
