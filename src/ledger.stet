@@ -1,4 +1,6 @@
 // All the stations, and the journal on disk from which they're rebuilt after a restart.
+part proofs/checkpoint
+
 import bytes { Bytes }
 import server/wal
 import ./spans { Span }
@@ -22,11 +24,19 @@ const entries_per_checkpoint_record = 1000
 pub type Ledger { pub readonly stations: Map<Name, Station>, journal: wal.BlockingLog }
 
 // All that's known of one moment at one station.
-pub data Facts { since: Moment, keeps: Period, is_received: Bool, is_promoted: Bool }
+pub data Facts {
+  since: Moment,
+  keeps: Period,
+  is_received: Bool = false,
+  is_promoted: Bool = false,
+}
 
 // This is none if there's no such station.
 pub spec fn facts(stations: Map<Name, Station>, name: Name, t: Moment) -> Facts? {
-  station = try stations.get(name)
+  station_facts(try stations.get(name), t)
+}
+
+pub spec fn station_facts(station: Station, t: Moment) -> Facts {
   Facts {
     since: station.since,
     keeps: station.keeps,
@@ -51,9 +61,22 @@ pub spec fn Change.effect(self, was: Facts?, t: Moment) -> Facts? {
 }
 
 pub spec fn effect(entries: [Entry], was: Facts?, name: Name, t: Moment) -> Facts? {
+  claim if was is some(earlier) {
+    result is some(later)
+      and later.is_received == (earlier.is_received or receives(entries, name, t))
+  }
+
+  claim if entries.all(entry => entry.station != name) { result == was }
+
   entry = entries.last() else return was
-  earlier = effect(entries[..entries.size - 1], was, name, t)
-  if entry.station == name { entry.change.effect(earlier, t) } else { earlier }
+  so_far = effect(entries[..entries.size - 1], was, name, t)
+  if entry.station == name { entry.change.effect(so_far, t) } else { so_far }
+}
+
+pub spec fn receives(entries: [Entry], name: Name, t: Moment) -> Bool {
+  any entry in entries {
+    entry.station == name and entry.change is :received(span) and span.has(t)
+  }
 }
 
 // Whether these entries, and nothing else, turned one set of stations into the other.
@@ -95,11 +118,12 @@ pub fn Ledger.commit(edit self, take entries: List<Entry>) {
   claim before wal.BlockingLog.append(_, saved) { bytes.spells(saved, Record { entries }) }
   claim if succeeds { leads_to(old @stations, entries, @stations) }
   claim if fails { identical(@stations, old @stations) }
+  claim before dump(stations, _) { leads_to(old @stations, entries, stations) }
 
   record = Record { entries }
   @journal.append(bytes.encode(record))
   apply(edit @stations, record.entries)
-  @journal.checkpoint_if_due(put => dump(@stations, put))
+  @journal.checkpoint_if_due(put => { _ = dump(@stations, put) })
 }
 
 // Call this regularly, so that the journal recovers once a full or failing disk has been mended.
@@ -138,16 +162,83 @@ fn apply_one(edit stations: Map<Name, Station>, entry: Entry) {
   }
 }
 
-// Passes `put` the records that would rebuild the stations.
-fn dump(stations: Map<Name, Station>, put: fn([u8])) {
-  for name, station in stations {
-    put(encode(name, [:configured(station.since, station.keeps)]))
-    changes = station.received.spans.map(span => Change.received(span))
-      + station.promoted.spans.map(span => Change.promoted(span))
-    for chunk in changes.chunks(entries_per_checkpoint_record) { put(encode(name, chunk)) }
+// What replaying these records, from the start of a journal, gives for one moment at one station.
+spec fn restored(records: [Record], name: Name, t: Moment) -> Facts? {
+  record = records.last() else return none
+  effect(record.entries, restored(records[..records.size - 1], name, t), name, t)
+}
+
+// Whether each station is added before anything else is said of it.
+spec fn is_replayable(records: [Record]) -> Bool {
+  record = records.last() else return true
+  earlier = records[..records.size - 1]
+  is_replayable(earlier) and every entry in record.entries {
+    entry.change is :configured(_, _)
+      or restored(earlier, entry.station, Moment.epoch()) is not none
   }
 }
 
-fn encode(name: Name, changes: [Change]) -> List<u8> {
-  bytes.encode(Record { entries: changes.map(change => Entry { station: name, change }) })
+// The records that a checkpoint has been given. Only proofs see them, so they take no memory.
+type Written = ProofOnly<List<Record>>
+
+// Passes `put` the records that would rebuild the stations.
+fn dump(stations: Map<Name, Station>, put: fn([u8])) -> Written {
+  claim is_replayable(result)
+  claim every name: Name {
+    every t: Moment { restored(result, name, t) == facts(stations, name, t) }
+  }
+
+  var written: Written = proof_only([])
+  for name, station in stations {
+    invariant is_replayable(written)
+    invariant every other: Name {
+      every t: Moment {
+        restored(written, other, t)
+          == if _rest.has(other) { none } else { facts(stations, other, t) }
+      }
+    }
+
+    dump_station(name, station, put, edit written)
+  }
+
+  written
+}
+
+fn dump_station(name: Name, station: Station, put: fn([u8]), edit written: Written) {
+  proved require is_replayable(written) and every t: Moment { restored(written, name, t) is none }
+  claim is_replayable(written) and differs_only_at(name, old written, written)
+  claim every t: Moment { restored(written, name, t) == station_facts(station, t) }
+
+  write(name, [:configured(station.since, station.keeps)], put, edit written)
+  changes = station.received.spans.map(span => Change.received(span))
+    + station.promoted.spans.map(span => Change.promoted(span))
+  spec blank = Facts { since: station.since, keeps: station.keeps }
+  spec var done = 0
+  for chunk in changes.chunks(entries_per_checkpoint_record) {
+    invariant 0 <= done <= changes.size
+      and _rest.remaining().flat_map(part => part) == changes[done..]
+    invariant is_replayable(written) and differs_only_at(name, old written, written)
+    invariant every t: Moment { restored(written, name, t) == blank.plus(changes[..done], t) }
+
+    prove chunk == changes[done..done + chunk.size]
+    prove only_adds(chunk)
+    prove changes[..done + chunk.size] == changes[..done] + chunk
+    proof plus_both(blank, changes[..done], chunk)
+    write(name, chunk, put, edit written)
+    spec done += chunk.size
+  }
+}
+
+fn write(name: Name, changes: [Change], put: fn([u8]), edit written: Written) {
+  claim differs_only_at(name, old written, written)
+  claim every t: Moment {
+    if restored(old written, name, t) is some(was) and only_adds(changes) {
+      restored(written, name, t) == was.plus(changes, t)
+    }
+  }
+
+  record = Record { entries: changes.map(change => Entry { station: name, change }) }
+  proof effect_of_adding(record.entries, changes, name)
+  put(bytes.encode(record))
+  written = proof_only(written + [record])
 }
