@@ -61,9 +61,22 @@ pub spec fn Change.effect(self, was: Facts?, t: Moment) -> Facts? {
 }
 
 pub spec fn effect(entries: [Entry], was: Facts?, name: Name, t: Moment) -> Facts? {
+  // A station is never dropped, and a moment is only ever made present by receiving it.
   claim if was is some(earlier) {
     result is some(later)
       and later.is_received == (earlier.is_received or receives(entries, name, t))
+  }
+
+  claim if result is some(later) and later.is_received {
+    was?.is_received == true or receives(entries, name, t)
+  }
+
+  claim if entries.all(entry => entry.change is :received(_)) {
+    if was is some(earlier) {
+      result == Facts { ..earlier, is_received: earlier.is_received or receives(entries, name, t) }
+    } else {
+      result is none
+    }
   }
 
   claim if entries.all(entry => entry.station != name) { result == was }

@@ -70,6 +70,11 @@ pub type Schedule {
 
   claim every method except [start_next, finish] { identical(@running, old @running) }
 
+  // Only a report from a feed changes how far it's thought to have got.
+  claim every method except [hear_live] {
+    every name: Name { @heard(name) == (old self).heard(name) }
+  }
+
 pub fn Schedule.new(policy: Policy) -> Schedule {
   claim result.policy == policy and result.links.is_empty() and result.running.is_empty()
 
@@ -81,13 +86,29 @@ pub spec fn Schedule.holds_back(self, name: Name, t: Moment, now: Moment) -> Boo
   @links.get(name) is some(link) and link.retries.holds_back(t, now)
 }
 
+// How far a station's live feed has got, or none if it hasn't reported.
+pub spec fn Schedule.heard(self, name: Name) -> Moment? { @links.get(name)?.live_until }
+
 // Notes that a station's live feed has delivered data up to `until`.
 pub fn Schedule.hear_live(edit self, name: Name, until: Moment, now: Moment) {
+  claim every other: Name {
+    if other != name { @heard(other) == (old self).heard(other) }
+  }
+
+  // The newest report counts, whatever order they come in, unless it's from the future.
+  claim if (old self).heard(name) is some(was) and was - now <= max_clock_skew {
+    @heard(name) == max(was, until)
+  } else {
+    @heard(name) == until
+  }
+
   edit link = @links.get_or_insert(name, Link { live_until: until })
   if until > link.live_until or link.is_from_future(now) { link.live_until = until }
 }
 
 pub fn Schedule.is_behind(self, name: Name, now: Moment) -> Bool {
+  claim result == not (@heard(name) is some(until) and -1m <= now - until <= @policy.max_lag)
+
   link = @links.get(name) else return true
   now - link.live_until > @policy.max_lag or link.is_from_future(now)
 }

@@ -1,6 +1,6 @@
 // The daemon's state, and what each request does to it.
 import error
-import ./ledger { Entry, Ledger }
+import ./ledger { Entry, Facts, Ledger }
 import ./protocol { Arrival, Reply, Request }
 import ./schedule { Policy, Retrieval, Schedule, max_clock_skew }
 import ./spans { Span }
@@ -18,12 +18,95 @@ Refusal is Shown {
 }
 
 pub type Tracker { ledger: Ledger, schedule: Schedule }
+  // No station is dropped, and nothing that has arrived is forgotten.
+  claim every method {
+    every name: Name {
+      every t: Moment {
+        if (old self).facts(name, t) is some(was) {
+          @facts(name, t) is some(known) and (known.is_received or not was.is_received)
+        }
+      }
+    }
+  }
+
+  // Only a report makes anything present, or moves a feed.
+  claim every method except [answer, record, record_retrieved] { @has_same_reports(old self) }
+
+spec fn Tracker.facts(self, name: Name, t: Moment) -> Facts? {
+  ledger.facts(@ledger.stations, name, t)
+}
+
+spec fn Tracker.is_present(self, name: Name, t: Moment) -> Bool {
+  @facts(name, t) is some(known) and known.is_received
+}
+
+spec fn Tracker.has_same_reports(self, other: Tracker) -> Bool {
+  every name: Name {
+    @schedule.heard(name) == other.schedule.heard(name)
+      and every t: Moment { @is_present(name, t) == other.is_present(name, t) }
+  }
+}
+
+spec fn Tracker.accepts(self, arrival: Arrival, now: Moment) -> Bool {
+  @ledger.stations.has(arrival.station) and arrival.span.to - now <= 1m
+}
+
+// Whether the spans that `was` accepts have become present, each at its own station, and nothing
+// else about any station has changed.
+spec fn Tracker.has_recorded(self, was: Tracker, arrivals: [Arrival], now: Moment) -> Bool {
+  every name: Name {
+    every t: Moment {
+      has_arrived = any arrival in arrivals {
+        was.accepts(arrival, now) and arrival.station == name and arrival.span.has(t)
+      }
+
+      if was.facts(name, t) is some(known) {
+        @facts(name, t) == Facts { ..known, is_received: known.is_received or has_arrived }
+      } else {
+        @facts(name, t) is none
+      }
+    }
+  }
+}
+
+spec fn Tracker.has_heard(self, was: Tracker, arrivals: [Arrival], now: Moment) -> Bool {
+  is_moved_by(@schedule, was.schedule, arrivals.filter(arrival => was.accepts(arrival, now)), now)
+}
+
+// Whether each feed has got as far as its live reports, and has moved for no other reason.
+spec fn is_moved_by(schedule: Schedule, was: Schedule, arrivals: [Arrival], now: Moment) -> Bool {
+  misses_none = every arrival in arrivals {
+    if arrival.via is :live {
+      schedule.heard(arrival.station) is some(until)
+        and arrival.span.to <= until
+        and until - now <= 1m
+    }
+  }
+
+  invents_none = every name: Name {
+    schedule.heard(name) == was.heard(name) or any arrival in arrivals {
+      arrival.via is :live and arrival.station == name and schedule.heard(name) == arrival.span.to
+    }
+  }
+
+  misses_none and invents_none
+}
 
 pub fn Tracker.open(folder: Path, policy: Policy) -> Tracker {
+  claim if succeeds {
+    every name: Name { result.schedule.heard(name) is none }
+  }
+
   Tracker { ledger: Ledger.open(folder), schedule: Schedule.new(policy) }
 }
 
 pub fn Tracker.answer(edit self, request: Request, now: Moment) -> Reply {
+  claim if request is :arrived(arrived) and result is :recorded(_) {
+    @has_recorded(old self, arrived.arrivals, now) and @has_heard(old self, arrived.arrivals, now)
+  } else {
+    @has_same_reports(old self)
+  }
+
   match request {
     :add(add) => @add(add, now)
     :arrived(arrived) => Reply.recorded(@record(arrived.arrivals, now))
@@ -62,6 +145,20 @@ fn Tracker.refusal_of(self, arrival: Arrival, now: Moment) -> Refusal? {
 
 // Saves the arrivals with one write. One that's refused doesn't keep the others out.
 pub fn Tracker.record(edit self, arrivals: [Arrival], now: Moment) -> protocol.Recorded {
+  claim if succeeds { @has_recorded(old self, arrivals, now) }
+  claim if succeeds { @has_heard(old self, arrivals, now) }
+  claim if succeeds {
+    every index, arrival in arrivals {
+      (old self).accepts(arrival, now)
+        == not any refused in result.refused { refused.index == index }
+    }
+  }
+
+  claim fails == (Ledger.commit failed _)
+  claim if fails {
+    identical(@ledger.stations, old @ledger.stations) and identical(@schedule, old @schedule)
+  }
+
   var accepted = List<Arrival>(), refused = List<protocol.Refused>()
   for index, arrival in arrivals {
     if @refusal_of(arrival, now) is some(refusal) {
@@ -71,18 +168,35 @@ pub fn Tracker.record(edit self, arrivals: [Arrival], now: Moment) -> protocol.R
     }
   }
 
-  if not accepted.is_empty() {
-    @ledger.commit(accepted.map(arrival => Entry {
-      station: arrival.station,
-      change: :received(arrival.span),
-    }))
+  prove accepted == arrivals.filter(arrival => @accepts(arrival, now))
+  prove every arrival in accepted { arrivals.has(arrival) and @accepts(arrival, now) }
+  prove every arrival in arrivals {
+    if @accepts(arrival, now) { accepted.has(arrival) }
   }
 
-  for arrival in accepted {
-    if arrival.via is :live { @schedule.hear_live(arrival.station, arrival.span.to, now) }
+  entries =
+    accepted.map(arrival => Entry { station: arrival.station, change: :received(arrival.span) })
+  prove every name: Name {
+    every t: Moment {
+      ledger.receives(entries, name, t)
+        == any arrival in accepted { arrival.station == name and arrival.span.has(t) }
+    }
   }
 
+  if not entries.is_empty() { @ledger.commit(entries) }
+  hear_feeds(edit @schedule, accepted, now)
   protocol.Recorded { refused }
+}
+
+fn hear_feeds(edit schedule: Schedule, arrivals: [Arrival], now: Moment) {
+  proved require every arrival in arrivals { arrival.span.to - now <= max_clock_skew }
+  claim is_moved_by(schedule, old schedule, arrivals, now)
+
+  for done, arrival in arrivals {
+    invariant is_moved_by(schedule, old schedule, arrivals[..done], now)
+
+    if arrival.via is :live { schedule.hear_live(arrival.station, arrival.span.to, now) }
+  }
 }
 
 fn Tracker.timeline(self, name: Name, from: Moment?, to: Moment?, now: Moment) -> List<Segment> {
@@ -146,6 +260,17 @@ pub fn Tracker.start_retrieval(edit self, now: Moment) -> Retrieval? {
 
 // What can't be recorded stays pending, and so it's asked for again.
 pub fn Tracker.record_retrieved(edit self, name: Name, spans: [Span], now: Moment) {
+  claim every other: Name { @schedule.heard(other) == (old @schedule).heard(other) }
+  claim every other: Name {
+    every t: Moment {
+      is_saved = other == name
+        and @ledger.stations.has(name)
+        and Ledger.commit never failed
+        and any span in spans { span.has(t) and span.to - now <= 1m }
+      @is_present(other, t) == ((old self).is_present(other, t) or is_saved)
+    }
+  }
+
   recorded = @record(spans.map(span => Arrival { via: :late, station: name, span }), now) catch e {
     return Log.line("{name}: what was retrieved couldn't be saved: {e}")
   }
