@@ -126,6 +126,7 @@ fn replay(edit stations: Map<Name, Station>, saved: [u8]) -> Bool {
 // Returns once the entries are on disk and in effect. This is the only way to change a station.
 pub fn Ledger.commit(edit self, take entries: List<Entry>) {
   require can_apply(@stations, entries)
+  proved require can_apply(@stations, entries)
   claim if succeeds { wal.BlockingLog.append returned _ }
   claim wal.BlockingLog.append.calls.size <= 1
   claim before wal.BlockingLog.append(_, saved) { bytes.spells(saved, Record { entries }) }
@@ -137,6 +138,38 @@ pub fn Ledger.commit(edit self, take entries: List<Entry>) {
   @journal.append(bytes.encode(record))
   apply(edit @stations, record.entries)
   @journal.checkpoint_if_due(put => { _ = dump(@stations, put) })
+}
+
+pub fn Ledger.commit_to_each(edit self, names: [Name], change: Change) {
+  proved require every name in names { @stations.has(name) }
+  claim every name: Name {
+    every t: Moment {
+      was = facts(old @stations, name, t)
+      facts(@stations, name, t)
+        == if succeeds and names.has(name) { change.effect(was, t) } else { was }
+    }
+  }
+
+  entries = names.map(name => Entry { station: name, change })
+  proof effect_on_each(entries, names, change)
+  @commit(entries)
+}
+
+// A station that's named twice comes to no harm.
+proof fn effect_on_each(entries: [Entry], names: [Name], change: Change) {
+  require entries.size == names.size
+  require every i, entry in entries { entry.station == names[i] and entry.change == change }
+  claim every was: Facts? {
+    every name: Name {
+      every t: Moment {
+        effect(entries, was, name, t) == if names.has(name) { change.effect(was, t) } else { was }
+      }
+    }
+  }
+
+  if entries.size > 0 {
+    effect_on_each(entries[..entries.size - 1], names[..names.size - 1], change)
+  }
 }
 
 // Call this regularly, so that the journal recovers once a full or failing disk has been mended.

@@ -18,6 +18,8 @@ Refusal is Shown {
 }
 
 pub type Tracker { ledger: Ledger, schedule: Schedule }
+  claim every name, _ in @schedule.running { @ledger.stations.has(name) }
+
   // No station is dropped, and nothing that has arrived is forgotten.
   claim every method {
     every name: Name {
@@ -32,65 +34,11 @@ pub type Tracker { ledger: Ledger, schedule: Schedule }
   // Only a report makes anything present, or moves a feed.
   claim every method except [answer, record, record_retrieved] { @has_same_reports(old self) }
 
-spec fn Tracker.facts(self, name: Name, t: Moment) -> Facts? {
-  ledger.facts(@ledger.stations, name, t)
-}
+  // Only an analyst changes what's promoted.
+  claim every method except [answer, promote, demote] { @has_same_marks(old self) }
 
-spec fn Tracker.is_present(self, name: Name, t: Moment) -> Bool {
-  @facts(name, t) is some(known) and known.is_received
-}
-
-spec fn Tracker.has_same_reports(self, other: Tracker) -> Bool {
-  every name: Name {
-    @schedule.heard(name) == other.schedule.heard(name)
-      and every t: Moment { @is_present(name, t) == other.is_present(name, t) }
-  }
-}
-
-spec fn Tracker.accepts(self, arrival: Arrival, now: Moment) -> Bool {
-  @ledger.stations.has(arrival.station) and arrival.span.to - now <= 1m
-}
-
-// Whether the spans that `was` accepts have become present, each at its own station, and nothing
-// else about any station has changed.
-spec fn Tracker.has_recorded(self, was: Tracker, arrivals: [Arrival], now: Moment) -> Bool {
-  every name: Name {
-    every t: Moment {
-      has_arrived = any arrival in arrivals {
-        was.accepts(arrival, now) and arrival.station == name and arrival.span.has(t)
-      }
-
-      if was.facts(name, t) is some(known) {
-        @facts(name, t) == Facts { ..known, is_received: known.is_received or has_arrived }
-      } else {
-        @facts(name, t) is none
-      }
-    }
-  }
-}
-
-spec fn Tracker.has_heard(self, was: Tracker, arrivals: [Arrival], now: Moment) -> Bool {
-  is_moved_by(@schedule, was.schedule, arrivals.filter(arrival => was.accepts(arrival, now)), now)
-}
-
-// Whether each feed has got as far as its live reports, and has moved for no other reason.
-spec fn is_moved_by(schedule: Schedule, was: Schedule, arrivals: [Arrival], now: Moment) -> Bool {
-  misses_none = every arrival in arrivals {
-    if arrival.via is :live {
-      schedule.heard(arrival.station) is some(until)
-        and arrival.span.to <= until
-        and until - now <= 1m
-    }
-  }
-
-  invents_none = every name: Name {
-    schedule.heard(name) == was.heard(name) or any arrival in arrivals {
-      arrival.via is :live and arrival.station == name and schedule.heard(name) == arrival.span.to
-    }
-  }
-
-  misses_none and invents_none
-}
+  // Only `add` changes a station's settings.
+  claim every method except [answer, add] { @has_same_settings(old self) }
 
 pub fn Tracker.open(folder: Path, policy: Policy) -> Tracker {
   claim if succeeds {
@@ -106,6 +54,34 @@ pub fn Tracker.answer(edit self, request: Request, now: Moment) -> Reply {
   } else {
     @has_same_reports(old self)
   }
+
+  claim if request is :promote(promotion) and result is not :failed(_) {
+    @has_marked(old self, promotion, true)
+  }
+
+  claim if request is :demote(promotion) and result is not :failed(_) {
+    @has_marked(old self, promotion, false)
+  }
+
+  claim if request is not :promote(_) | :demote(_) or result is :failed(_) {
+    @has_same_marks(old self)
+  }
+
+  claim request is :add(_) or @has_same_settings(old self)
+
+  claim if request is :show(show) {
+    if @ledger.stations.get(show.station) is some(station) {
+      as_of = now.round_down(1s)
+      result is :timeline(shown)
+        and shown.segments
+          == station.timeline(show.from else station.since, show.to else as_of, as_of)
+    } else {
+      result is :failed(_)
+    }
+  }
+
+  // A request only fails if it names an unknown station, or can't be saved.
+  claim if result is :failed(_) { Tracker.find failed _ or Ledger.commit failed _ }
 
   match request {
     :add(add) => @add(add, now)
@@ -132,6 +108,19 @@ fn Tracker.find(self, name: Name) -> read Station {
 }
 
 fn Tracker.add(edit self, add: protocol.Add, now: Moment) -> Reply {
+  claim every name: Name {
+    every t: Moment {
+      if name != add.station { @facts(name, t) == (old self).facts(name, t) }
+    }
+  }
+
+  claim if succeeds {
+    @ledger.stations.get(add.station) is some(station)
+      and station.keeps == add.keeps_seconds
+      and station.since
+        == (add.since else (old @ledger.stations).get(add.station)?.since else now.round_down(1s))
+  }
+
   since = add.since else @ledger.stations.get(add.station)?.since else now.round_down(1s)
   @ledger.commit([Entry { station: add.station, change: :configured(since, add.keeps_seconds) }])
   :done
@@ -207,11 +196,21 @@ fn Tracker.timeline(self, name: Name, from: Moment?, to: Moment?, now: Moment) -
 
 // Returns the stations that a request names, or all of them if it names none.
 fn Tracker.chosen(self, names: [Name]) -> List<Name> {
+  claim succeeds == every name in names { @ledger.stations.has(name) }
+  claim if succeeds {
+    every name: Name {
+      result.has(name) == (@ledger.stations.has(name) and (names.is_empty() or names.has(name)))
+    }
+  }
+
   for name in names { _ = @find(name) }
   if names.is_empty() { @ledger.stations.keys().sorted() } else { copy names }
 }
 
 fn Tracker.status(self, status: protocol.Status, now: Moment) -> Reply {
+  claim if succeeds { result is :summaries(_) }
+  claim succeeds == every name in status.stations { @ledger.stations.has(name) }
+
   stations = @chosen(status.stations).map(name => {
     segments = @timeline(name, status.from, status.to, now)
     protocol.Summary {
@@ -239,22 +238,72 @@ fn total(segments: [Segment], state: State) -> Duration {
 
 // Replies with how much of the span each station is missing.
 fn Tracker.promote(edit self, promotion: protocol.Promotion, now: Moment) -> Reply {
+  claim if succeeds { result is :summaries(_) }
+  claim if succeeds { @has_marked(old self, promotion, true) } else { @has_same_marks(old self) }
+
+  // What's promoted doesn't wait out an earlier failure.
+  claim every name: Name {
+    every t: Moment {
+      if succeeds
+          and @ledger.stations.has(name)
+          and (promotion.stations.is_empty() or promotion.stations.has(name))
+          and promotion.span.has(t) {
+        not @schedule.holds_back(name, t, now)
+      }
+    }
+  }
+
   stations = @chosen(promotion.stations)
   span = promotion.span
-  @ledger.commit(stations.map(name => Entry { station: name, change: :promoted(span) }))
-  for name in stations { @schedule.retry_now(name, span) }
+  @ledger.commit_to_each(stations, :promoted(span))
+  end_waits(edit @schedule, stations, span)
   @status(protocol.Status { stations, from: span.from, to: span.to }, now)
 }
 
+fn end_waits(edit schedule: Schedule, names: [Name], span: Span) {
+  claim identical(schedule.running, old schedule.running)
+  claim every name: Name { schedule.heard(name) == (old schedule).heard(name) }
+  claim every name in names {
+    every t: Moment {
+      every now: Moment {
+        if span.has(t) { not schedule.holds_back(name, t, now) }
+      }
+    }
+  }
+
+  for name in names { schedule.retry_now(name, span) }
+}
+
 fn Tracker.demote(edit self, promotion: protocol.Promotion) -> Reply {
+  claim if succeeds { @has_marked(old self, promotion, false) } else { @has_same_marks(old self) }
+
   stations = @chosen(promotion.stations)
-  @ledger.commit(stations.map(name => Entry { station: name, change: :demoted(promotion.span) }))
+  @ledger.commit_to_each(stations, :demoted(promotion.span))
   :done
 }
 
 pub fn Tracker.repair_journal(edit self) { @ledger.repair() }
 
 pub fn Tracker.start_retrieval(edit self, now: Moment) -> Retrieval? {
+  claim if result is some(next) {
+    @schedule.heard(next.station) is some(until) and now - until <= @schedule.policy.max_lag
+  }
+
+  claim if result is some(next) {
+    @ledger.stations.get(next.station) is some(station)
+      and (old @schedule).allows(next, station, now)
+      and (old @schedule).ends_well(next, station, now)
+  }
+
+  claim every name, station in @ledger.stations {
+    every t: Moment {
+      if old @schedule.running.size < @schedule.policy.max_running
+          and (old @schedule).can_ask(name, station, t, now) {
+        result is some(next) and next.is_as_urgent_as(station, t)
+      }
+    }
+  }
+
   @schedule.start_next(@ledger.stations, now)
 }
 
@@ -282,5 +331,107 @@ pub fn Tracker.record_retrieved(edit self, name: Name, spans: [Span], now: Momen
 
 // Returns true if the retrieval filled anything.
 pub fn Tracker.finish_retrieval(edit self, name: Name, now: Moment) -> Bool {
+  claim not @schedule.running.has(name)
+
   @schedule.finish(name, @ledger.stations[name], now)
+}
+
+// The rest of this file defines the terms that the claims above use.
+
+spec fn Tracker.facts(self, name: Name, t: Moment) -> Facts? {
+  ledger.facts(@ledger.stations, name, t)
+}
+
+spec fn Tracker.is_present(self, name: Name, t: Moment) -> Bool {
+  @facts(name, t) is some(known) and known.is_received
+}
+
+spec fn Tracker.has_same_reports(self, other: Tracker) -> Bool {
+  every name: Name {
+    @schedule.heard(name) == other.schedule.heard(name)
+      and every t: Moment { @is_present(name, t) == other.is_present(name, t) }
+  }
+}
+
+spec fn Tracker.is_promoted(self, name: Name, t: Moment) -> Bool {
+  @facts(name, t) is some(known) and known.is_promoted
+}
+
+spec fn Tracker.has_same_marks(self, other: Tracker) -> Bool {
+  every name: Name {
+    every t: Moment { @is_promoted(name, t) == other.is_promoted(name, t) }
+  }
+}
+
+spec fn Tracker.has_same_settings(self, other: Tracker) -> Bool {
+  every name: Name {
+    every t: Moment {
+      @facts(name, t)?.since == other.facts(name, t)?.since
+        and @facts(name, t)?.keeps == other.facts(name, t)?.keeps
+    }
+  }
+}
+
+// Whether just the promotion's span has been marked or cleared, at just the stations that it's for.
+spec fn Tracker.has_marked(
+  self,
+  was: Tracker,
+  promotion: protocol.Promotion,
+  is_promoted: Bool,
+) -> Bool {
+  every name: Name {
+    every t: Moment {
+      is_chosen = promotion.stations.is_empty() or promotion.stations.has(name)
+      if was.facts(name, t) is some(known) and is_chosen and promotion.span.has(t) {
+        @facts(name, t) == Facts { ..known, is_promoted }
+      } else {
+        @facts(name, t) == was.facts(name, t)
+      }
+    }
+  }
+}
+
+spec fn Tracker.accepts(self, arrival: Arrival, now: Moment) -> Bool {
+  @ledger.stations.has(arrival.station) and arrival.span.to - now <= 1m
+}
+
+// Whether the spans that `was` accepts have become present, each at its own station, and nothing
+// else about any station has changed.
+spec fn Tracker.has_recorded(self, was: Tracker, arrivals: [Arrival], now: Moment) -> Bool {
+  every name: Name {
+    every t: Moment {
+      has_arrived = any arrival in arrivals {
+        was.accepts(arrival, now) and arrival.station == name and arrival.span.has(t)
+      }
+
+      if was.facts(name, t) is some(known) {
+        @facts(name, t) == Facts { ..known, is_received: known.is_received or has_arrived }
+      } else {
+        @facts(name, t) is none
+      }
+    }
+  }
+}
+
+spec fn Tracker.has_heard(self, was: Tracker, arrivals: [Arrival], now: Moment) -> Bool {
+  is_moved_by(@schedule, was.schedule, arrivals.filter(arrival => was.accepts(arrival, now)), now)
+}
+
+// Whether each feed has got as far as its live reports, and has moved for no other reason.
+spec fn is_moved_by(schedule: Schedule, was: Schedule, arrivals: [Arrival], now: Moment) -> Bool {
+  misses_none = every arrival in arrivals {
+    if arrival.via is :live {
+      schedule.heard(arrival.station) is some(until)
+        and arrival.span.to <= until
+        and until - now <= 1m
+    }
+  }
+
+  invents_none = every name: Name {
+    schedule.heard(name) == was.heard(name) or any arrival in arrivals {
+      arrival.via is :live and arrival.station == name and schedule.heard(name) == arrival.span.to
+    }
+  }
+
+  misses_none and invents_none
 }
