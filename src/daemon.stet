@@ -1,9 +1,11 @@
 // The event loop, which owns all of the daemon's state.
+import children
 import net
 import sockets
 import tasks
 import ./callers { Callers }
 import ./fetching { Fetcher }
+import ./station { Name }
 import ./tracker { Tracker }
 
 // How often to look for retrievals to start. Looking at each report would cost much more.
@@ -44,6 +46,12 @@ pub fn run(
 }
 
 fn Daemon.on_tick(edit self) {
+  // It goes on until there's nothing more to start, and runs each retrieval that it counts.
+  claim last Tracker.start_retrieval returned none
+  claim after Tracker.start_retrieval returned some(chosen) {
+    Fetcher.start(retrieval: chosen) called
+  }
+
   @tracker.repair_journal()
 
   // A start takes time, so the clock is read for each.
@@ -62,6 +70,11 @@ fn Daemon.wait(edit self, signals: sockets.SignalQueue, timeout: Duration) -> Bo
 }
 
 fn Daemon.handle_events(edit self) {
+  // However a command ends, its station is freed.
+  claim after children.Children<Name>.next returned some(:exited(name, _)) {
+    Tracker.finish_retrieval(name: name) called
+  }
+
   @callers.serve(request => @tracker.answer(request, Clock.now()))
   @fetcher.handle_events(event => match event {
     :received(name, spans) => @tracker.record_retrieved(name, spans, Clock.now())

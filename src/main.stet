@@ -1,5 +1,6 @@
 // The command line. `serve` runs the daemon, and the other commands call it.
 import cli
+import exec
 import io
 import net
 import settings
@@ -15,6 +16,19 @@ import ./schedule { Jobs, Policy }
 import ./spans { Span }
 import ./station { Margin, Name, Period }
 import ./tracker { Tracker }
+
+// A command is only ever run for the retrieval that the scheduler has just chosen, by the clock.
+claim never uses exec.start except [Fetcher.start]
+
+claim before Fetcher.start(_, retrieval) {
+  last Tracker.start_retrieval returned some(chosen) and chosen == retrieval
+}
+
+claim before Tracker.start_retrieval(_, now) { last Clock.now returned now }
+
+// A report, from a caller or a retrieval, is the only thing that can move a feed.
+claim never uses schedule.Schedule.hear_live except [Tracker.record]
+claim never uses Tracker.record except [Tracker.answer, Tracker.record_retrieved]
 
 // Tracks missing seismometer data, and retrieves it before the stations overwrite it.
 // Times are RFC 3339, such as 2027-01-07T09:30:00Z. A span includes FROM, and stops just before TO.
