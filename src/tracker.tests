@@ -1,5 +1,7 @@
+import sim
 import system { FakeDisk, FakeLog }
-import ./minutes { at, span }
+import ./protocol { Via }
+import ./minutes { Length, Minute, Piece, at, span }
 
 with Fs, Disk, FileInfo, FileControl = FakeDisk.new(), Log = FakeLog.new()
 
@@ -54,4 +56,173 @@ test "the clock puts no fractions of a second in a timeline" {
   _ = tracker.answer(:add(protocol.Add { station: "A", keeps_seconds: 1h }), at(0) + 300ms)
   expect tracker.timeline("A", none, none, at(70) + 900ms).map(segment => segment.span)
     == [span(0, 10), span(10, 70)]
+}
+
+// What follows is a model of the rules in NOTES.md, which looks at one minute at a time. The waits
+// are left to schedule.tests, so here a retrieval always fills something.
+
+type Which = a | b | c
+type Keeps = Int where 5 <= it <= 60
+type Lag = Int where -2 <= it <= 7
+
+type Step =
+  | add(Which, since: Minute?, Keeps)
+  | live(Which, Lag)  // a packet of one minute, which ends this long ago
+  | late(Which, Piece)
+  | mark(Which?, Piece, is_promoted: Bool)
+  | pass(Length)
+  | start
+  | finish(Which, got: Length)
+  | restart
+
+type Steps = List<Step> where it.size <= 40
+
+data ModelStation {
+  since: Int,
+  keeps: Int,
+  received: Set<Int> = Set(),
+  promoted: Set<Int> = Set(),
+  live_until: Int? = none,
+  asked_from: Int? = none,  // where its running retrieval begins
+}
+
+data Model { now: Int, stations: Map<Name, ModelStation> = Map() }
+
+fn ModelStation.state(self, minute: Int, now: Int) -> State {
+  if @received.has(minute) { :present } else if minute + @keeps < now { :lost } else { :pending }
+}
+
+// Returns the minutes to ask for, and whether they're promoted.
+fn ModelStation.request(self, now: Int) -> (Int, Int, Bool)? {
+  live_until = try @live_until
+  if now - live_until > 5 or @asked_from is not none { return none }
+  var holes = List<Int>()
+  for minute in @since..min(live_until, now) {
+    if @state(minute, now) is :pending { holes.push(minute) }
+  }
+
+  is_promoted = holes.any(minute => @promoted.has(minute))
+  if is_promoted { holes.retain(minute => @promoted.has(minute)) }
+  from = try holes.first()
+  var to = from
+  for minute in holes {
+    if minute - to <= 2 and minute < from + 20 { to = minute + 1 }
+  }
+
+  (from, to, is_promoted)
+}
+
+fn Model.start(edit self) -> (Name, Span)? {
+  if @stations.count((_, station) => station.asked_from is not none) == 2 { return none }
+  requests = @stations.filter_map((name, station) => {
+    (from, to, is_promoted) = try station.request(@now)
+    (not is_promoted, from + station.keeps, name, from, to)
+  })
+
+  (_, _, name, from, to) = try copy requests.min_by(request => (request.0, request.1))
+  @stations[name].asked_from = from
+  (name, span(from, to))
+}
+
+fn Model.report(edit self, edit tracker: Tracker, via: Via, name: Name, from: Int, to: Int) {
+  arrivals = [Arrival { via, station: name, span: span(from, to) }]
+  reply = tracker.answer(:arrived(protocol.Arrived { arrivals }), at(@now))
+  is_accepted = @stations.has(name) and to <= @now + 1
+  expect reply is :recorded(recorded) and recorded.refused.is_empty() == is_accepted
+  if not is_accepted { return }
+
+  edit station = @stations[name]
+  for minute in from..to { station.received.add(minute) }
+  if via is :live { station.live_until = max(station.live_until else to, to) }
+}
+
+// Takes a step in both the model and the tracker.
+fn Model.take_step(edit self, edit tracker: Tracker, step: Step) {
+  now = at(@now)
+  match step {
+    :add(which, since, keeps) => {
+      add = protocol.Add { station: which.name, keeps_seconds: 1m * keeps, since: since.map(at) }
+      expect tracker.answer(:add(add), now) is :done
+      edit station = @stations.get_or_insert(which.name, ModelStation { since: @now, keeps })
+      station.since = since else station.since
+      station.keeps = keeps
+    }
+    :live(which, lag) => @report(edit tracker, :live, which.name, @now - lag - 1, @now - lag)
+    :late(which, piece) =>
+      @report(edit tracker, :late, which.name, piece.from, piece.from + piece.length)
+    :mark(which, piece, is_promoted) => {
+      stations: List<Name> = if which is some(one) { [one.name] } else { [] }
+      promotion = protocol.Promotion { stations, span: piece.as_span() }
+      reply =
+        tracker.answer(if is_promoted { :promote(promotion) } else { :demote(promotion) }, now)
+      expect (reply is :failed(_)) == stations.any(name => not @stations.has(name))
+      for name, edit station in @stations {
+        if not (stations.is_empty() or stations.has(name)) { continue }
+        for minute in piece.from..piece.from + piece.length {
+          if is_promoted {
+            station.promoted.add(minute)
+          } else {
+            station.promoted.swap_remove(minute)
+          }
+        }
+      }
+    }
+    :pass(minutes) => @now += minutes
+    :start => expect tracker.start_retrieval(now).map(next => (next.station, next.span)) == @start()
+    :finish(which, got) => if edit @stations.get(which.name) is some(station)
+        and station.asked_from.take() is some(from) {
+      to = min(from + got, @now)
+      tracker.record_retrieved(which.name, [span(from, to)], now)
+      expect tracker.finish_retrieval(which.name, now)
+      for minute in from..to { station.received.add(minute) }
+    }
+    :restart => {
+      Disk.restart(Sim.below(9))
+      tracker = Tracker.open("state", policy)
+      for _, edit station in @stations {
+        station.live_until = none
+        station.asked_from = none
+      }
+    }
+  }
+}
+
+fn Model.compare(self, edit tracker: Tracker) {
+  for name, station in @stations {
+    var expected = List<(Moment, State, Bool)>(), shown = List<(Moment, State, Bool)>()
+    for minute in station.since..@now {
+      state = station.state(minute, @now)
+      expected.push((at(minute), state, state is :pending and station.promoted.has(minute)))
+    }
+
+    reply = tracker.answer(:show(protocol.Show { station: name }), at(@now))
+    :timeline(timeline) = reply else panic("expected a timeline")
+    for segment in timeline.segments {
+      for offset in 0..segment.span.length() / 1m {
+        shown.push((segment.span.from + 1m * offset, segment.state, segment.is_promoted))
+      }
+    }
+
+    expect shown == expected
+
+    status = tracker.answer(:status(protocol.Status { stations: [name] }), at(@now))
+    :summaries(summaries) = status else panic("expected a summary")
+    summary = summaries.stations[0]
+    expect summary.is_behind == not (station.live_until is some(until) and @now - until <= 5)
+    expect summary.retrieving?.from == station.asked_from.map(at)
+    expect [summary.present_seconds, summary.pending_seconds, summary.lost_seconds]
+      == State.all.map(state => 1m * expected.count(minute => minute.1 == state))
+  }
+}
+
+test "any history of requests, retrievals and power cuts matches the model" (steps: Steps) {
+  var tracker = Tracker.open("state", policy), model = Model { now: 40 }
+  opening: List<Step> = [:add(:a, 0, 35), :add(:b, 5, 50), :live(:a, 0), :live(:b, 0)]
+
+  // The ending has every station compete, whatever has happened to its feed.
+  ending: List<Step> = [:live(:a, 0), :live(:b, 0), :live(:c, 0), :start, :start, :start]
+  for step in opening + steps + ending {
+    model.take_step(edit tracker, step)
+    model.compare(edit tracker)
+  }
 }
