@@ -32,6 +32,28 @@ test "a power cut loses no change, with or without checkpoints" (
   expect Ledger.open("state").stations == ledger.stations
 }
 
+test "a crash or a disk fault in the middle of a checkpoint loses nothing" {
+  parts = [minutes.span(0, 1), minutes.span(2, 3), minutes.span(4, 5)]
+  simulate(() => sim.with_crashes(() => {
+    var ledger = Ledger.open("state") catch _ { return }
+    ledger.journal.set_checkpoint_size(1)
+    for index, part in parts {
+      name = "S{index}"
+      ledger.commit([Entry { station: name, change: :configured(at(0), 1h) }]) catch _ { continue }
+      ledger.commit([Entry { station: name, change: :received(part) }]) catch _ { continue }
+      Log.line("saved {index}")
+    }
+  }))
+
+  Disk.restart(Sim.below(9))
+  reopened = Ledger.open("state")
+  stations = reopened.stations
+  for index, part in parts {
+    received = copy stations.get("S{index}")?.received.spans else []
+    expect received == [part] or (received == [] and not Log.lines.has("saved {index}"))
+  }
+}
+
 test "a checkpoint holds a history that's longer than one record" {
   var ledger = Ledger.open("state")
   ledger.journal.set_checkpoint_size(1)

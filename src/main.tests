@@ -113,6 +113,19 @@ fn outage(from: Str, to: Str) {
   succeed("live A {times(to, "09:00")}")
 }
 
+// Adds a live station that has all of its data from 05:00 to 09:00, apart from these holes.
+fn add_with_outages(name: Str, keeps: Str, holes: [(Str, Str)]) {
+  succeed("add {name} --keeps {keeps} --since {stamp("05:00")}")
+  var reached = "05:00", input = ""
+  for (from, to) in holes {
+    input.add("live {name} {times(reached, from)}\n")
+    reached = to
+  }
+
+  input.add("live {name} {times(reached, "09:00")}\n")
+  expect run_command("intake", input: input) == CommandResult {}
+}
+
 test "a retrieval closes what it reports and no more, whatever its exit code" {
   code = each(0, 1)
   with_station(_ => {
@@ -174,6 +187,112 @@ test "a retrieval that hangs is killed, and one that can't start is tried again"
     expect becomes_true(20s, () => process.stderr().contains("couldn't start"))
     Exec.register("fetch", Script { steps: [:stdout("{times("07:10", "07:50")}\n")] })
     expect becomes_true(20s, () => outline("A") == "07:00 present")
+  })
+}
+
+test "however a retrieval ends, its job goes to the next station" {
+  ending = each(
+    Script {},
+    Script { code: 1 },
+    Script { runnable: false },
+    Script { steps: [:sleep(24h)] },
+    Script { steps: [:stdout("junk"), :sleep(24h)], ignores_signals: true },
+  )
+  scenarios.run(main, autostart: false, () => {
+    Exec.register("fetch", Script { steps: [:stdout("{times("07:10", "07:50")}\n")] })
+    Exec.register_once("fetch", ending)
+    _ = start_daemon("--jobs 1 --timeout 10s")
+    add_with_outages("A", "3h", [("07:10", "07:50")])
+    add_with_outages("B", "4h", [("07:10", "07:50")])
+    wait(20s)
+    expect outline("A") == "07:00 present, 07:10 pending, 07:50 present"
+    expect outline("B") == "07:00 present"
+    wait(1m)
+    expect outline("A") == "07:00 present"
+  })
+}
+
+test "the daemon's settings each have their effect" {
+  scenarios.run(main, autostart: false, () => {
+    Exec.register("fetch", Script { steps: [:sleep(1m)] })
+    _ = start_daemon("--jobs 2 --join 7m --max-request 30m --max-lag 20m --retry 10m")
+    add_with_outages("A", "3h", [("07:00", "07:05"), ("07:12", "07:15"), ("07:23", "07:25")])
+    add_with_outages("B", "4h", [("07:00", "07:40")])
+    add_with_outages("C", "5h", [("07:00", "07:01")])
+    wait(30s)
+    expect retrievals() == ["A 07:00-07:15", "B 07:00-07:30"]
+    wait(10m)
+    expect retrievals()[2..].sorted() == ["A 07:23-07:25", "B 07:30-07:40", "C 07:00-07:01"]
+    wait(1m)
+    expect retrievals()[5..].sorted() == ["A 07:00-07:15", "B 07:00-07:30"]
+    wait(8m)
+    expect not run_command("status").stdout.contains("behind")
+    wait(1m)
+    expect run_command("status").stdout.count("behind") == 3
+  })
+}
+
+test "a retrieval is asked for a hole to the microsecond" {
+  with_station(_ => {
+    from = "2027-03-01T07:10:00.000001Z"
+    to = "2027-03-01T07:10:00.000002Z"
+    Exec.register("fetch", Script { steps: [:stdout("{from} {to}\n")] })
+    succeed("live A {stamp("05:00")} {from}")
+    succeed("live A {to} {stamp("09:00")}")
+    wait(3s)
+    expect Exec.calls.filter(call => call[0] == "fetch") == [["fetch", "A", from, to]]
+    expect outline("A") == "07:00 present"
+  })
+}
+
+test "what's retrieved but can't be saved is asked for again" {
+  with_station(process => {
+    Exec.register("fetch", Script { steps: [:sleep(5s), :stdout("{times("07:10", "07:50")}\n")] })
+    outage("07:10", "07:50")
+    set_disk_fault(:full)
+    expect becomes_true(10s, () => process.stderr().contains("couldn't be saved"))
+    expect outline("A") == "07:00 present, 07:10 pending, 07:50 present"
+    set_disk_fault(:ok)
+    wait(70s)
+    expect retrievals() == ["A 07:10-07:50", "A 07:10-07:50"] and outline("A") == "07:00 present"
+  })
+}
+
+test "retrievals that overlap each fill just their own station, even where it was lost" {
+  with_station(_ => {
+    reported = "{times("07:10", "07:20")}\n{times("08:00", "10:00")}\n"
+    Exec.register_once("fetch", Script {
+      steps: [:stdout(reported[..9]), :sleep(5s), :stdout(reported[9..])],
+    })
+
+    Exec.register_once("fetch", Script {
+      steps: [:stdout("{times("07:00", "07:05")}\n"), :sleep(5s)],
+    })
+
+    outage("07:10", "08:10")
+    wait(2s)
+    add_with_outages("B", "1h", [("07:00", "08:30")])
+    wait(10s)
+    expect outline("A") == "07:00 present, 07:20 pending, 08:10 present"
+    expect outline("B") == "07:00 present, 07:05 lost, 08:00 pending, 08:30 present"
+  })
+}
+
+test "each signal that stops the daemon gives exit code 0" {
+  signal: unix.SignalKind = each(:term, :int, :hup)
+  with_station(process => {
+    Exec.register("fetch", Script {
+      steps: [:sleep(5s), :stdout("{times("07:10", "07:20")}\n"), :sleep(1h)],
+      ignores_signals: true,
+    })
+
+    outage("07:10", "07:50")
+    wait(3s)
+    process.signal(signal)
+    expect process.wait_for_exit(6s) == 0
+    _ = start_daemon()
+    expect outline("A") == "07:00 present, 07:20 pending, 07:50 present"
+    expect retrievals() == ["A 07:10-07:50"]
   })
 }
 
