@@ -125,7 +125,6 @@ fn replay(edit stations: Map<Name, Station>, saved: [u8]) -> Bool {
 
 // Returns once the entries are on disk and in effect. This is the only way to change a station.
 pub fn Ledger.commit(edit self, take entries: List<Entry>) {
-  require can_apply(@stations, entries)
   proved require can_apply(@stations, entries)
   claim if succeeds { wal.BlockingLog.append returned _ }
   claim wal.BlockingLog.append.calls.size <= 1
