@@ -9,6 +9,7 @@ import time
 PROGRAM = os.environ["PROGRAM"]
 STATIONS = 300
 MINUTES = 1440
+CROWD = 150
 NOW = int(time.time())
 
 
@@ -53,6 +54,19 @@ def check_totals():
     assert [row[2:5] for row in rows] == [["18h0m0s", "6h0m0s", "0s"]] * STATIONS, rows[0]
 
 
+def check_crowd():
+    """More callers than the daemon serves at once each report a second, and none is lost."""
+    assert run("add", "CROWD", "--keeps", "1h", "--since", stamp(CROWD)) == []
+    callers = [connect() for _ in range(CROWD)]
+    for n, caller in enumerate(callers):
+        arrival = {"via": "late", "station": "CROWD", "span": {"from": stamp(n + 1), "to": stamp(n)}}
+        caller.sendall(json.dumps({"request": "arrived", "arrivals": [arrival]}).encode() + b"\n")
+    for caller in callers:
+        with caller:
+            assert json.loads(caller.makefile().readline()) == {"reply": "recorded", "refused": []}
+    assert run("show", "CROWD", "--to", stamp(0)) == [[stamp(CROWD), stamp(0), "2m30s", "present"]]
+
+
 daemon = start_daemon()
 try:
     stalled = connect()
@@ -77,10 +91,14 @@ try:
     assert len(run("show", "S0", "--to", stamp(0))) == 2 * MINUTES
     assert len(run("promote", stamp(3600))) == 1 + STATIONS
 
+    # The caller that stalled is dropped, so it can't keep its place for ever.
+    assert stalled.recv(1) == b""
+
     daemon.kill()
     daemon.wait()
     daemon = start_daemon()
     check_totals()
+    check_crowd()
 finally:
     daemon.kill()
     daemon.wait()

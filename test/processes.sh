@@ -22,6 +22,7 @@ shows() {
   test "$("$PROGRAM" show "$1" --to "$(ago 0)" | awk '{ printf "%s %s, ", $3, $4 }')" = "$2, "
 }
 
+is_free() { "$PROGRAM" status "$1" | grep -q ' -$'; }
 is_gone() { ! grep -qs '^State:[[:space:]]*[^Z[:space:]]' "/proc/$1/status"; }
 
 start_daemon() {
@@ -43,6 +44,8 @@ case \$1 in
   WHOLE) echo "\$2 \$3" ;;
   PART) echo "$(ago 50) $(ago 40)"; echo "link dropped" >&2; exit 1 ;;
   CALLS) "$PROGRAM" late "\$@" ;;
+  LEAVES) sleep 60 & echo "$(ago 50) $(ago 45)" ;;
+  DIES) echo "$(ago 50) $(ago 45)"; kill -KILL \$\$ ;;
   SLOW)
     trap 'echo "$(ago 50) $(ago 45)"; exit 1' TERM
     sleep 60 &
@@ -56,11 +59,17 @@ trap 'kill $daemon 2> /dev/null || true' EXIT
 start_daemon
 test "$(stat -c %a daemon.sock)" = 660
 
-for station in WHOLE PART CALLS SLOW; do outage $station; done
+for station in WHOLE PART CALLS LEAVES DIES SLOW; do outage $station; done
 wait_for shows WHOLE "1h0m0s present"
 wait_for shows CALLS "1h0m0s present"
 wait_for shows PART "20m0s present, 20m0s pending, 20m0s present"
 wait_for grep -q "link dropped" log
+
+# A station is freed even if its command is killed, or leaves a process that holds its output open.
+for station in LEAVES DIES; do
+  wait_for shows $station "15m0s present, 25m0s pending, 20m0s present"
+  wait_for is_free $station
+done
 
 # At SIGTERM, a retrieval gets to report what it has so far.
 wait_for test -s helper
