@@ -234,7 +234,8 @@ pub fn Schedule.start_next(edit self, stations: Map<Name, Station>, now: Moment)
     not (old @running).has(next.station) and @running.has(next.station)
   }
 
-  claim every name, _ in old @running { @running.has(name) }
+  claim if result is some(next) { @running[next.station].span == next.span }
+  claim every name, attempt in old @running { @running.get(name) == attempt }
   claim every name, _ in @running {
     (old @running).has(name) or (result is some(next) and next.station == name)
   }
