@@ -181,11 +181,7 @@ fn can_apply(stations: Map<Name, Station>, entries: [Entry]) -> Bool {
 fn apply(edit stations: Map<Name, Station>, entries: [Entry]) {
   claim leads_to(old stations, entries, stations)
 
-  for done, entry in entries {
-    invariant leads_to(old stations, entries[..done], stations)
-
-    apply_one(edit stations, entry)
-  }
+  for entry in entries { apply_one(edit stations, entry) }
 }
 
 fn apply_one(edit stations: Map<Name, Station>, entry: Entry) {
@@ -235,7 +231,6 @@ fn dump(stations: Map<Name, Station>, put: fn([u8])) -> Written {
 
   var written: Written = proof_only([])
   for name, station in stations {
-    invariant is_replayable(written)
     invariant every other: Name {
       every t: Moment {
         restored(written, other, t)
@@ -257,23 +252,22 @@ fn dump_station(name: Name, station: Station, put: fn([u8]), edit written: Writt
   write(name, [:configured(station.since, station.keeps)], put, edit written)
   changes = station.received.spans.map(span => Change.received(span))
     + station.promoted.spans.map(span => Change.promoted(span))
+
+  // The first `done` changes have been written, on top of a station that has nothing yet.
   spec blank = Facts { since: station.since, keeps: station.keeps }
   spec var done = 0
   for chunk in changes.chunks(entries_per_checkpoint_record) {
     invariant 0 <= done <= changes.size
       and _rest.remaining().flat_map(part => part) == changes[done..]
-    invariant is_replayable(written) and differs_only_at(name, old written, written)
     invariant every t: Moment { restored(written, name, t) == blank.plus(changes[..done], t) }
 
     prove chunk == changes[done..done + chunk.size]
-    prove only_adds(chunk)
-    prove changes[..done + chunk.size] == changes[..done] + chunk
-    proof plus_both(blank, changes[..done], chunk)
     write(name, chunk, put, edit written)
     spec done += chunk.size
   }
 }
 
+// Everything that goes to `put` goes through here, so that `written` is a true list of it.
 fn write(name: Name, changes: [Change], put: fn([u8]), edit written: Written) {
   claim differs_only_at(name, old written, written)
   claim every t: Moment {

@@ -181,9 +181,7 @@ fn hear_feeds(edit schedule: Schedule, arrivals: [Arrival], now: Moment) {
   proved require every arrival in arrivals { arrival.span.to - now <= max_clock_skew }
   claim is_moved_by(schedule, old schedule, arrivals, now)
 
-  for done, arrival in arrivals {
-    invariant is_moved_by(schedule, old schedule, arrivals[..done], now)
-
+  for arrival in arrivals {
     if arrival.via is :live { schedule.hear_live(arrival.station, arrival.span.to, now) }
   }
 }

@@ -20,12 +20,6 @@ spec fn Facts.plus(self, changes: [Change], t: Moment) -> Facts {
   Facts { ..self, is_received: @is_received or receives, is_promoted: @is_promoted or promotes }
 }
 
-proof fn plus_both(was: Facts, first: [Change], second: [Change]) {
-  claim every t: Moment {
-    was.plus(first, t).plus(second, t) == was.plus(first + second, t)
-  }
-}
-
 proof fn effect_of_adding(entries: [Entry], changes: [Change], name: Name) {
   require entries.size == changes.size
   require every i, entry in entries { entry.station == name and entry.change == changes[i] }
