@@ -9,6 +9,8 @@
 - **Is "lost for good" final if the facts were wrong?** Here it's worked out from the clock and the
   station's `--keeps`. So correcting either can make a lost span pending again, and a mistake in
   one doesn't abandon data that the station still has.
+- **Should a wait give way to data that's about to be overwritten?** Here it doesn't. A span that
+  has failed several times can wait 64 times `--retry`, and be lost in that time without a last try.
 
 ## Rules that must always hold
 1. Every moment of a station's timeline is shown exactly once, as present, pending or lost.
@@ -19,6 +21,8 @@
 6. Of the holes that can be asked for, promoted ones go first, and then those closest to being
    overwritten.
 7. What the daemon has acknowledged survives a crash or a power cut.
+8. No hole is held back for ever: a retrieval that ends frees its station, and every wait ends.
+9. A request is no longer than `--max-request`, and joins just the holes that are within `--join`.
 
 ## Other rules
 - A station's timeline runs from its `--since` to the current whole second. Data from before it is
@@ -28,14 +32,19 @@
 - What's newer than a feed's last report is pending, but isn't asked for, since it's on its way.
 - Late and retrieved data never make a feed count as live. `status` calls a feed `unheard` until its
   first report since the daemon started.
+- If the clock is set back to over a minute before a feed's last report, the feed is behind until
+  its next report is accepted, or the clock gets there again.
+- A promoted request joins only promoted holes.
 - A retrieval that's running carries on if its feed falls behind, or something else is promoted.
 - A span that a retrieval reports counts even if it's outside what was asked for.
-- If a retrieval fills anything, the rest can be asked for at once. Otherwise its span waits for
-  `--retry`, doubling each time up to 64 times that, while the station's other holes get a turn.
+- If any of a retrieval's holes is filled while it runs, the rest can be asked for at once.
+  Otherwise its span waits for `--retry`, doubling each time up to 64 times that, while the
+  station's other holes get a turn.
 - After two or more such failures in a row, the whole station also rests for as long as the earlier
   ones took, up to the same limit.
 - A promotion ends the wait for its span, and its stations' rests. A restart ends all of them.
 - A retrieval command that can't be started is logged, and counts as a failure.
+- The daemon won't start on a journal with a record that it can't understand.
 - `demote` clears its whole span, including any overlap with another promotion.
 - `intake` names each bad line and carries on. It stops if the daemon can't be reached or can't save.
 - A last line with no newline is ignored, from `intake` or a retrieval, since it may have been cut.

@@ -60,23 +60,52 @@ command. Other programs can connect, send one line of JSON and read one back
 
 ## What's proved, and what's tested
 
-Proved, of the code that makes the decisions:
-- A timeline's spans cover it exactly, in order and without overlap. A moment is present just when
-  it was recorded as received, and lost just when it's missing and older than the station keeps.
-- Recording a span makes it present, even if it was lost, and changes the state of no other moment.
-  No change to a station forgets what it has received.
-- The scheduler never picks a station whose live feed, as last noted, is behind, or one that has a
-  retrieval running. It never counts more than `--jobs` as running.
-- When there's room, it picks a request that begins at the most urgent moment that can be asked for:
-  promoted ones first, and then the one closest to being overwritten. That leaves out spans and
-  stations that are waiting after a failure. The waits are only tested.
+The proofs cover the daemon from a request that has been read to its reply, and from there to the
+bytes that it gives the journal and the retrievals that it chooses. They're about calls that return,
+and take the wall clock at its word.
+
+Proved:
+- **Timelines.** The spans that `show` is sent cover the timeline exactly, in order and without
+  overlap. A moment is present just when it was recorded as received, lost just when it's missing
+  and older than the station keeps, and marked as promoted just when it's pending and promoted.
+- **Reports.** One is refused just when its station is unknown or it ends over a minute in the
+  future. Those that are accepted and saved, from a caller or a retrieval, make just their spans
+  present at just their stations, even where they were lost. Nothing else makes anything present,
+  and nothing makes it missing again. If they can't be saved, no station or feed changes.
+- **Promotions.** `promote` and `demote` change just their span, at just their stations. No other
+  request changes what's promoted.
+- **The journal's records.** A change only takes effect if the journal has accepted its record, and
+  replaying that record has the same effect. A checkpoint's records rebuild the same stations, with
+  the same settings, data and promotions.
+- **Feeds.** Each feed starts unheard. Only an accepted live report moves it, and only to that
+  report's end. No retrieval is chosen for a station whose feed is unheard or behind at that moment,
+  and no command is run except for the retrieval that was just chosen.
+- **Order.** A station has one retrieval at most, and no more than `--jobs` count as running. When
+  there's room, the next begins at the most urgent moment that can be asked for: promoted ones
+  first, and then the one closest to being overwritten. That leaves out what's waiting after a
+  failure. Each time that the daemon looks, it starts retrievals until there's no room or no more.
+- **Requests.** One begins and ends in a hole, is no longer than `--max-request`, and has nothing
+  that's overwritten or newer than the feed. It goes on through each hole that can be asked for
+  within `--join` of the last, and crosses no wider gap. A promoted one counts only promoted holes.
+- **Waits.** When a command is seen to have ended, in whatever way, its station and its job are
+  freed. Only a retrieval that's judged to have filled nothing makes anything wait. That's at its
+  own station, and for no longer than 64 times `--retry`. A promotion ends the wait for its span.
 
 Only tested:
-- Everything that feeds those decisions or acts on them: reading reports and a retrieval's output,
-  noting how far each feed has got, starting and stopping processes, and printing.
-- Which holes are joined.
-- That what was acknowledged survives a kill, a power cut or a failing disk. Those are simulated,
-  and test/processes.sh uses real processes and signals.
+- Reading command lines, reports and a retrieval's output, passing the settings on, and printing.
+- Starting a command with the right arguments, stopping it, seeing that it has ended, and looking
+  for work each second.
+- Judging whether a retrieval filled anything, and how long each wait is within its limit.
+- `status` and its totals.
+- That the journal is given each checkpoint record, and hands every record back in order, so that
+  what was acknowledged survives a kill, a power cut or a failing disk. Those are simulated, and
+  test/processes.sh uses real processes and signals.
+
+Checked as it runs, by a panic that would stop the daemon: that a command isn't started for a
+station that has one, and that only a running retrieval ends.
+
+src/tracker.tests also compares random histories of requests, retrievals and power cuts with a
+model that looks at one minute at a time.
 
 test/load.py runs 300 stations with 432,000 holes between them. At that size the daemon took about
 15 MB, and 50 ms to choose each retrieval.
