@@ -22,6 +22,7 @@ Record is Bytes { is_saved = true }
 const entries_per_checkpoint_record = 1000
 
 pub type Ledger { pub readonly stations: Map<Name, Station>, journal: wal.BlockingLog }
+  claim every method except [commit, commit_to_each] { identical(@stations, old @stations) }
 
 // All that's known of one moment at one station.
 pub data Facts {
@@ -141,6 +142,7 @@ pub fn Ledger.commit(edit self, take entries: List<Entry>) {
 
 pub fn Ledger.commit_to_each(edit self, names: [Name], change: Change) {
   proved require every name in names { @stations.has(name) }
+  claim if succeeds { Ledger.commit returned _ }
   claim every name: Name {
     every t: Moment {
       was = facts(old @stations, name, t)

@@ -67,7 +67,7 @@ pub fn Tracker.answer(edit self, request: Request, now: Moment) -> Reply {
     @has_same_marks(old self)
   }
 
-  claim request is :add(_) or @has_same_settings(old self)
+  claim if request is not :add(_) or result is :failed(_) { @has_same_settings(old self) }
 
   claim if request is :show(show) {
     if @ledger.stations.get(show.station) is some(station) {
@@ -78,6 +78,14 @@ pub fn Tracker.answer(edit self, request: Request, now: Moment) -> Reply {
     } else {
       result is :failed(_)
     }
+  }
+
+  claim result is :failed(_) or match request {
+    :add(add) => result is :done and @has_added(old self, add, now)
+    :arrived(_) => result is :recorded(_)
+    :show(_) => result is :timeline(_)
+    :status(_) | :promote(_) => result is :summaries(_)
+    :demote(_) => result is :done
   }
 
   // A request only fails if it names an unknown station, or can't be saved.
@@ -104,22 +112,14 @@ pub fn Tracker.answer(edit self, request: Request, now: Moment) -> Reply {
 }
 
 fn Tracker.find(self, name: Name) -> read Station {
+  claim succeeds == @ledger.stations.has(name)
+
   @ledger.stations.get(name) else fail Refusal.unknown_station(name)
 }
 
 fn Tracker.add(edit self, add: protocol.Add, now: Moment) -> Reply {
-  claim every name: Name {
-    every t: Moment {
-      if name != add.station { @facts(name, t) == (old self).facts(name, t) }
-    }
-  }
-
-  claim if succeeds {
-    @ledger.stations.get(add.station) is some(station)
-      and station.keeps == add.keeps_seconds
-      and station.since
-        == (add.since else (old @ledger.stations).get(add.station)?.since else now.round_down(1s))
-  }
+  claim if succeeds { result is :done and @has_added(old self, add, now) }
+  claim @has_same_marks(old self)
 
   since = add.since else @ledger.stations.get(add.station)?.since else now.round_down(1s)
   @ledger.commit([Entry { station: add.station, change: :configured(since, add.keeps_seconds) }])
@@ -136,6 +136,7 @@ fn Tracker.refusal_of(self, arrival: Arrival, now: Moment) -> Refusal? {
 pub fn Tracker.record(edit self, arrivals: [Arrival], now: Moment) -> protocol.Recorded {
   claim if succeeds { @has_recorded(old self, arrivals, now) }
   claim if succeeds { @has_heard(old self, arrivals, now) }
+  claim @has_same_marks(old self)
   claim if succeeds {
     every index, arrival in arrivals {
       (old self).accepts(arrival, now)
@@ -368,6 +369,17 @@ spec fn Tracker.has_same_settings(self, other: Tracker) -> Bool {
         and @facts(name, t)?.keeps == other.facts(name, t)?.keeps
     }
   }
+}
+
+// Whether the station has the settings that were asked for, and the others are as they were.
+spec fn Tracker.has_added(self, was: Tracker, add: protocol.Add, now: Moment) -> Bool {
+  since = add.since else was.ledger.stations.get(add.station)?.since else now.round_down(1s)
+  @ledger.stations.get(add.station) is some(station)
+    and station.since == since
+    and station.keeps == add.keeps_seconds
+    and every name: Name {
+      every t: Moment { name == add.station or @facts(name, t) == was.facts(name, t) }
+    }
 }
 
 // Whether just the promotion's span has been marked or cleared, at just the stations that it's for.
