@@ -126,3 +126,25 @@ test "a station whose retrievals hang gives the others a turn" {
 
   expect turns.join(" ") == "HUNG HUNG GOOD HUNG GOOD GOOD HUNG GOOD"
 }
+
+test "a hole that keeps failing doesn't keep a later one from being asked for" {
+  var network = Network {}
+  network.add("A", 72h, [span(10, 20)])
+  var now = 100
+  while now < 24 * 60 {
+    // The feed drops five minutes, which the station would send. The first hole always times out.
+    if not (300 < now <= 305) { network.feed("A", now) }
+    if network.start(now) is some((_, asked)) {
+      for _ in 0..15 {
+        now += 1
+        if not (300 < now <= 305) { network.feed("A", now) }
+      }
+
+      network.finish("A", if asked == span(10, 20) { [] } else { [asked][..] }, now)
+    }
+
+    now += 1
+  }
+
+  expect network.stations["A"].holes(at(now - 1), at(now)).spans == [span(10, 20)]
+}
