@@ -148,3 +148,54 @@ test "a hole that keeps failing doesn't keep a later one from being asked for" {
 
   expect network.stations["A"].holes(at(now - 1), at(now)).spans == [span(10, 20)]
 }
+
+type Failures = Int where 0 <= it <= 3
+type Minutes = Int where 0 <= it <= 15
+
+// A hole, and how its station answers when it's asked for it.
+data Outage {
+  is_at_a: Bool,
+  is_promoted: Bool,
+  failures: Failures?,  // how many tries fail before it's sent, or none if it never is
+  takes: Minutes,
+}
+
+type Outages = List<Outage> where it.size <= 8
+
+test "what a station would send isn't overwritten, whatever else it fails to send" (
+  outages: Outages,
+  has_one_job: Bool,
+) {
+  max_running = if has_one_job { 1 } else { 2 }
+  var network = Network { schedule: Schedule.new(Policy { ..policy, max_running }) }
+  var wanted = Set<Int>(), tries = Map<Int, Int>(), ends = Map<Name, (Int, Int)>()
+  holes = List.filled_by(outages.size, index => span(10 * index, 10 * index + 5))
+  for name in ["A", "B"] { network.add(name, 72h, holes) }
+  for index, outage in outages {
+    (name, other) = if outage.is_at_a { ("A", "B") } else { ("B", "A") }
+    network.stations[other].receive(holes[index])
+    if outage.is_promoted { network.stations[name].promote(holes[index]) }
+    if outage.failures is not none { wanted.add(index) }
+  }
+
+  for now in 101..72 * 60 {
+    if wanted.is_empty() { break }
+    for name in ["A", "B"] {
+      network.feed(name, now)
+      (index, end) = copy ends.get(name) else continue
+      if now < end { continue }
+      is_sent = outages[index].failures is some(failures) and tries[index] > failures
+      network.finish(name, if is_sent { [holes[index]][..] } else { [] }, now)
+      if is_sent { wanted.swap_remove(index) }
+      ends.swap_remove(name)
+    }
+
+    while network.start(now) is some((name, asked)) {
+      index = holes.find(asked) else panic("these holes are too far apart to be joined")
+      tries.increment(index)
+      ends[name] = (index, now + outages[index].takes)
+    }
+  }
+
+  expect wanted.is_empty()
+}
