@@ -19,9 +19,10 @@
 4. Nothing is called lost while the station still has it.
 5. No retrieval starts for a station whose live feed is behind.
 6. Of the holes that can be asked for, promoted ones go first, and then those closest to being
-   overwritten.
+   overwritten. The one exception is a turn that's lent by a span that keeps failing.
 7. What the daemon has acknowledged survives a crash or a power cut.
-8. No hole is held back for ever: a retrieval that ends frees its station, and every wait ends.
+8. No hole is held back for ever: a retrieval that ends frees its station, every wait ends, and a
+   span that keeps failing can't take all of its station's turns.
 9. A request is no longer than `--max-request`, and joins just the holes that are within `--join`.
 
 ## Other rules
@@ -38,8 +39,10 @@
 - A retrieval that's running carries on if its feed falls behind, or something else is promoted.
 - A span that a retrieval reports counts even if it's outside what was asked for.
 - If any of a retrieval's holes is filled while it runs, the rest can be asked for at once.
-  Otherwise its span waits for `--retry`, doubling each time up to 64 times that, while the
-  station's other holes get a turn.
+  Otherwise its span waits for `--retry`, doubling each time up to 64 times that.
+- A span that fails again, even a promoted one, lends its station's next turn to the holes there
+  that haven't failed, or else to those that failed longest ago. That request joins only those
+  holes. The station keeps its place among the others, and no two turns in a row are lent.
 - After two or more such failures in a row, the whole station also rests for as long as the earlier
   ones took, up to the same limit.
 - A promotion ends the wait for its span, and its stations' rests. A restart ends all of them.

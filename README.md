@@ -83,10 +83,13 @@ Proved:
 - **Order.** A station has one retrieval at most, and no more than `--jobs` count as running. When
   there's room, the next begins at the most urgent moment that can be asked for: promoted ones
   first, and then the one closest to being overwritten. That leaves out what's waiting after a
-  failure. Each time that the daemon looks, it starts retrievals until there's no room or no more.
+  failure. If that station is lending its turn, because a span keeps failing, it's asked for its
+  longest untried hole instead. Each time that the daemon looks, it starts retrievals until there's
+  no room or no more.
 - **Requests.** One begins and ends in a hole, is no longer than `--max-request`, and has nothing
   that's overwritten or newer than the feed. It goes on through each hole that can be asked for
-  within `--join` of the last, and crosses no wider gap. A promoted one counts only promoted holes.
+  within `--join` of the last, and crosses no wider gap. A promoted one counts only promoted holes,
+  and a lent one only the longest untried.
 - **Waits.** When a command is seen to have ended, in whatever way, its station and its job are
   freed. Only a retrieval that's judged to have filled nothing makes anything wait. That's at its
   own station, and for no longer than 64 times `--retry`. A promotion ends the wait for its span.
@@ -96,6 +99,7 @@ Only tested:
 - Starting a command with the right arguments, stopping it, seeing that it has ended, and looking
   for work each second.
 - Judging whether a retrieval filled anything, and how long each wait is within its limit.
+- That lending turns is enough for every hole to be asked for, whatever else keeps failing.
 - `status` and its totals.
 - That the journal is given each checkpoint record, and hands every record back in order, so that
   what was acknowledged survives a kill, a power cut or a failing disk. Those are simulated, and

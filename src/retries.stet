@@ -14,9 +14,10 @@ fn Pause.is_on(self, now: Moment) -> Bool { 0s <= now - @began < @length }
 data Failure { span: Span, pause: Pause }
 
 pub type Retries {
-  failures: List<Failure> = [],
+  failures: List<Failure> = [],  // in the order that they happened
   wasted: Duration = 0s,  // the time that retrievals have taken since one last filled anything
-  rest: Pause? = none,    // a pause for the whole station
+  rest: Pause? = none,  // a pause for the whole station
+  pub readonly lends_turn: Bool = false,  // whether the next retrieval is for `longest_untried`
 }
 
 pub fn Retries.new() -> Retries {
@@ -53,10 +54,55 @@ pub fn Retries.waiting(self, now: Moment) -> SpanSet {
   waiting
 }
 
+// This is higher for a moment that failed more recently, and lowest for one that hasn't failed.
+pub spec fn Retries.recency(self, t: Moment) -> Int {
+  @failures.find_where(failure => failure.span.has(t)) else -1
+}
+
+// Returns the holes that haven't failed, or if they all have, those that failed longest ago.
+pub fn Retries.longest_untried(self, holes: SpanSet) -> SpanSet {
+  claim every t: Moment {
+    if holes.covers(t) { not result.spans.is_empty() }
+  }
+
+  claim every t: Moment {
+    if result.covers(t) { holes.covers(t) }
+  }
+
+  claim every chosen: Moment {
+    every t: Moment {
+      if result.covers(chosen) and holes.covers(t) {
+        @recency(chosen) <= @recency(t) and result.covers(t) == (@recency(chosen) == @recency(t))
+      }
+    }
+  }
+
+  var tried = SpanSet.new()
+  for failure in @failures { tried.add(failure.span) }
+  prove every t: Moment { tried.covers(t) == (@recency(t) >= 0) }
+  untried = holes.minus(tried)
+  if not untried.spans.is_empty() { return untried }
+
+  for done, failure in @failures {
+    invariant every t: Moment {
+      if holes.covers(t) { @recency(t) >= done }
+    }
+
+    failed = SpanSet.between(failure.span.from, failure.span.to).intersection(holes)
+    if not failed.spans.is_empty() { return failed }
+  }
+
+  SpanSet.new()
+}
+
 // Sets a span aside for `first_delay`, or for twice as long as any of it was last time.
 //
 // The whole station also rests, for as long as its earlier failures in a row took. Otherwise a few
 // stations whose retrievals hang would keep every job busy, since they always have another hole.
+//
+// A wait doesn't ensure that the other holes get a turn, since it can run out during that rest, or
+// while another span fails. So a span that fails again also lends them the station's next turn. A
+// turn that was lent isn't lent on, or the most urgent hole could be the one that's shut out.
 pub fn Retries.note_failure(
   edit self,
   span: Span,
@@ -87,6 +133,11 @@ pub fn Retries.note_failure(
     if @is_resting(later) { 0s <= later - now < first_delay * 64 }
   }
 
+  claim @lends_turn
+    == (not old @lends_turn and any failure in old @failures { failure.span.overlaps(span) })
+
+  @lends_turn = not @lends_turn and @failures.any(failure => failure.span.overlaps(span))
+
   max_delay = first_delay * max_delay_factor
   var delay: Duration = first_delay
   for failure in @failures {
@@ -112,9 +163,11 @@ pub fn Retries.clear(edit self, span: Span) {
   @forget(span)
   @wasted = 0s
   @rest = none
+  @lends_turn = false
 }
 
 fn Retries.forget(edit self, span: Span) {
+  claim @lends_turn == old @lends_turn
   claim every t: Moment {
     every later: Moment {
       @is_waiting(t, later) == ((old self).is_waiting(t, later) and not span.has(t))

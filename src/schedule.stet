@@ -18,7 +18,13 @@ pub data Policy {
   retry: Period,
 }
 
-pub data Retrieval { station: Name, span: Span, is_promoted: Bool, overwritten_at: Moment }
+pub data Retrieval {
+  station: Name,
+  span: Span,
+  is_promoted: Bool,
+  overwritten_at: Moment,
+  is_lent: Bool,  // whether it's for the station's longest untried holes, and not its most urgent
+}
 
 fn Retrieval.goes_before(self, other: Retrieval) -> Bool {
   if @is_promoted != other.is_promoted {
@@ -86,6 +92,14 @@ pub spec fn Schedule.holds_back(self, name: Name, t: Moment, now: Moment) -> Boo
   @links.get(name) is some(link) and link.retries.holds_back(t, now)
 }
 
+pub spec fn Schedule.lends_turn(self, name: Name) -> Bool {
+  @links.get(name) is some(link) and link.retries.lends_turn
+}
+
+pub spec fn Schedule.recency(self, name: Name, t: Moment) -> Int {
+  if @links.get(name) is some(link) { link.retries.recency(t) } else { -1 }
+}
+
 // How far a station's live feed has got, or none if it hasn't reported.
 pub spec fn Schedule.heard(self, name: Name) -> Moment? { @links.get(name)?.live_until }
 
@@ -140,8 +154,10 @@ pub spec fn Schedule.wants(
   t: Moment,
   now: Moment,
 ) -> Bool {
-  @can_ask(retrieval.station, station, t, now)
+  name = retrieval.station
+  @can_ask(name, station, t, now)
     and (not retrieval.is_promoted or station.promoted.covers(t))
+    and (not retrieval.is_lent or @recency(name, t) == @recency(name, retrieval.span.from))
 }
 
 // Whether a retrieval goes on through the holes that are near each other, and no further.
@@ -175,18 +191,53 @@ pub spec fn Schedule.allows(self, retrieval: Retrieval, station: Station, now: M
     and retrieval.overwritten_at == retrieval.span.from + station.keeps
 }
 
-fn Schedule.next_for(self, name: Name, station: Station, now: Moment) -> Retrieval? {
-  claim if result is some(next) { next.station == name and @allows(next, station, now) }
+// Whether a retrieval goes before the moment `t` at its own station. In a turn that's lent, urgency
+// only breaks ties.
+pub spec fn Schedule.puts_first(self, retrieval: Retrieval, station: Station, t: Moment) -> Bool {
+  own = @recency(retrieval.station, retrieval.span.from)
+  other = @recency(retrieval.station, t)
+  if retrieval.is_lent and own != other {
+    own < other
+  } else {
+    retrieval.is_as_urgent_as(station, t)
+  }
+}
+
+// Whether a retrieval goes before the moment `t` at the station `name`. One whose turn was lent
+// ranks among the other stations by the hole that lent it.
+pub spec fn Schedule.goes_first(
+  self,
+  retrieval: Retrieval,
+  stations: Map<Name, Station>,
+  name: Name,
+  t: Moment,
+  now: Moment,
+) -> Bool {
+  station = stations.get(name) else return false
+  own_station = stations.get(retrieval.station) else return false
+  if name == retrieval.station { return @puts_first(retrieval, station, t) }
+  if not retrieval.is_lent { return retrieval.is_as_urgent_as(station, t) }
+  any lender: Retrieval {
+    lender.station == retrieval.station
+      and @allows(lender, own_station, now)
+      and lender.is_as_urgent_as(station, t)
+  }
+}
+
+fn Schedule.next_for(self, name: Name, station: Station, now: Moment, is_lent: Bool) -> Retrieval? {
+  claim if result is some(next) { next.station == name and next.is_lent == is_lent }
+  claim if result is some(next) { @allows(next, station, now) }
   claim if result is some(next) { @ends_well(next, station, now) }
   claim every t: Moment {
-    if @can_ask(name, station, t, now) { result is some(next) and next.is_as_urgent_as(station, t) }
+    if @can_ask(name, station, t, now) { result is some(next) and @puts_first(next, station, t) }
   }
 
   link = try @links.get(name)
   if @is_behind(name, now) or @running.has(name) or link.retries.is_resting(now) { return none }
 
   // What's newer than the feed's last report is still on its way, and isn't a hole yet.
-  holes = station.holes(link.live_until, now).minus(link.retries.waiting(now))
+  var holes = station.holes(link.live_until, now).minus(link.retries.waiting(now))
+  if is_lent { holes = link.retries.longest_untried(holes) }
   promoted = holes.intersection(station.promoted)
   urgent = joining.first_request(promoted, @policy.join, @policy.max_request)
   span = try (urgent else joining.first_request(holes, @policy.join, @policy.max_request))
@@ -195,6 +246,7 @@ fn Schedule.next_for(self, name: Name, station: Station, now: Moment) -> Retriev
     span,
     is_promoted: urgent is not none,
     overwritten_at: span.from + station.keeps,
+    is_lent,
   }
 }
 
@@ -203,7 +255,9 @@ fn Schedule.most_urgent(self, stations: Map<Name, Station>, now: Moment) -> Retr
     stations.get(next.station) is some(station) and @allows(next, station, now)
   }
 
-  claim if result is some(next) { @ends_well(next, stations[next.station], now) }
+  claim if result is some(next) {
+    not next.is_lent and @ends_well(next, stations[next.station], now)
+  }
 
   claim every name, station in stations {
     every t: Moment {
@@ -215,7 +269,7 @@ fn Schedule.most_urgent(self, stations: Map<Name, Station>, now: Moment) -> Retr
 
   var best: Retrieval? = none
   for name, station in stations {
-    candidate = @next_for(name, station, now) else continue
+    candidate = @next_for(name, station, now, is_lent: false) else continue
     if best is some(leader) and not candidate.goes_before(leader) { continue }
     best = candidate
   }
@@ -240,7 +294,8 @@ pub fn Schedule.start_next(edit self, stations: Map<Name, Station>, now: Moment)
     (old @running).has(name) or (result is some(next) and next.station == name)
   }
 
-  // If there's room and anything can be asked for, the most urgent of it is.
+  // If there's room and anything can be asked for, the turn goes to the station that has the most
+  // urgent of it. That's what is asked for, unless the turn is lent.
   claim if result is some(next) {
     stations.get(next.station) is some(station) and (old self).allows(next, station, now)
   }
@@ -248,10 +303,12 @@ pub fn Schedule.start_next(edit self, stations: Map<Name, Station>, now: Moment)
   claim every name, station in stations {
     every t: Moment {
       if old @running.size < @policy.max_running and (old self).can_ask(name, station, t, now) {
-        result is some(next) and next.is_as_urgent_as(station, t)
+        result is some(next) and (old self).goes_first(next, stations, name, t, now)
       }
     }
   }
+
+  claim if result is some(next) { next.is_lent == (old self).lends_turn(next.station) }
 
   claim if result is some(next) { (old self).ends_well(next, stations[next.station], now) }
 
@@ -262,11 +319,19 @@ pub fn Schedule.start_next(edit self, stations: Map<Name, Station>, now: Moment)
   }
 
   if @running.size >= @policy.max_running { return none }
-  next = try @most_urgent(stations, now)
-  @running[next.station] = Attempt {
+  urgent = try @most_urgent(stations, now)
+  name = urgent.station
+  station = stations[name]
+  next = if @links[name].retries.lends_turn {
+    @next_for(name, station, now, is_lent: true) else panic("the station has a hole to ask for")
+  } else {
+    urgent
+  }
+
+  @running[name] = Attempt {
     span: next.span,
     started: now,
-    missing: missing_in(next.span, stations[next.station]),
+    missing: missing_in(next.span, station),
   }
 
   next

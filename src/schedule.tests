@@ -199,3 +199,20 @@ test "what a station would send isn't overwritten, whatever else it fails to sen
 
   expect wanted.is_empty()
 }
+
+test "a span that fails again lends every other turn, and its station keeps its place" {
+  var network = Network { schedule: Schedule.new(Policy { ..policy, max_running: 1 }) }
+  network.add("A", 40h, [span(0, 1), span(50, 51), span(60, 61)])
+  network.add("B", 40h, [span(10, 11)])
+  var turns = List<Text>()
+  for hour in 2..12 {
+    now = 60 * hour
+    for name in ["A", "B"] { network.feed(name, now) }
+    for name in ["A", "B"] { network.stations[name].receive(span(100, now)) }
+    (name, asked) = network.start(now) else panic("every wait is over within the hour")
+    network.finish(name, [], now)
+    turns.push("{name}{(asked.from - at(0)) / 1m}")
+  }
+
+  expect turns.join(" ") == "A0 A0 A50 A0 A60 A0 A50 A0 A60 A0"
+}

@@ -292,13 +292,14 @@ pub fn Tracker.start_retrieval(edit self, now: Moment) -> Retrieval? {
     @ledger.stations.get(next.station) is some(station)
       and (old @schedule).allows(next, station, now)
       and (old @schedule).ends_well(next, station, now)
+      and next.is_lent == (old @schedule).lends_turn(next.station)
   }
 
   claim every name, station in @ledger.stations {
     every t: Moment {
       if old @schedule.running.size < @schedule.policy.max_running
           and (old @schedule).can_ask(name, station, t, now) {
-        result is some(next) and next.is_as_urgent_as(station, t)
+        result is some(next) and (old @schedule).goes_first(next, @ledger.stations, name, t, now)
       }
     }
   }
