@@ -216,3 +216,18 @@ test "a span that fails again lends every other turn, and its station keeps its 
 
   expect turns.join(" ") == "A0 A0 A50 A0 A60 A0 A50 A0 A60 A0"
 }
+
+test "a span that's promoted while it's being retrieved doesn't wait out its earlier failures" {
+  var network = Network {}
+  network.add("A", 100h, [span(10, 20)])
+  for now in 100..163 {
+    network.feed("A", now)
+    if network.start(now) is not none { network.finish("A", [], now) }
+  }
+
+  expect network.start(163) == ("A", span(10, 20))
+  network.stations["A"].promote(span(12, 15))
+  network.schedule.retry_now("A", span(12, 15))
+  network.finish("A", [], 164)
+  expect network.start(164) == ("A", span(12, 15))
+}
