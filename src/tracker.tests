@@ -226,3 +226,44 @@ test "any history of requests, retrievals and power cuts matches the model" (ste
     model.compare(edit tracker)
   }
 }
+
+type Delay = Int where 0 <= it <= 200
+
+test "whenever it's promoted, a hole is asked for as soon as its station is free" (
+  quakes: List<(Delay, Piece)>,
+  takes: Length,
+) {
+  var tracker = Tracker.open("state", policy), now = 100, busy_until: Int? = none
+  add = protocol.Add { station: "A", keeps_seconds: 1000h, since: at(0) }
+  expect tracker.answer(:add(add), at(now)) is :done
+
+  for (delay, piece) in quakes.first_items(4) {
+    for _ in 0..delay {
+      _ = tracker.fail_for_a_minute(edit now, edit busy_until, takes)
+    }
+
+    promotion = protocol.Promotion { span: piece.as_span() }
+    expect tracker.answer(:promote(promotion), at(now)) is :summaries(_)
+    for _ in now + 1..(busy_until else now) {
+      expect tracker.fail_for_a_minute(edit now, edit busy_until, takes) is none
+    }
+
+    expect tracker.fail_for_a_minute(edit now, edit busy_until, takes) == piece.as_span()
+    expect tracker.answer(:demote(promotion), at(now)) is :done
+  }
+}
+
+// Plays a minute at station A, which is live, lacks its first hour and never sends any of it.
+// Returns the span that it's asked for, if a retrieval starts.
+fn Tracker.fail_for_a_minute(edit self, edit now: Int, edit busy_until: Int?, takes: Int) -> Span? {
+  now += 1
+  _ = @record([Arrival { via: :live, station: "A", span: span(60, now) }], at(now))
+  if busy_until == now {
+    expect not @finish_retrieval("A", at(now))
+    busy_until = none
+  }
+
+  started = try @start_retrieval(at(now))
+  busy_until = now + takes
+  started.span
+}
