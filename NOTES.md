@@ -45,7 +45,8 @@
   holes. The station keeps its place among the others, and no two turns in a row are lent.
 - After two or more such failures in a row, the whole station also rests for as long as the earlier
   ones took, up to the same limit.
-- A promotion ends the wait for its span, and its stations' rests. A restart ends all of them.
+- A promotion ends the wait for its span, and its stations' rests, even if a retrieval that's
+  already running then fails. A restart ends all of them.
 - A retrieval command that can't be started is logged, and counts as a failure.
 - The daemon won't start on a journal with a record that it can't understand.
 - `demote` clears its whole span, including any overlap with another promotion.

@@ -92,7 +92,8 @@ Proved:
   and a lent one only the longest untried.
 - **Waits.** When a command is seen to have ended, in whatever way, its station and its job are
   freed. Only a retrieval that's judged to have filled nothing makes anything wait. That's at its
-  own station, and for no longer than 64 times `--retry`. A promotion ends the wait for its span.
+  own station, and for no longer than 64 times `--retry`. A promotion ends the wait for its span,
+  and a retrieval that was already running can't begin a new one for it.
 
 Only tested:
 - Reading command lines, reports and a retrieval's output, passing the settings on, and printing.

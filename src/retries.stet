@@ -166,6 +166,29 @@ pub fn Retries.clear(edit self, span: Span) {
   @lends_turn = false
 }
 
+pub fn Retries.clear_each(edit self, set: SpanSet) {
+  claim if set.spans.is_empty() { identical(self, old self) }
+  claim every t: Moment {
+    every later: Moment {
+      if not set.spans.is_empty() {
+        @holds_back(t, later) == ((old self).is_waiting(t, later) and not set.covers(t))
+      }
+    }
+  }
+
+  for done, span in set.spans {
+    invariant if done == 0 { identical(self, old self) } else { @rest is none }
+    invariant every t: Moment {
+      every later: Moment {
+        @is_waiting(t, later)
+          == ((old self).is_waiting(t, later) and not any part in set.spans[..done] { part.has(t) })
+      }
+    }
+
+    @clear(span)
+  }
+}
+
 fn Retries.forget(edit self, span: Span) {
   claim @lends_turn == old @lends_turn
   claim every t: Moment {

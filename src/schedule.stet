@@ -41,8 +41,13 @@ pub data Link { live_until: Moment, retries: Retries = Retries.new() }
 // about the feed.
 fn Link.is_from_future(self, now: Moment) -> Bool { @live_until - now > max_clock_skew }
 
-// A retrieval that's running, and how much of its span was missing when it started.
-pub data Attempt { span: Span, started: Moment, missing: Duration }
+// A retrieval that's running.
+pub data Attempt {
+  span: Span,
+  started: Moment,
+  missing: Duration,                 // how much of its span was missing when it started
+  excused: SpanSet = SpanSet.new(),  // what's been promoted since, and won't wait if it fails
+}
 
 fn missing_in(span: Span, station: Station) -> Duration {
   var total = 0s
@@ -74,7 +79,7 @@ pub type Schedule {
     }
   }
 
-  claim every method except [start_next, finish] { identical(@running, old @running) }
+  claim every method except [start_next, finish, retry_now] { identical(@running, old @running) }
 
   // Only a report from a feed changes how far it's thought to have got.
   claim every method except [hear_live] {
@@ -90,6 +95,20 @@ pub fn Schedule.new(policy: Policy) -> Schedule {
 // Whether an earlier failure keeps the moment `t` from being asked for.
 pub spec fn Schedule.holds_back(self, name: Name, t: Moment, now: Moment) -> Bool {
   @links.get(name) is some(link) and link.retries.holds_back(t, now)
+}
+
+// Whether the moment `t` has been promoted since the station's running retrieval started.
+pub spec fn Schedule.excuses(self, name: Name, t: Moment) -> Bool {
+  @running.get(name) is some(attempt) and attempt.excused.covers(t)
+}
+
+pub spec fn Schedule.has_same_retrievals(self, other: Schedule) -> Bool {
+  every name: Name {
+    @running.has(name) == other.running.has(name)
+      and @running.get(name)?.span == other.running.get(name)?.span
+      and @running.get(name)?.started == other.running.get(name)?.started
+      and @running.get(name)?.missing == other.running.get(name)?.missing
+  }
 }
 
 pub spec fn Schedule.lends_turn(self, name: Name) -> Bool {
@@ -289,6 +308,7 @@ pub fn Schedule.start_next(edit self, stations: Map<Name, Station>, now: Moment)
   }
 
   claim if result is some(next) { @running[next.station].span == next.span }
+  claim if result is some(next) { @running[next.station].excused.spans.is_empty() }
   claim every name, attempt in old @running { @running.get(name) == attempt }
   claim every name, _ in @running {
     (old @running).has(name) or (result is some(next) and next.station == name)
@@ -359,12 +379,19 @@ pub fn Schedule.finish(edit self, name: Name, station: Station, now: Moment) -> 
     }
   }
 
-  // Its span can be asked for at once if it filled anything, and otherwise gives the others a turn.
+  // Its span can be asked for at once if it filled anything. Otherwise it waits, apart from what
+  // was promoted meanwhile.
   claim every t: Moment {
     every later: Moment {
       if (old @running)[name].span.has(t) and 0s <= later - now < @policy.retry {
-        @holds_back(name, t, later) == not result
+        @holds_back(name, t, later) == not (result or (old self).excuses(name, t))
       }
+    }
+  }
+
+  claim every t: Moment {
+    every later: Moment {
+      if (old self).excuses(name, t) { not @holds_back(name, t, later) }
     }
   }
 
@@ -378,10 +405,20 @@ pub fn Schedule.finish(edit self, name: Name, station: Station, now: Moment) -> 
     link.retries.note_failure(attempt.span, now - attempt.started, @policy.retry, now)
   }
 
+  link.retries.clear_each(attempt.excused)
   has_helped
 }
 
+// Ends a span's wait, and any that a running retrieval would give it by failing.
 pub fn Schedule.retry_now(edit self, name: Name, span: Span) {
+  claim @has_same_retrievals(old self)
+  claim every other: Name {
+    every t: Moment {
+      @excuses(other, t)
+        == ((old self).excuses(other, t) or (other == name and @running.has(name) and span.has(t)))
+    }
+  }
+
   claim every t: Moment {
     every now: Moment {
       if span.has(t) { not @holds_back(name, t, now) }
@@ -389,4 +426,5 @@ pub fn Schedule.retry_now(edit self, name: Name, span: Span) {
   }
 
   if edit @links.get(name) is some(link) { link.retries.clear(span) }
+  if edit @running.get(name) is some(attempt) { attempt.excused.add(span) }
 }

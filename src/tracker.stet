@@ -240,7 +240,7 @@ fn Tracker.promote(edit self, promotion: protocol.Promotion, now: Moment) -> Rep
   claim if succeeds { result is :summaries(_) }
   claim if succeeds { @has_marked(old self, promotion, true) } else { @has_same_marks(old self) }
 
-  // What's promoted doesn't wait out an earlier failure.
+  // What's promoted doesn't wait out an earlier failure, or that of a retrieval that's running.
   claim every name: Name {
     every t: Moment {
       if succeeds
@@ -248,6 +248,7 @@ fn Tracker.promote(edit self, promotion: protocol.Promotion, now: Moment) -> Rep
           and (promotion.stations.is_empty() or promotion.stations.has(name))
           and promotion.span.has(t) {
         not @schedule.holds_back(name, t, now)
+          and (not @schedule.running.has(name) or @schedule.excuses(name, t))
       }
     }
   }
@@ -260,13 +261,19 @@ fn Tracker.promote(edit self, promotion: protocol.Promotion, now: Moment) -> Rep
 }
 
 fn end_waits(edit schedule: Schedule, names: [Name], span: Span) {
-  claim identical(schedule.running, old schedule.running)
+  claim schedule.has_same_retrievals(old schedule)
   claim every name: Name { schedule.heard(name) == (old schedule).heard(name) }
   claim every name in names {
     every t: Moment {
       every now: Moment {
         if span.has(t) { not schedule.holds_back(name, t, now) }
       }
+    }
+  }
+
+  claim every name in names {
+    every t: Moment {
+      if span.has(t) and schedule.running.has(name) { schedule.excuses(name, t) }
     }
   }
 
