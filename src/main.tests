@@ -371,3 +371,15 @@ test "intake passes lines on as they come, and says where it lost the daemon" {
     expect feed.wait_for_exit(5s) == 1 and feed.stderr().contains("the lines from 2 on")
   })
 }
+
+test "a dead feed stays behind when the clock is set back to near its last report" {
+  with_station(_ => {
+    outage("07:10", "07:50")
+    wait(20m)
+    earlier = retrievals()
+    scenarios.move_clock(-18m)
+    wait(1m)
+    expect retrievals() == earlier
+    expect run_command("status").stdout.contains("behind")
+  })
+}
