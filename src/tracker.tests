@@ -267,3 +267,38 @@ fn Tracker.fail_for_a_minute(edit self, edit now: Int, edit busy_until: Int?, ta
   busy_until = now + takes
   started.span
 }
+
+type Age = Int where 0 <= it <= 7
+type Happening = pass(Length) | set_back(Length) | packet(Age)
+
+test "however the clock is set back, only a feed with recent data is live" (
+  happenings: List<Happening>,
+) {
+  // `age` is how old the feed's newest data really is, whatever the clock says.
+  var tracker = Tracker.open("state", policy), now = 100_000, age = 1000
+  add = protocol.Add { station: "A", keeps_seconds: 10000h, since: at(0) }
+  expect tracker.answer(:add(add), at(now)) is :done
+  for happening in happenings {
+    match happening {
+      :pass(minutes) => {
+        now += minutes
+        age += minutes
+      }
+      :set_back(minutes) => now -= minutes
+      :packet(lag) => {
+        arrival = Arrival { via: :live, station: "A", span: span(now - lag - 1, now - lag) }
+        expect tracker.record([arrival], at(now)).refused.is_empty()
+        age = min(age, lag)
+      }
+    }
+
+    started = tracker.start_retrieval(at(now))
+    expect tracker.schedule.is_behind("A", at(now)) == (started is none)
+    if age > 5 { expect started is none }
+    if happening is :packet(lag) and lag <= 5 { expect started is not none }
+    if started is some(retrieval) {
+      tracker.record_retrieved("A", [retrieval.span], at(now))
+      expect tracker.finish_retrieval("A", at(now))
+    }
+  }
+}
