@@ -33,8 +33,8 @@
 - What's newer than a feed's last report is pending, but isn't asked for, since it's on its way.
 - Late and retrieved data never make a feed count as live. `status` calls a feed `unheard` until its
   first report since the daemon started.
-- If the clock is set back to over a minute before a feed's last report, the feed is behind until
-  its next report is accepted, or the clock gets there again.
+- If the clock is set back, every feed is behind until its next report is accepted. The daemon looks
+  each second, so it can miss a step that's shorter than that.
 - A promoted request joins only promoted holes.
 - A retrieval that's running carries on if its feed falls behind, or something else is promoted.
 - A span that a retrieval reports counts even if it's outside what was asked for.

@@ -79,7 +79,8 @@ Proved:
   the same settings, data and promotions.
 - **Feeds.** Each feed starts unheard. Only an accepted live report moves it, and only to that
   report's end. No retrieval is chosen for a station whose feed is unheard or behind at that moment,
-  and no command is run except for the retrieval that was just chosen.
+  or hasn't reported since the clock was seen to go back. No command is run except for the retrieval
+  that was just chosen.
 - **Order.** A station has one retrieval at most, and no more than `--jobs` count as running. When
   there's room, the next begins at the most urgent moment that can be asked for: promoted ones
   first, and then the one closest to being overwritten. That leaves out what's waiting after a

@@ -35,11 +35,17 @@ fn Retrieval.goes_before(self, other: Retrieval) -> Bool {
 }
 
 // What's known of a station whose live feed has reported.
-pub data Link { live_until: Moment, retries: Retries = Retries.new() }
+pub data Link {
+  live_until: Moment,
+  saw_clock_go_back: Bool = false,  // since its last report
+  retries: Retries = Retries.new(),
+}
 
-// A report can only be from the future if our clock has been set back since. It then says nothing
-// about the feed.
-fn Link.is_from_future(self, now: Moment) -> Bool { @live_until - now > max_clock_skew }
+// A report's age can't be told once our clock has been set back. That's also the only way for it to
+// be from the future, which shows before `start_next` has looked at the clock.
+fn Link.is_outdated(self, now: Moment) -> Bool {
+  @saw_clock_go_back or @live_until - now > max_clock_skew
+}
 
 // A retrieval that's running.
 pub data Attempt {
@@ -63,6 +69,7 @@ pub type Schedule {
   pub readonly policy: Policy,
   pub readonly links: Map<Name, Link> = Map(),
   pub readonly running: Map<Name, Attempt> = Map(),
+  pub readonly last_look: Moment = Moment.epoch(),  // the time that `start_next` was last given
 }
   claim @running.size <= @policy.max_running
   claim every name, _ in @running { @links.has(name) }
@@ -85,6 +92,15 @@ pub type Schedule {
   claim every method except [hear_live] {
     every name: Name { @heard(name) == (old self).heard(name) }
   }
+
+  // Nor does anything else make up for the clock's having been set back.
+  claim every method except [hear_live] {
+    every name: Name {
+      if (old self).doubts(name) { @doubts(name) }
+    }
+  }
+
+  claim every method except [start_next] { @last_look == old @last_look }
 
 pub fn Schedule.new(policy: Policy) -> Schedule {
   claim result.policy == policy and result.links.is_empty() and result.running.is_empty()
@@ -122,34 +138,49 @@ pub spec fn Schedule.recency(self, name: Name, t: Moment) -> Int {
 // How far a station's live feed has got, or none if it hasn't reported.
 pub spec fn Schedule.heard(self, name: Name) -> Moment? { @links.get(name)?.live_until }
 
+// Whether the clock has been seen to go back since the station's feed last reported.
+pub spec fn Schedule.doubts(self, name: Name) -> Bool {
+  @links.get(name) is some(link) and link.saw_clock_go_back
+}
+
 // Notes that a station's live feed has delivered data up to `until`.
 pub fn Schedule.hear_live(edit self, name: Name, until: Moment, now: Moment) {
   claim every other: Name {
     if other != name { @heard(other) == (old self).heard(other) }
   }
 
-  // The newest report counts, whatever order they come in, unless it's from the future.
-  claim if (old self).heard(name) is some(was) and was - now <= max_clock_skew {
+  claim every other: Name {
+    @doubts(other) == (other != name and (old self).doubts(other))
+  }
+
+  // The newest report counts, whatever order they come in, unless the clock was set back since.
+  claim if (old self).heard(name) is some(was)
+      and was - now <= max_clock_skew
+      and not (old self).doubts(name) {
     @heard(name) == max(was, until)
   } else {
     @heard(name) == until
   }
 
   edit link = @links.get_or_insert(name, Link { live_until: until })
-  if until > link.live_until or link.is_from_future(now) { link.live_until = until }
+  if until > link.live_until or link.is_outdated(now) { link.live_until = until }
+  link.saw_clock_go_back = false
 }
 
 pub fn Schedule.is_behind(self, name: Name, now: Moment) -> Bool {
-  claim result == not (@heard(name) is some(until) and -1m <= now - until <= @policy.max_lag)
+  claim result
+    == (@doubts(name)
+      or not (@heard(name) is some(until) and -1m <= now - until <= @policy.max_lag))
 
   link = @links.get(name) else return true
-  now - link.live_until > @policy.max_lag or link.is_from_future(now)
+  now - link.live_until > @policy.max_lag or link.is_outdated(now)
 }
 
 // Whether a retrieval could be started for the moment `t`, if there were room for one.
 pub spec fn Schedule.can_ask(self, name: Name, station: Station, t: Moment, now: Moment) -> Bool {
   link = @links.get(name) else return false
   -max_clock_skew <= now - link.live_until <= @policy.max_lag
+    and not link.saw_clock_go_back
     and not @running.has(name)
     and station.since <= t < link.live_until
     and t < now
@@ -296,12 +327,21 @@ fn Schedule.most_urgent(self, stations: Map<Name, Station>, now: Moment) -> Retr
   best
 }
 
-// Returns the retrieval to start now, if there is one, and counts it as running.
+// Returns the retrieval to start now, if there is one, and counts it as running. Call this often,
+// since it's also where a clock that's been set back is noticed.
 pub fn Schedule.start_next(edit self, stations: Map<Name, Station>, now: Moment) -> Retrieval? {
   // A retrieval never competes with a live feed that's behind, or with another retrieval.
   claim if result is some(next) {
     @links.get(next.station) is some(link) and now - link.live_until <= @policy.max_lag
   }
+
+  // A feed is put in doubt just when the clock has gone back.
+  claim @last_look == now
+  claim every name, _ in @links {
+    @doubts(name) == ((old self).doubts(name) or now < old @last_look)
+  }
+
+  claim if result is some(next) { not @doubts(next.station) }
 
   claim if result is some(next) {
     not (old @running).has(next.station) and @running.has(next.station)
@@ -322,7 +362,9 @@ pub fn Schedule.start_next(edit self, stations: Map<Name, Station>, now: Moment)
 
   claim every name, station in stations {
     every t: Moment {
-      if old @running.size < @policy.max_running and (old self).can_ask(name, station, t, now) {
+      if old @running.size < @policy.max_running
+          and now >= old @last_look
+          and (old self).can_ask(name, station, t, now) {
         result is some(next) and (old self).goes_first(next, stations, name, t, now)
       }
     }
@@ -336,6 +378,11 @@ pub fn Schedule.start_next(edit self, stations: Map<Name, Station>, now: Moment)
   claim if result is some(next) {
     now - next.span.from <= stations[next.station].keeps
       and next.span.to <= min(now, @links[next.station].live_until)
+  }
+
+  if now < replace(edit @last_look, now) {
+    for _, edit link in @links { link.saw_clock_go_back = true }
+    return none
   }
 
   if @running.size >= @policy.max_running { return none }

@@ -296,6 +296,10 @@ pub fn Tracker.start_retrieval(edit self, now: Moment) -> Retrieval? {
   }
 
   claim if result is some(next) {
+    now >= old @schedule.last_look and not @schedule.doubts(next.station)
+  }
+
+  claim if result is some(next) {
     @ledger.stations.get(next.station) is some(station)
       and (old @schedule).allows(next, station, now)
       and (old @schedule).ends_well(next, station, now)
@@ -305,6 +309,7 @@ pub fn Tracker.start_retrieval(edit self, now: Moment) -> Retrieval? {
   claim every name, station in @ledger.stations {
     every t: Moment {
       if old @schedule.running.size < @schedule.policy.max_running
+          and now >= old @schedule.last_look
           and (old @schedule).can_ask(name, station, t, now) {
         result is some(next) and (old @schedule).goes_first(next, @ledger.stations, name, t, now)
       }
@@ -442,6 +447,7 @@ spec fn is_moved_by(schedule: Schedule, was: Schedule, arrivals: [Arrival], now:
       schedule.heard(arrival.station) is some(until)
         and arrival.span.to <= until
         and until - now <= 1m
+        and not schedule.doubts(arrival.station)
     }
   }
 
@@ -451,5 +457,10 @@ spec fn is_moved_by(schedule: Schedule, was: Schedule, arrivals: [Arrival], now:
     }
   }
 
-  misses_none and invents_none
+  revives_no_other = every name: Name {
+    schedule.doubts(name) == was.doubts(name)
+      or any arrival in arrivals { arrival.via is :live and arrival.station == name }
+  }
+
+  misses_none and invents_none and revives_no_other
 }
