@@ -383,3 +383,13 @@ test "a dead feed stays behind when the clock is set back to near its last repor
     expect run_command("status").stdout.contains("behind")
   })
 }
+
+test "a command that prints its data by mistake doesn't flood the log" {
+  with_station(process => {
+    Exec.register("fetch", Script { steps: [:stdout("-1042\n".repeat(2000))] })
+    outage("07:10", "07:50")
+    wait(3s)
+    expect process.stderr().count("-1042") == 10
+    expect process.stderr().contains("ignored 2000 lines")
+  })
+}
