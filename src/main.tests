@@ -393,3 +393,36 @@ test "a command that prints its data by mistake doesn't flood the log" {
     expect process.stderr().contains("ignored 2000 lines")
   })
 }
+
+type Printed = span | junk | blank | backwards | in_future | too_long
+
+fn Printed.line(self) -> Text {
+  match self {
+    :span => times("07:10", "07:20")
+    :junk => "junk"
+    :blank => ""
+    :backwards => times("07:30", "07:20")
+    :in_future => times("07:20", "23:00")
+    :too_long => "x".repeat(5000)
+  }
+}
+
+type Bursts = List<Printed> where it.size <= 4
+
+test "whatever a command prints, its log is short and its spans still count" (bursts: Bursts) {
+  with_station(process => {
+    output = bursts.map(printed => "{printed.line()}\n".repeat(20))
+    Exec.register("fetch", Script { steps: [:sleep(1h)] })
+    Exec.register_once("fetch", Script {
+      steps: output.map(burst => :stdout(burst)) + [:stdout("{times("07:40", "07:50")}\n")],
+    })
+
+    earlier = process.stderr().lines().size
+    outage("07:10", "07:50")
+    wait(3s)
+    expect process.stderr().lines().size - earlier <= 14
+    expect process.stderr().contains("ignoring") == bursts.any(printed => printed is not :span)
+    reached = if bursts.has(:span) { "07:20" } else { "07:10" }
+    expect outline("A") == "07:00 present, {reached} pending, 07:40 present"
+  })
+}
