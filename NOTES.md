@@ -48,6 +48,8 @@
 - A promotion ends the wait for its span, and its stations' rests, even if a retrieval that's
   already running then fails. A restart ends all of them.
 - A retrieval command that can't be started is logged, and counts as a failure.
+- The first ten lines of a retrieval's output that are ignored are logged, and the rest are counted.
+  What it writes to standard error goes straight to the daemon's, with no limit.
 - The daemon won't start on a journal with a record that it can't understand.
 - `demote` clears its whole span, including any overlap with another promotion.
 - `intake` names each bad line and carries on. It stops if the daemon can't be reached or can't save.

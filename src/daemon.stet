@@ -76,12 +76,16 @@ fn Daemon.handle_events(edit self) {
   }
 
   @callers.serve(request => @tracker.answer(request, Clock.now()))
-  @fetcher.handle_events(event => match event {
-    :received(name, spans) => @tracker.record_retrieved(name, spans, Clock.now())
-    // After a retrieval that got nothing, the next waits for the tick, so that a command which
-    // fails at once isn't run in a tight loop.
-    :ended(name) => if @tracker.finish_retrieval(name, Clock.now()) {
-      @next_tick = Clock.monotonic()
+  while @fetcher.next() is some(event) {
+    match event {
+      :received(name, spans) => for refused in @tracker.record_retrieved(name, spans, Clock.now()) {
+        @fetcher.ignore_line(name, "{refused.reason}")
+      }
+      // After a retrieval that got nothing, the next waits for the tick, so that a command which
+      // fails at once isn't run in a tight loop.
+      :ended(name) => if @tracker.finish_retrieval(name, Clock.now()) {
+        @next_tick = Clock.monotonic()
+      }
     }
-  })
+  }
 }

@@ -12,13 +12,18 @@ import ./station { Name }
 // How long a command has to report what it got, between SIGTERM and SIGKILL.
 const grace = 5s
 
+// Beyond this many from one retrieval, ignored lines are only counted, so they can't fill the disk.
+const max_logged_lines = 10
+
+type Output { splitter: lines.Splitter = lines.Splitter.new(), ignored_lines: Int = 0 }
+
 pub type Event = received(Name, List<Span>) | ended(Name)
 
 pub type Fetcher {
   program: cli.Setting,
   timeout: Duration,
   commands: children.Children<Name>,
-  outputs: Map<Name, lines.Splitter> = Map(),
+  outputs: Map<Name, Output> = Map(),
 }
 
 pub fn Fetcher.new(program: cli.Setting, timeout: Duration) -> Fetcher {
@@ -41,7 +46,7 @@ pub fn Fetcher.start(edit self, retrieval: Retrieval) {
     panic("a station has one retrieval at a time")
   }
 
-  @outputs[name] = lines.Splitter.new()
+  @outputs[name] = Output {}
 }
 
 // Asks every command to stop. Their last lines and their ends still come as events.
@@ -54,32 +59,44 @@ pub fn Fetcher.is_idle(self) -> Bool { @commands.is_empty() }
 // Waits until there are events to handle. Canceling it loses nothing.
 pub fn Fetcher.wait(edit self) { @commands.wait() }
 
-pub fn Fetcher.handle_events(edit self, handle: fn(Event)) {
-  while @commands.next() is some(event) {
-    match take event {
-      :output(name, chunk) => handle(:received(name, @read_spans(name, chunk)))
+// Returns the next event that `wait` has found, if there is one.
+pub fn Fetcher.next(edit self) -> Event? {
+  loop {
+    match take try @commands.next() {
+      :output(name, chunk) => return :received(name, @read_spans(name, chunk))
       :exited(name, outcome) => {
-        handle(:received(name, @read_spans(name, none)))
-        _ = @outputs.swap_remove(name)
+        _ = @read_spans(name, none)  // All that can be left is an unfinished line, which is logged.
+        output = @outputs.swap_remove(name) else panic("every command has an output")
+        if output.ignored_lines > max_logged_lines {
+          Log.line("{name}: ignored {output.ignored_lines} lines in all")
+        }
+
         Log.line("{name}: the retrieval {describe(outcome.status)}")
-        handle(:ended(name))
+        return :ended(name)
       }
       :error(_, _) | :writable(_) => {}
     }
   }
 }
 
+// Notes that a line of a running command's output was of no use.
+pub fn Fetcher.ignore_line(edit self, name: Name, reason: LogLine) {
+  edit output = @outputs[name]
+  output.ignored_lines += 1
+  if output.ignored_lines <= max_logged_lines { Log.line("{name}: ignoring output: {reason}") }
+}
+
 fn Fetcher.read_spans(edit self, name: Name, take chunk: List<u8>?) -> List<Span> {
   var spans = List<Span>()
-  for line in @outputs[name].split(chunk) {
+  for line in @outputs[name].splitter.split(chunk) {
     match line {
       :whole(text) => if text.words().list() is [from, to]
           and lines.parse_span(from, to) is some(span) {
         spans.push(span)
       } else {
-        Log.line("{name}: ignoring output that isn't a span: {text.utf8_lossy()}")
+        @ignore_line(name, "{text.utf8_lossy()} isn't a span")
       }
-      :faulty(fault) => Log.line("{name}: ignoring output: {fault.message}")
+      :faulty(fault) => @ignore_line(name, "{fault.message}")
     }
   }
 

@@ -319,8 +319,13 @@ pub fn Tracker.start_retrieval(edit self, now: Moment) -> Retrieval? {
   @schedule.start_next(@ledger.stations, now)
 }
 
-// What can't be recorded stays pending, and so it's asked for again.
-pub fn Tracker.record_retrieved(edit self, name: Name, spans: [Span], now: Moment) {
+// Returns the spans that were refused. What can't be saved stays pending, and is asked for again.
+pub fn Tracker.record_retrieved(
+  edit self,
+  name: Name,
+  spans: [Span],
+  now: Moment,
+) -> List<protocol.Refused> {
   claim every other: Name { @schedule.heard(other) == (old @schedule).heard(other) }
   claim every other: Name {
     every t: Moment {
@@ -333,12 +338,11 @@ pub fn Tracker.record_retrieved(edit self, name: Name, spans: [Span], now: Momen
   }
 
   recorded = @record(spans.map(span => Arrival { via: :late, station: name, span }), now) catch e {
-    return Log.line("{name}: what was retrieved couldn't be saved: {e}")
+    Log.line("{name}: what was retrieved couldn't be saved: {e}")
+    return []
   }
 
-  for refused in recorded.refused {
-    Log.line("{name}: ignoring a retrieved span: {refused.reason}")
-  }
+  recorded.refused
 }
 
 // Returns true if the retrieval filled anything.

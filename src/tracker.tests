@@ -172,7 +172,7 @@ fn Model.take_step(edit self, edit tracker: Tracker, step: Step) {
     :finish(which, got) => if edit @stations.get(which.name) is some(station)
         and station.asked_from.take() is some(from) {
       to = min(from + got, @now)
-      tracker.record_retrieved(which.name, [span(from, to)], now)
+      expect tracker.record_retrieved(which.name, [span(from, to)], now).is_empty()
       expect tracker.finish_retrieval(which.name, now)
       for minute in from..to { station.received.add(minute) }
     }
@@ -297,7 +297,7 @@ test "however the clock is set back, only a feed with recent data is live" (
     if age > 5 { expect started is none }
     if happening is :packet(lag) and lag <= 5 { expect started is not none }
     if started is some(retrieval) {
-      tracker.record_retrieved("A", [retrieval.span], at(now))
+      expect tracker.record_retrieved("A", [retrieval.span], at(now)).is_empty()
       expect tracker.finish_retrieval("A", at(now))
     }
   }
