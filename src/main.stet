@@ -26,6 +26,11 @@ claim before Fetcher.start(_, retrieval) {
 
 claim before Tracker.start_retrieval(_, now) { last Clock.now returned now }
 
+// What's lost, what's in the future and when a wait begins are judged by the clock too.
+claim before Tracker.answer(_, _, now) { last Clock.now returned now }
+claim before Tracker.record_retrieved(_, _, _, now) { last Clock.now returned now }
+claim before Tracker.finish_retrieval(_, _, now) { last Clock.now returned now }
+
 // A report, from a caller or a retrieval, is the only thing that can move a feed.
 claim never uses schedule.Schedule.hear_live except [Tracker.record]
 claim never uses Tracker.record except [Tracker.answer, Tracker.record_retrieved]
