@@ -1,16 +1,24 @@
 # Notes
 
 ## Open questions
+- **Should a station rest while jobs are idle?** Here it does, which spares its link but slows the
+  way past a long stretch that it never recorded. A hole behind a day of that is first asked for
+  after 18 hours if each failure takes a minute, and after 59 if each times out. Behind a longer
+  stretch it could be overwritten first. A resting station could instead just go last.
 - **Should a promotion outrank data that's about to be overwritten?** The spec asks for both. Here
   a promoted hole always goes first, so a very wide promotion can cost older data. `demote` undoes
   one.
 - **When is a live feed "behind"?** Here, when its newest data is over `--max-lag` old, or it hasn't
   reported since the daemon started. A station whose feed never recovers is never asked for anything.
+- **Should a request leave a margin before data that's being overwritten?** Here it can begin at the
+  oldest moment that's kept, which is gone by the time that the command connects. So the command
+  has to fetch what's left of a span, and not refuse all of it.
 - **Is "lost for good" final if the facts were wrong?** Here it's worked out from the clock and the
   station's `--keeps`. So correcting either can make a lost span pending again, and a mistake in
   one doesn't abandon data that the station still has.
 - **Should a wait give way to data that's about to be overwritten?** Here it doesn't. A span that
   has failed several times can wait 64 times `--retry`, and be lost in that time without a last try.
+  Shorter waits near the end would give it one, but would keep calling a station whose link is down.
 
 ## Rules that must always hold
 1. Every moment of a station's timeline is shown exactly once, as present, pending or lost.
@@ -43,14 +51,15 @@
 - A span that fails again, even a promoted one, lends its station's next turn to the holes there
   that haven't failed, or else to those that failed longest ago. That request joins only those
   holes. The station keeps its place among the others, and no two turns in a row are lent.
-- After two or more such failures in a row, the whole station also rests for as long as the earlier
+- After two or more failures in a row, the whole station also rests for as long as the earlier
   ones took, up to the same limit.
 - A promotion ends the wait for its span, and its stations' rests, even if a retrieval that's
   already running then fails. A restart ends all of them.
 - A retrieval command that can't be started is logged, and counts as a failure.
 - The first ten lines of a retrieval's output that are ignored are logged, and the rest are counted.
   What it writes to standard error goes straight to the daemon's, with no limit.
-- The daemon won't start on a journal with a record that it can't understand.
+- The daemon won't start on a journal with a record that it can't understand. A journal that's been
+  cut short is logged and used as far as it goes, and one that's missing or empty is begun afresh.
 - `demote` clears its whole span, including any overlap with another promotion.
 - `intake` names each bad line and carries on. It stops if the daemon can't be reached or can't save.
 - A last line with no newline is ignored, from `intake` or a retrieval, since it may have been cut.

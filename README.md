@@ -48,7 +48,7 @@ It's run as `PROGRAM STATION FROM TO`, with times in UTC that may have fractions
 each span that it has safely stored, it prints `FROM TO` and a newline, or calls `gapfill late`.
 Nothing else closes a hole, not even an exit code of 0. It may be asked for data that you already
 have. After `--timeout`, or when the daemon stops, it gets SIGTERM and five seconds to report what
-it has.
+it has. It inherits `$GAPFILL_SOCKET`, but isn't told the daemon's `--socket`.
 
 ## The socket
 
@@ -101,14 +101,16 @@ Only tested:
 - Starting a command with the right arguments, stopping it, seeing that it has ended, and looking
   for work each second.
 - Judging whether a retrieval filled anything, and how long each wait is within its limit.
-- That lending turns is enough for every hole to be asked for, whatever else keeps failing.
+- Which turns are lent, and remembering which hole was tried when. So it's only tested that a span
+  which keeps failing doesn't shut out the others. Nothing proves that a hole is asked for before
+  it's overwritten, and NOTES.md's open questions have cases where it isn't.
 - `status` and its totals.
 - That the journal is given each checkpoint record, and hands every record back in order, so that
   what was acknowledged survives a kill, a power cut or a failing disk. Those are simulated, and
   test/processes.sh uses real processes and signals.
 
 Checked as it runs, by a panic that would stop the daemon: that a command isn't started for a
-station that has one, and that only a running retrieval ends.
+station that has one, that only a running retrieval ends, and that a lent turn has a hole to go to.
 
 src/tracker.tests also compares random histories of requests, retrievals and power cuts with a
 model that looks at one minute at a time.
