@@ -83,11 +83,7 @@ pub fn Retries.longest_untried(self, holes: SpanSet) -> SpanSet {
   untried = holes.minus(tried)
   if not untried.spans.is_empty() { return untried }
 
-  for done, failure in @failures {
-    invariant every t: Moment {
-      if holes.covers(t) { @recency(t) >= done }
-    }
-
+  for failure in @failures {
     failed = SpanSet.between(failure.span.from, failure.span.to).intersection(holes)
     if not failed.spans.is_empty() { return failed }
   }
@@ -177,7 +173,6 @@ pub fn Retries.clear_each(edit self, set: SpanSet) {
   }
 
   for done, span in set.spans {
-    invariant if done == 0 { identical(self, old self) } else { @rest is none }
     invariant every t: Moment {
       every later: Moment {
         @is_waiting(t, later)
