@@ -426,3 +426,29 @@ test "whatever a command prints, its log is short and its spans still count" (bu
     expect outline("A") == "07:00 present, {reached} pending, 07:40 present"
   })
 }
+
+// Adds station A, which is live and keeps an hour. It lacks just `hole`, where its timeline begins.
+fn add_lacking(hole: Span) {
+  succeed("add A --keeps 1h --since {hole.from}")
+  succeed("live A {hole.to} {Clock.now()}")
+}
+
+fn is_present(span: Span) -> Bool {
+  shown = run_command("show A --from {span.from} --to {span.to}")
+  shown.stdout.lines() is [line] and line.ends_with("present")
+}
+
+test "a hole behind a stretch that keeps failing is retrieved before it's overwritten" {
+  scenarios.run(main, autostart: false, () => {
+    _ = start_daemon("--max-request 1s")
+    since = Clock.now().round_down(1s) - 3552s
+    seconds = List.filled_by(14, n => report.timestamp(since + 1s * n))
+    Exec.register("fetch", Script { steps: [:sleep(2s)] })
+    sends = Script { steps: [:stdout("{seconds[12]} {seconds[13]}\n")] }
+    Exec.register("fetch", sends, ["A", seconds[12], seconds[13]])
+    add_lacking(Span { from: since, to: since + 13s })
+    wait(50s)
+    expect is_present(Span { from: since + 12s, to: since + 13s })
+    expect Exec.calls.filter(call => call[0] == "fetch").map(call => call[2]) == seconds[..13]
+  })
+}
