@@ -113,6 +113,10 @@ pub spec fn Schedule.holds_back(self, name: Name, t: Moment, now: Moment) -> Boo
   @links.get(name) is some(link) and link.retries.holds_back(t, now)
 }
 
+pub spec fn Schedule.is_waiting(self, name: Name, t: Moment, now: Moment) -> Bool {
+  @links.get(name) is some(link) and link.retries.is_waiting(t, now)
+}
+
 // Whether the moment `t` has been promoted since the station's running retrieval started.
 pub spec fn Schedule.excuses(self, name: Name, t: Moment) -> Bool {
   @running.get(name) is some(attempt) and attempt.excused.covers(t)

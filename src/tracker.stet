@@ -316,6 +316,22 @@ pub fn Tracker.start_retrieval(edit self, now: Moment) -> Retrieval? {
     }
   }
 
+  // While a live station is free and has a hole that isn't waiting, two jobs are never left idle,
+  // and nor is the only one.
+  claim every name, station in @ledger.stations {
+    every t: Moment {
+      if result is none
+          and not @schedule.is_behind(name, now)
+          and not @schedule.running.has(name)
+          and @schedule.heard(name) is some(until)
+          and station.since <= t < min(until, now)
+          and station.state_at(t, now) is :pending
+          and not @schedule.is_waiting(name, t, now) {
+        @schedule.running.size >= max(@schedule.policy.max_running - 1, 1)
+      }
+    }
+  }
+
   @schedule.start_next(@ledger.stations, now)
 }
 
