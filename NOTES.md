@@ -1,10 +1,6 @@
 # Notes
 
 ## Open questions
-- **Should a station rest while jobs are idle?** Here it does, which spares its link but slows the
-  way past a long stretch that it never recorded. A hole behind a day of that is first asked for
-  after 18 hours if each failure takes a minute, and after 59 if each times out. Behind a longer
-  stretch it could be overwritten first. A resting station could instead just go last.
 - **Should a promotion outrank data that's about to be overwritten?** The spec asks for both. Here
   a promoted hole always goes first, so a very wide promotion can cost older data. `demote` undoes
   one.
@@ -27,11 +23,15 @@
 4. Nothing is called lost while the station still has it.
 5. No retrieval starts for a station whose live feed is behind.
 6. Of the holes that can be asked for, promoted ones go first, and then those closest to being
-   overwritten. The one exception is a turn that's lent by a span that keeps failing.
+   overwritten. The exceptions are a turn that's lent by a span that keeps failing, and rule 11.
 7. What the daemon has acknowledged survives a crash or a power cut.
 8. No hole is held back for ever: a retrieval that ends frees its station, every wait ends, and a
    span that keeps failing can't take all of its station's turns.
 9. A request is no longer than `--max-request`, and joins just the holes that are within `--join`.
+10. When a station's feed is live, it has no retrieval running, and it has a hole that isn't
+    waiting, the daemon doesn't leave two jobs idle, or its only job. It looks each second.
+11. A resting station never goes before one that isn't resting and can be asked, and never takes
+    the last free job of several.
 
 ## Other rules
 - A station's timeline runs from its `--since` to the current whole second. Data from before it is
@@ -52,7 +52,9 @@
   that haven't failed, or else to those that failed longest ago. That request joins only those
   holes. The station keeps its place among the others, and no two turns in a row are lent.
 - After two or more failures in a row, the whole station also rests for as long as the earlier
-  ones took, up to the same limit.
+  ones took, up to the same limit. A retrieval that fills anything ends the rest.
+- A resting station goes last, even if its hole is promoted. The usual order holds among resting
+  stations, with promotions and lent turns, and each span's own wait still holds.
 - A promotion ends the wait for its span, and its stations' rests, even if a retrieval that's
   already running then fails. A restart ends all of them.
 - A retrieval command that can't be started is logged, and counts as a failure.

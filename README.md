@@ -87,6 +87,10 @@ Proved:
   failure. If that station is lending its turn, because a span keeps failing, it's asked for its
   longest untried hole instead. Each time that the daemon looks, it starts retrievals until there's
   no room or no more.
+- **Rests.** A station that's resting after several failures is asked only when no other can be,
+  unless that one is resting too, and never takes the last free job of several. The order above
+  holds among resting stations. While a live station has no retrieval running and a hole that isn't
+  waiting, a look never leaves two jobs idle, or the only one.
 - **Requests.** One begins and ends in a hole, is no longer than `--max-request`, and has nothing
   that's overwritten or newer than the feed. It goes on through each hole that can be asked for
   within `--join` of the last, and crosses no wider gap. A promoted one counts only promoted holes,

@@ -22,7 +22,7 @@ pub type Retries {
 
 pub fn Retries.new() -> Retries {
   claim every t: Moment {
-    every now: Moment { not result.holds_back(t, now) }
+    every now: Moment { not result.is_waiting(t, now) and not result.is_resting(now) }
   }
 
   Retries {}
@@ -36,10 +36,6 @@ spec fn sets_aside(failures: [Failure], t: Moment, now: Moment) -> Bool {
 
 pub spec fn Retries.is_waiting(self, t: Moment, now: Moment) -> Bool {
   sets_aside(@failures, t, now)
-}
-
-pub spec fn Retries.holds_back(self, t: Moment, now: Moment) -> Bool {
-  @is_resting(now) or @is_waiting(t, now)
 }
 
 // Returns what mustn't be asked for again yet.
@@ -93,12 +89,13 @@ pub fn Retries.longest_untried(self, holes: SpanSet) -> SpanSet {
 
 // Sets a span aside for `first_delay`, or for twice as long as any of it was last time.
 //
-// The whole station also rests, for as long as its earlier failures in a row took. Otherwise a few
-// stations whose retrievals hang would keep every job busy, since they always have another hole.
+// The whole station also rests, which makes it go last, for as long as its earlier failures in a
+// row took. Otherwise a few stations whose retrievals hang would keep every job busy, since they
+// always have another hole.
 //
-// A wait doesn't ensure that the other holes get a turn, since it can run out during that rest, or
-// while another span fails. So a span that fails again also lends them the station's next turn. A
-// turn that was lent isn't lent on, or the most urgent hole could be the one that's shut out.
+// A wait doesn't ensure that the other holes get a turn, since it can run out while the jobs are
+// busy, or another span fails. So a span that fails again also lends them the station's next turn.
+// A turn that was lent isn't lent on, or the most urgent hole could be the one that's shut out.
 pub fn Retries.note_failure(
   edit self,
   span: Span,
@@ -152,9 +149,11 @@ pub fn Retries.note_failure(
 pub fn Retries.clear(edit self, span: Span) {
   claim every t: Moment {
     every later: Moment {
-      @holds_back(t, later) == ((old self).is_waiting(t, later) and not span.has(t))
+      @is_waiting(t, later) == ((old self).is_waiting(t, later) and not span.has(t))
     }
   }
+
+  claim every later: Moment { not @is_resting(later) }
 
   @forget(span)
   @wasted = 0s
@@ -166,10 +165,12 @@ pub fn Retries.clear_each(edit self, set: SpanSet) {
   claim if set.spans.is_empty() { identical(self, old self) }
   claim every t: Moment {
     every later: Moment {
-      if not set.spans.is_empty() {
-        @holds_back(t, later) == ((old self).is_waiting(t, later) and not set.covers(t))
-      }
+      @is_waiting(t, later) == ((old self).is_waiting(t, later) and not set.covers(t))
     }
+  }
+
+  claim every later: Moment {
+    if @is_resting(later) { set.spans.is_empty() }
   }
 
   for done, span in set.spans {
@@ -215,9 +216,11 @@ fn Retries.forget(edit self, span: Span) {
 pub fn Retries.forget_before(edit self, moment: Moment) {
   claim every t: Moment {
     every later: Moment {
-      if @holds_back(t, later) { (old self).holds_back(t, later) }
+      if @is_waiting(t, later) { (old self).is_waiting(t, later) }
     }
   }
+
+  claim @rest == old @rest
 
   @failures.retain(failure => failure.span.to > moment)
 }

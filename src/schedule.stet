@@ -75,13 +75,11 @@ pub type Schedule {
   claim every name, _ in @running { @links.has(name) }
   claim every method { @policy == old @policy }
 
-  // Only the end of a retrieval makes anything wait.
+  // Only the end of a retrieval makes anything wait or rest.
   claim every method except [finish] {
     every name: Name {
       every t: Moment {
-        every now: Moment {
-          if @holds_back(name, t, now) { (old self).holds_back(name, t, now) }
-        }
+        every now: Moment { not @newly_holds_back(old self, name, t, now) }
       }
     }
   }
@@ -109,12 +107,29 @@ pub fn Schedule.new(policy: Policy) -> Schedule {
 }
 
 // Whether an earlier failure keeps the moment `t` from being asked for.
-pub spec fn Schedule.holds_back(self, name: Name, t: Moment, now: Moment) -> Bool {
-  @links.get(name) is some(link) and link.retries.holds_back(t, now)
-}
-
 pub spec fn Schedule.is_waiting(self, name: Name, t: Moment, now: Moment) -> Bool {
   @links.get(name) is some(link) and link.retries.is_waiting(t, now)
+}
+
+// Whether earlier failures make the station go after the others.
+fn Schedule.is_resting(self, name: Name, now: Moment) -> Bool {
+  @links.get(name) is some(link) and link.retries.is_resting(now)
+}
+
+pub spec fn Schedule.holds_back(self, name: Name, t: Moment, now: Moment) -> Bool {
+  @is_waiting(name, t, now) or @is_resting(name, now)
+}
+
+// Whether the moment `t` has a wait, or its station has a rest, that `was` doesn't give it.
+spec fn Schedule.newly_holds_back(self, was: Schedule, name: Name, t: Moment, now: Moment) -> Bool {
+  (@is_waiting(name, t, now) and not was.is_waiting(name, t, now))
+    or (@is_resting(name, now) and not was.is_resting(name, now))
+}
+
+// Whether there's a job that the station may take. A resting one leaves the last of several free.
+pub spec fn Schedule.has_room_for(self, name: Name, now: Moment) -> Bool {
+  reserved = if @is_resting(name, now) and @policy.max_running > 1 { 1 } else { 0 }
+  @running.size + reserved < @policy.max_running
 }
 
 // Whether the moment `t` has been promoted since the station's running retrieval started.
@@ -189,7 +204,7 @@ pub spec fn Schedule.can_ask(self, name: Name, station: Station, t: Moment, now:
     and station.since <= t < link.live_until
     and t < now
     and station.state_at(t, now) is :pending
-    and not @holds_back(name, t, now)
+    and not @is_waiting(name, t, now)
 }
 
 pub spec fn Retrieval.is_as_urgent_as(self, station: Station, t: Moment) -> Bool {
@@ -257,8 +272,8 @@ pub spec fn Schedule.puts_first(self, retrieval: Retrieval, station: Station, t:
   }
 }
 
-// Whether a retrieval goes before the moment `t` at the station `name`. One whose turn was lent
-// ranks among the other stations by the hole that lent it.
+// Whether a retrieval goes before the moment `t` at the station `name`. Resting stations go last.
+// One whose turn was lent ranks among the other stations by the hole that lent it.
 pub spec fn Schedule.goes_first(
   self,
   retrieval: Retrieval,
@@ -270,6 +285,8 @@ pub spec fn Schedule.goes_first(
   station = stations.get(name) else return false
   own_station = stations.get(retrieval.station) else return false
   if name == retrieval.station { return @puts_first(retrieval, station, t) }
+  is_other_resting = @is_resting(name, now)
+  if is_other_resting != @is_resting(retrieval.station, now) { return is_other_resting }
   if not retrieval.is_lent { return retrieval.is_as_urgent_as(station, t) }
   any lender: Retrieval {
     lender.station == retrieval.station
@@ -287,7 +304,7 @@ fn Schedule.next_for(self, name: Name, station: Station, now: Moment, is_lent: B
   }
 
   link = try @links.get(name)
-  if @is_behind(name, now) or @running.has(name) or link.retries.is_resting(now) { return none }
+  if @is_behind(name, now) or @running.has(name) { return none }
 
   // What's newer than the feed's last report is still on its way, and isn't a hole yet.
   var holes = station.holes(link.live_until, now).minus(link.retries.waiting(now))
@@ -304,7 +321,14 @@ fn Schedule.next_for(self, name: Name, station: Station, now: Moment, is_lent: B
   }
 }
 
-fn Schedule.most_urgent(self, stations: Map<Name, Station>, now: Moment) -> Retrieval? {
+// Looks at either the stations that are resting, or those that aren't.
+fn Schedule.most_urgent(
+  self,
+  stations: Map<Name, Station>,
+  now: Moment,
+  are_resting: Bool,
+) -> Retrieval? {
+  claim if result is some(next) { @is_resting(next.station, now) == are_resting }
   claim if result is some(next) {
     stations.get(next.station) is some(station) and @allows(next, station, now)
   }
@@ -315,7 +339,7 @@ fn Schedule.most_urgent(self, stations: Map<Name, Station>, now: Moment) -> Retr
 
   claim every name, station in stations {
     every t: Moment {
-      if @can_ask(name, station, t, now) {
+      if @is_resting(name, now) == are_resting and @can_ask(name, station, t, now) {
         result is some(next) and next.is_as_urgent_as(station, t)
       }
     }
@@ -323,6 +347,7 @@ fn Schedule.most_urgent(self, stations: Map<Name, Station>, now: Moment) -> Retr
 
   var best: Retrieval? = none
   for name, station in stations {
+    if @is_resting(name, now) != are_resting { continue }
     candidate = @next_for(name, station, now, is_lent: false) else continue
     if best is some(leader) and not candidate.goes_before(leader) { continue }
     best = candidate
@@ -359,17 +384,31 @@ pub fn Schedule.start_next(edit self, stations: Map<Name, Station>, now: Moment)
   }
 
   // If there's room and anything can be asked for, the turn goes to the station that has the most
-  // urgent of it. That's what is asked for, unless the turn is lent.
+  // urgent of it, with resting stations last. That's what is asked for, unless the turn is lent.
   claim if result is some(next) {
     stations.get(next.station) is some(station) and (old self).allows(next, station, now)
   }
 
   claim every name, station in stations {
     every t: Moment {
-      if old @running.size < @policy.max_running
+      if (old self).has_room_for(name, now)
           and now >= old @last_look
           and (old self).can_ask(name, station, t, now) {
         result is some(next) and (old self).goes_first(next, stations, name, t, now)
+      }
+    }
+  }
+
+  // A resting station never takes the last free job of several, or goes before one that isn't
+  // resting and can be asked.
+  claim if result is some(next) and @is_resting(next.station, now) {
+    @running.size < @policy.max_running or @policy.max_running == 1
+  }
+
+  claim if result is some(next) and @is_resting(next.station, now) {
+    every name, station in stations {
+      every t: Moment {
+        if (old self).can_ask(name, station, t, now) { @is_resting(name, now) }
       }
     }
   }
@@ -389,8 +428,16 @@ pub fn Schedule.start_next(edit self, stations: Map<Name, Station>, now: Moment)
     return none
   }
 
-  if @running.size >= @policy.max_running { return none }
-  urgent = try @most_urgent(stations, now)
+  free_jobs = @policy.max_running - @running.size
+  if free_jobs == 0 { return none }
+  var best = @most_urgent(stations, now, are_resting: false)
+
+  // A resting station's retrieval may well hang, so it has to leave a job for the others.
+  if best is none and (free_jobs > 1 or @policy.max_running == 1) {
+    best = @most_urgent(stations, now, are_resting: true)
+  }
+
+  urgent = try best
   name = urgent.station
   station = stations[name]
   next = if @links[name].retries.lends_turn {
@@ -418,12 +465,12 @@ pub fn Schedule.finish(edit self, name: Name, station: Station, now: Moment) -> 
 
   claim @running.size == old @running.size - 1
 
-  // Only a retrieval that filled nothing makes anything wait. That's at its own station, and is
-  // over within 64 times the first wait.
+  // Only a retrieval that filled nothing makes anything wait or rest. That's at its own station,
+  // and is over within 64 times the first wait.
   claim every other: Name {
     every t: Moment {
       every later: Moment {
-        if @holds_back(other, t, later) and not (old self).holds_back(other, t, later) {
+        if @newly_holds_back(old self, other, t, later) {
           other == name and not result and 0s <= later - now < @policy.retry * 64
         }
       }
@@ -435,7 +482,11 @@ pub fn Schedule.finish(edit self, name: Name, station: Station, now: Moment) -> 
   claim every t: Moment {
     every later: Moment {
       if (old @running)[name].span.has(t) and 0s <= later - now < @policy.retry {
-        @holds_back(name, t, later) == not (result or (old self).excuses(name, t))
+        if result or (old self).excuses(name, t) {
+          not @holds_back(name, t, later)
+        } else {
+          @is_waiting(name, t, later)
+        }
       }
     }
   }

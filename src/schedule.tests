@@ -231,3 +231,44 @@ test "a span that's promoted while it's being retrieved doesn't wait out its ear
   network.finish("A", [], 164)
   expect network.start(164) == ("A", span(12, 15))
 }
+
+// Adds a station whose only hole is minute 2. At minute 102, it has `time_left` to be retrieved.
+fn Network.add_due(edit self, name: Name, time_left: Period) {
+  @add(name, 100m + time_left, [span(2, 3)])
+}
+
+// Adds such stations, after two failures of other spans that leave each resting until minute 104.
+fn Network.add_resting(edit self, stations: [(Name, Period)]) {
+  for (name, _) in stations { @add(name, 1h, [span(90, 91), span(95, 96)]) }
+  for started in [100, 102] {
+    for _ in stations { expect @start(started) is not none }
+    for (name, _) in stations { @finish(name, [], 102) }
+  }
+
+  for (name, time_left) in stations {
+    @add_due(name, time_left)
+    expect @schedule.is_resting(name, at(102))
+  }
+}
+
+test "a resting station goes last, and then takes the only job if its feed is still live" {
+  is_live = each(true, false)
+  var network = Network { schedule: Schedule.new(Policy { ..policy, max_running: 1, max_lag: 2m }) }
+  network.add_resting([("A", 1h)])
+  network.add_due("B", 48h)
+  expect network.start(102) == ("B", span(2, 3))
+  network.finish("B", [span(2, 3)], 103)
+  if is_live { network.schedule.hear_live("A", at(103), at(103)) }
+  expect network.schedule.is_resting("A", at(103))
+  expect network.start(103) == if is_live { ("A", span(2, 3)) } else { none }
+}
+
+test "resting stations go in the usual order, and leave the last job for one that isn't resting" {
+  var network = Network { schedule: Schedule.new(Policy { ..policy, max_running: 3 }) }
+  network.add_resting([("A", 3h), ("B", 1h), ("C", 2h)])
+  expect network.start(102) == ("B", span(2, 3))
+  expect network.start(102) == ("C", span(2, 3))
+  expect network.start(102) is none
+  network.add_due("D", 48h)
+  expect network.start(102) == ("D", span(2, 3))
+}

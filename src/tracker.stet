@@ -301,6 +301,7 @@ pub fn Tracker.start_retrieval(edit self, now: Moment) -> Retrieval? {
 
   claim if result is some(next) {
     @ledger.stations.get(next.station) is some(station)
+      and (old @schedule).has_room_for(next.station, now)
       and (old @schedule).allows(next, station, now)
       and (old @schedule).ends_well(next, station, now)
       and next.is_lent == (old @schedule).lends_turn(next.station)
@@ -308,7 +309,7 @@ pub fn Tracker.start_retrieval(edit self, now: Moment) -> Retrieval? {
 
   claim every name, station in @ledger.stations {
     every t: Moment {
-      if old @schedule.running.size < @schedule.policy.max_running
+      if (old @schedule).has_room_for(name, now)
           and now >= old @schedule.last_look
           and (old @schedule).can_ask(name, station, t, now) {
         result is some(next) and (old @schedule).goes_first(next, @ledger.stations, name, t, now)
