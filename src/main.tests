@@ -452,3 +452,17 @@ test "a hole behind a stretch that keeps failing is retrieved before it's overwr
     expect Exec.calls.filter(call => call[0] == "fetch").map(call => call[2]) == seconds[..13]
   })
 }
+
+test "a hole that keeps failing is tried again before it's overwritten" {
+  scenarios.run(main, autostart: false, () => {
+    _ = start_daemon("--retry 1s")
+    began = Clock.now().round_down(1s)
+    hole = Span { from: began - 3570s, to: began - 3567s }
+    Exec.register("fetch", Script { code: 1 })
+    add_lacking(hole)
+    wait(22s)
+    Exec.register("fetch", Script { steps: [:stdout("{hole.from} {hole.to}\n")] })
+    wait(7s)
+    expect is_present(hole) and Clock.now() < began + 30s
+  })
+}
