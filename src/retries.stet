@@ -38,6 +38,15 @@ pub spec fn Retries.is_waiting(self, t: Moment, now: Moment) -> Bool {
   sets_aside(@failures, t, now)
 }
 
+// Whether every wait is over by the time that its data begins to be overwritten, or else is no
+// longer than `first_delay`, and so began with less than that left.
+pub spec fn Retries.waits_end_in_time(self, keeps: Period, first_delay: Period) -> Bool {
+  every failure in @failures {
+    time_left = keeps - (failure.pause.began - failure.span.from)
+    failure.pause.length <= time_left or failure.pause.length <= first_delay
+  }
+}
+
 // Returns what mustn't be asked for again yet.
 pub fn Retries.waiting(self, now: Moment) -> SpanSet {
   claim every t: Moment { result.covers(t) == @is_waiting(t, now) }

@@ -20,6 +20,13 @@ Refusal is Shown {
 pub type Tracker { ledger: Ledger, schedule: Schedule }
   claim every name, _ in @schedule.running { @ledger.stations.has(name) }
 
+  // A wait never runs past the moment when its data begins to be overwritten, unless less than the
+  // first wait was left when it began.
+  claim every name, link in @schedule.links {
+    @ledger.stations.get(name) is some(station)
+      and link.retries.waits_end_in_time(station.keeps, @schedule.policy.retry)
+  }
+
   // No station is dropped, and nothing that has arrived is forgotten.
   claim every method {
     every name: Name {
