@@ -12,9 +12,6 @@
 - **Is "lost for good" final if the facts were wrong?** Here it's worked out from the clock and the
   station's `--keeps`. So correcting either can make a lost span pending again, and a mistake in
   one doesn't abandon data that the station still has.
-- **Should a wait give way to data that's about to be overwritten?** Here it doesn't. A span that
-  has failed several times can wait 64 times `--retry`, and be lost in that time without a last try.
-  Shorter waits near the end would give it one, but would keep calling a station whose link is down.
 
 ## Rules that must always hold
 1. Every moment of a station's timeline is shown exactly once, as present, pending or lost.
@@ -32,6 +29,8 @@
     waiting, the daemon doesn't leave two jobs idle, or its only job. It looks each second.
 11. A resting station never goes before one that isn't resting and can be asked, and never takes
     the last free job of several.
+12. A wait never runs past the moment when its data begins to be overwritten, unless less than
+    `--retry` was left when it began.
 
 ## Other rules
 - A station's timeline runs from its `--since` to the current whole second. Data from before it is
@@ -48,6 +47,10 @@
 - A span that a retrieval reports counts even if it's outside what was asked for.
 - If any of a retrieval's holes is filled while it runs, the rest can be asked for at once.
   Otherwise its span waits for `--retry`, doubling each time up to 64 times that.
+- A wait is cut to half the time left, but never to less than `--retry`. The time left runs from the
+  failure until the start of the retrieval's span is overwritten, and is zero if that has happened.
+- Shortening a station's `--keeps` ends the waits of its spans, but not its rest or a lent turn.
+- A wait that's cut or ended in those ways still counts in full when the next one is doubled.
 - A span that fails again, even a promoted one, lends its station's next turn to the holes there
   that haven't failed, or else to those that failed longest ago. That request joins only those
   holes. The station keeps its place among the others, and no two turns in a row are lent.

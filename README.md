@@ -98,7 +98,9 @@ Proved:
 - **Waits.** When a command is seen to have ended, in whatever way, its station and its job are
   freed. Only a retrieval that's judged to have filled nothing makes anything wait. That's at its
   own station, and for no longer than 64 times `--retry`. A promotion ends the wait for its span,
-  and a retrieval that was already running can't begin a new one for it.
+  and a retrieval that was already running can't begin a new one for it. A wait that's longer than
+  `--retry` takes no more than half the time left, and is over before any of its span is overwritten.
+  Shortening a station's `--keeps` ends its waits, and no other `add` ends any.
 
 Only tested:
 - Reading command lines, reports and a retrieval's output, passing the settings on, and printing.
@@ -107,7 +109,7 @@ Only tested:
 - Judging whether a retrieval filled anything, and how long each wait is within its limit.
 - Which turns are lent, and remembering which hole was tried when. So it's only tested that a span
   which keeps failing doesn't shut out the others. Nothing proves that a hole is asked for before
-  it's overwritten, and NOTES.md's open questions have cases where it isn't.
+  it's overwritten, and it may not be if its station or the jobs are kept busy.
 - `status` and its totals.
 - That the journal is given each checkpoint record, and hands every record back in order, so that
   what was acknowledged survives a kill, a power cut or a failing disk. Those are simulated, and

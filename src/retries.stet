@@ -11,7 +11,11 @@ data Pause { began: Moment, length: Duration }
 // A pause that begins in the future doesn't count, or setting the clock back would lengthen it.
 fn Pause.is_on(self, now: Moment) -> Bool { 0s <= now - @began < @length }
 
-data Failure { span: Span, pause: Pause }
+data Failure {
+  span: Span,
+  pause: Pause,
+  full_delay: Duration,  // what the pause would be with time to spare, which the next one doubles
+}
 
 pub type Retries {
   failures: List<Failure> = [],  // in the order that they happened
@@ -19,6 +23,15 @@ pub type Retries {
   rest: Pause? = none,  // a pause for the whole station
   pub readonly lends_turn: Bool = false,  // whether the next retrieval is for `longest_untried`
 }
+  claim every method except [note_failure] {
+    every keeps: Period {
+      every first_delay: Period {
+        if (old self).waits_end_in_time(keeps, first_delay) {
+          @waits_end_in_time(keeps, first_delay)
+        }
+      }
+    }
+  }
 
 pub fn Retries.new() -> Retries {
   claim every t: Moment {
@@ -96,7 +109,9 @@ pub fn Retries.longest_untried(self, holes: SpanSet) -> SpanSet {
   SpanSet.new()
 }
 
-// Sets a span aside for `first_delay`, or for twice as long as any of it was last time.
+// Sets a span aside for `first_delay`, doubled each time that any of it fails again. So that it's
+// tried again before it's overwritten, that's cut to half the time left, but not below
+// `first_delay`.
 //
 // The whole station also rests, which makes it go last, for as long as its earlier failures in a
 // row took. Otherwise a few stations whose retrievals hang would keep every job busy, since they
@@ -109,6 +124,7 @@ pub fn Retries.note_failure(
   edit self,
   span: Span,
   took: Duration,
+  keeps: Period,
   first_delay: Period,
   now: Moment,
 ) {
@@ -135,6 +151,18 @@ pub fn Retries.note_failure(
     if @is_resting(later) { 0s <= later - now < first_delay * 64 }
   }
 
+  claim every t: Moment {
+    every later: Moment {
+      if span.has(t) and @is_waiting(t, later) and later - now >= first_delay {
+        later - now < (keeps - (now - span.from)) / 2
+      }
+    }
+  }
+
+  claim if (old self).waits_end_in_time(keeps, first_delay) {
+    @waits_end_in_time(keeps, first_delay)
+  }
+
   claim @lends_turn
     == (not old @lends_turn and any failure in old @failures { failure.span.overlaps(span) })
 
@@ -145,13 +173,32 @@ pub fn Retries.note_failure(
   for failure in @failures {
     invariant delay >= first_delay
 
-    if failure.span.overlaps(span) { delay = max(delay, failure.pause.length * 2) }
+    if failure.span.overlaps(span) { delay = max(delay, failure.full_delay * 2) }
   }
 
+  full_delay = min(delay, max_delay)
+  time_left = max(keeps - (now - span.from), 0s)
+  length = max(min(full_delay, time_left / 2), first_delay)
+
   @forget(span)
-  @failures.push(Failure { span, pause: Pause { began: now, length: min(delay, max_delay) } })
+  @failures.push(Failure { span, pause: Pause { began: now, length }, full_delay })
   @rest = Pause { began: now, length: min(@wasted, max_delay) }
   @wasted += max(took, 0s)  // It's negative if the clock was set back meanwhile.
+}
+
+// Lets every span be asked for at once. Their failures still count, and the station still rests.
+pub fn Retries.end_all_waits(edit self) {
+  claim every t: Moment {
+    every later: Moment { not @is_waiting(t, later) }
+  }
+
+  claim every keeps: Period {
+    every first_delay: Period { @waits_end_in_time(keeps, first_delay) }
+  }
+
+  claim identical(self, Retries { ..old self, failures: @failures })
+
+  for edit failure in @failures { failure.pause.length = 0s }
 }
 
 // Lets a span be asked for at once, and ends the station's rest.

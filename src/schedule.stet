@@ -84,6 +84,7 @@ pub type Schedule {
     }
   }
 
+  claim every method except [finish] { @is_as_timely_as(old self) }
   claim every method except [start_next, finish, retry_now] { identical(@running, old @running) }
 
   // Only a report from a feed changes how far it's thought to have got.
@@ -124,6 +125,20 @@ pub spec fn Schedule.holds_back(self, name: Name, t: Moment, now: Moment) -> Boo
 spec fn Schedule.newly_holds_back(self, was: Schedule, name: Name, t: Moment, now: Moment) -> Bool {
   (@is_waiting(name, t, now) and not was.is_waiting(name, t, now))
     or (@is_resting(name, now) and not was.is_resting(name, now))
+}
+
+pub spec fn Schedule.waits_end_in_time(self, name: Name, keeps: Period) -> Bool {
+  link = @links.get(name) else return true
+  link.retries.waits_end_in_time(keeps, @policy.retry)
+}
+
+// Whether each station's waits end in time if they did in `was`, however long it keeps its data.
+pub spec fn Schedule.is_as_timely_as(self, was: Schedule) -> Bool {
+  every name: Name {
+    every keeps: Period {
+      if was.waits_end_in_time(name, keeps) { @waits_end_in_time(name, keeps) }
+    }
+  }
 }
 
 // Whether there's a job that the station may take. A resting one leaves the last of several free.
@@ -497,6 +512,14 @@ pub fn Schedule.finish(edit self, name: Name, station: Station, now: Moment) -> 
     }
   }
 
+  claim every other: Name {
+    every keeps: Period {
+      if (other != name or keeps == station.keeps) and (old self).waits_end_in_time(other, keeps) {
+        @waits_end_in_time(other, keeps)
+      }
+    }
+  }
+
   attempt = @running.swap_remove(name) else panic("only a running retrieval finishes")
   edit link = @links.get(name) else panic("a retrieval only starts on a live link")
   link.retries.forget_before(station.oldest_kept(now))
@@ -504,7 +527,8 @@ pub fn Schedule.finish(edit self, name: Name, station: Station, now: Moment) -> 
   if has_helped {
     link.retries.clear(attempt.span)
   } else {
-    link.retries.note_failure(attempt.span, now - attempt.started, @policy.retry, now)
+    took = now - attempt.started
+    link.retries.note_failure(attempt.span, took, station.keeps, @policy.retry, now)
   }
 
   link.retries.clear_each(attempt.excused)
@@ -529,4 +553,22 @@ pub fn Schedule.retry_now(edit self, name: Name, span: Span) {
 
   if edit @links.get(name) is some(link) { link.retries.clear(span) }
   if edit @running.get(name) is some(attempt) { attempt.excused.add(span) }
+}
+
+pub fn Schedule.end_all_waits(edit self, name: Name) {
+  claim @has_ended_waits(old self, name)
+
+  if edit @links.get(name) is some(link) { link.retries.end_all_waits() }
+}
+
+// Whether that station's waits have ended, and no other wait or rest has changed.
+pub spec fn Schedule.has_ended_waits(self, was: Schedule, name: Name) -> Bool {
+  every other: Name {
+    every t: Moment {
+      every now: Moment {
+        @is_waiting(other, t, now) == (other != name and was.is_waiting(other, t, now))
+          and @is_resting(other, now) == was.is_resting(other, now)
+      }
+    }
+  }
 }

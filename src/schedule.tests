@@ -272,3 +272,39 @@ test "resting stations go in the usual order, and leave the last job for one tha
   network.add_due("D", 48h)
   expect network.start(102) == ("D", span(2, 3))
 }
+
+// Fails every retrieval at once, looking each second for these minutes. Returns when each began.
+fn Network.keep_failing(edit self, from: Int, to: Int) -> List<Moment> {
+  var tries = List<Moment>()
+  for second in 60 * from..60 * to {
+    now = at(0) + 1s * second
+    if second % 60 == 0 { @feed("A", second / 60) }
+    if @schedule.start_next(@stations, now) is none { continue }
+    expect not @schedule.finish("A", @stations["A"], now)
+    tries.push(now)
+  }
+
+  tries
+}
+
+test "waits halve as the end nears, down to the first wait, until all of the hole is lost" {
+  time_left = each(40m, 48h)
+  var network = Network { schedule: Schedule.new(Policy { ..policy, max_request: 1h }) }
+  network.add("A", 163m + time_left, [span(0, 60)])
+  expect network.keep_failing(100, 163).size == 6
+  tries = network.keep_failing(163, 280)
+  waits = List.filled_by(tries.size - 1, n => tries[n + 1] - tries[n])
+  expect tries[0] == at(163)
+  if time_left == 48h {
+    expect waits == [64m]
+  } else {
+    expect waits[..5] == [20m, 10m, 5m, 150s, 75s] and waits[5..] == List.filled(61, 1m)
+  }
+}
+
+test "with less than the first wait left, a span waits that long, and what's still kept is asked for" {
+  var network = Network {}
+  network.add("A", 90m + 30s, [span(10, 20)])
+  expect network.keep_failing(100, 101) == [at(100)]
+  expect network.start(101) == ("A", Span { from: at(10) + 30s, to: at(20) })
+}

@@ -19,13 +19,11 @@ Refusal is Shown {
 
 pub type Tracker { ledger: Ledger, schedule: Schedule }
   claim every name, _ in @schedule.running { @ledger.stations.has(name) }
+  claim every name, _ in @schedule.links { @ledger.stations.has(name) }
 
   // A wait never runs past the moment when its data begins to be overwritten, unless less than the
   // first wait was left when it began.
-  claim every name, link in @schedule.links {
-    @ledger.stations.get(name) is some(station)
-      and link.retries.waits_end_in_time(station.keeps, @schedule.policy.retry)
-  }
+  claim every name, station in @ledger.stations { @schedule.waits_end_in_time(name, station.keeps) }
 
   // No station is dropped, and nothing that has arrived is forgotten.
   claim every method {
@@ -127,9 +125,20 @@ fn Tracker.find(self, name: Name) -> read Station {
 fn Tracker.add(edit self, add: protocol.Add, now: Moment) -> Reply {
   claim if succeeds { result is :done and @has_added(old self, add, now) }
   claim @has_same_marks(old self)
+  claim if succeeds
+      and (old @ledger.stations).get(add.station) is some(was)
+      and add.keeps_seconds < was.keeps {
+    @schedule.has_ended_waits(old @schedule, add.station)
+  } else {
+    identical(@schedule, old @schedule)
+  }
 
+  keeps_less = @ledger.stations.get(add.station) is some(known) and add.keeps_seconds < known.keeps
   since = add.since else @ledger.stations.get(add.station)?.since else now.round_down(1s)
   @ledger.commit([Entry { station: add.station, change: :configured(since, add.keeps_seconds) }])
+
+  // Its waits were fitted to time that it turns out not to have.
+  if keeps_less { @schedule.end_all_waits(add.station) }
   :done
 }
 
@@ -188,6 +197,7 @@ pub fn Tracker.record(edit self, arrivals: [Arrival], now: Moment) -> protocol.R
 fn hear_feeds(edit schedule: Schedule, arrivals: [Arrival], now: Moment) {
   proved require every arrival in arrivals { arrival.span.to - now <= max_clock_skew }
   claim is_moved_by(schedule, old schedule, arrivals, now)
+  claim schedule.is_as_timely_as(old schedule)
 
   for arrival in arrivals {
     if arrival.via is :live { schedule.hear_live(arrival.station, arrival.span.to, now) }
@@ -270,6 +280,8 @@ fn Tracker.promote(edit self, promotion: protocol.Promotion, now: Moment) -> Rep
 fn end_waits(edit schedule: Schedule, names: [Name], span: Span) {
   claim schedule.has_same_retrievals(old schedule)
   claim every name: Name { schedule.heard(name) == (old schedule).heard(name) }
+  claim schedule.is_as_timely_as(old schedule)
+
   claim every name in names {
     every t: Moment {
       every now: Moment {

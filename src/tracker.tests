@@ -302,3 +302,22 @@ test "however the clock is set back, only a feed with recent data is live" (
     }
   }
 }
+
+test "only shortening how long a station keeps its data ends its waits" {
+  var tracker = Tracker.open("state", policy), now = 24 * 60 - 21, busy_until: Int? = none
+  add = protocol.Add { station: "A", keeps_seconds: 72h, since: at(50) }
+  expect tracker.answer(:add(add), at(now)) is :done
+
+  // The hole is a day old when its seventh failure begins a wait of 64 minutes.
+  for _ in 0..7 {
+    while tracker.fail_for_a_minute(edit now, edit busy_until, 1) is none {}
+  }
+
+  expect tracker.fail_for_a_minute(edit now, edit busy_until, 1) is none
+  expect at(now) == at(50) + 24h
+
+  for keeps in [72h, 96h, 25h] {
+    expect tracker.answer(:add(protocol.Add { ..add, keeps_seconds: keeps }), at(now)) is :done
+    expect tracker.start_retrieval(at(now))?.span == if keeps == 25h { span(50, 60) } else { none }
+  }
+}
