@@ -118,8 +118,8 @@ Only tested:
 Checked as it runs, by a panic that would stop the daemon: that a command isn't started for a
 station that has one, that only a running retrieval ends, and that a lent turn has a hole to go to.
 
-src/tracker.tests also compares random histories of requests, retrievals and power cuts with a
-model that looks at one minute at a time.
+src/tracker.tests also compares random histories of requests, retrievals, failures and power cuts
+with a model that looks at one minute at a time.
 
 test/load.py runs 300 stations with 432,000 holes between them. At that size the daemon took about
 15 MB, and 50 ms to choose each retrieval.

@@ -58,8 +58,7 @@ test "the clock puts no fractions of a second in a timeline" {
     == [span(0, 10), span(10, 70)]
 }
 
-// What follows is a model of the rules in NOTES.md, which looks at one minute at a time. The waits
-// are left to schedule.tests, so here a retrieval always fills something.
+// What follows is a model of the rules in NOTES.md, which looks at one minute at a time.
 
 type Which = a | b | c
 type Keeps = Int where 5 <= it <= 60
@@ -73,9 +72,15 @@ type Step =
   | pass(Length)
   | start
   | finish(Which, got: Length)
+  | get_nothing(Which)
   | restart
 
 type Steps = List<Step> where it.size <= 40
+
+data ModelRequest { from: Int, to: Int, is_promoted: Bool, missing: Int, asked_at: Int }
+
+// The last time that a minute was asked for in vain.
+data ModelFailure { number: Int, doubled_wait: Int, waits_until: Int }
 
 data ModelStation {
   since: Int,
@@ -83,22 +88,37 @@ data ModelStation {
   received: Set<Int> = Set(),
   promoted: Set<Int> = Set(),
   live_until: Int? = none,
-  asked_from: Int? = none,  // where its running retrieval begins
+  running: ModelRequest? = none,
+  promoted_meanwhile: List<Piece> = [],
+  failure_count: Int = 0,
+  failed: Map<Int, ModelFailure> = Map(),
+  wasted: Int = 0,
+  rests_until: Int = 0,
+  lends_turn: Bool = false,
 }
 
-data Model { now: Int, stations: Map<Name, ModelStation> = Map() }
+data Model { now: Int, jobs: Int = 2, stations: Map<Name, ModelStation> = Map() }
 
 fn ModelStation.state(self, minute: Int, now: Int) -> State {
   if @received.has(minute) { :present } else if minute + @keeps < now { :lost } else { :pending }
 }
 
-// Returns the minutes to ask for, and whether they're promoted.
-fn ModelStation.request(self, now: Int) -> (Int, Int, Bool)? {
+fn ModelStation.missing(self, from: Int, to: Int) -> Int {
+  to - from - @received.count(minute => from <= minute < to)
+}
+
+fn ModelStation.request(self, now: Int, is_lent: Bool) -> ModelRequest? {
   live_until = try @live_until
-  if now - live_until > 5 or @asked_from is not none { return none }
+  if now - live_until > 5 or @running is not none { return none }
   var holes = List<Int>()
   for minute in @since..min(live_until, now) {
-    if @state(minute, now) is :pending { holes.push(minute) }
+    is_waiting = @failed.get(minute) is some(failure) and now < failure.waits_until
+    if @state(minute, now) is :pending and not is_waiting { holes.push(minute) }
+  }
+
+  if is_lent {
+    earliest = try holes.map(minute => @failed.get(minute)?.number else 0).min()
+    holes.retain(minute => (@failed.get(minute)?.number else 0) == earliest)
   }
 
   is_promoted = holes.any(minute => @promoted.has(minute))
@@ -109,19 +129,79 @@ fn ModelStation.request(self, now: Int) -> (Int, Int, Bool)? {
     if minute - to <= 2 and minute < from + 20 { to = minute + 1 }
   }
 
-  (from, to, is_promoted)
+  ModelRequest { from, to, is_promoted, missing: @missing(from, to), asked_at: now }
+}
+
+fn ModelStation.forgive(edit self, from: Int, to: Int) {
+  @failed.retain((minute, _) => not (from <= minute < to))
+  @wasted = 0
+  @rests_until = 0
+  @lends_turn = false
+}
+
+fn ModelStation.note_failure(edit self, request: ModelRequest, now: Int) {
+  var doubled_wait = 1
+  for minute in request.from..request.to {
+    if @failed.get(minute) is some(failure) {
+      doubled_wait = max(doubled_wait, min(2 * failure.doubled_wait, 64))
+    }
+  }
+
+  // A wait that ends on a half minute is seen to be over at the next whole one.
+  time_left = max(request.from + @keeps - now, 0)
+  waits_until = now + time_left.ceil_div(2).clamp(1, doubled_wait)
+  @failure_count += 1
+  for minute in request.from..request.to {
+    @failed[minute] = ModelFailure { number: @failure_count, doubled_wait, waits_until }
+  }
+
+  @lends_turn = doubled_wait > 1 and not @lends_turn
+  @rests_until = now + min(@wasted, 64)
+  @wasted += now - request.asked_at
+}
+
+// Returns true if anything was filled.
+fn ModelStation.finish(edit self, request: ModelRequest, now: Int) -> Bool {
+  // A span's failure is forgotten once all of it is lost.
+  var oldest = now - @keeps
+  while @failed.has(oldest) and @failed.get(oldest - 1) == @failed.get(oldest) { oldest -= 1 }
+  @failed.retain((minute, _) => minute >= oldest)
+
+  has_helped = @missing(request.from, request.to) < request.missing
+  if has_helped { @forgive(request.from, request.to) } else { @note_failure(request, now) }
+  for piece in replace(edit @promoted_meanwhile, []) {
+    @forgive(piece.from, piece.from + piece.length)
+  }
+
+  has_helped
 }
 
 fn Model.start(edit self) -> (Name, Span)? {
-  if @stations.count((_, station) => station.asked_from is not none) == 2 { return none }
-  requests = @stations.filter_map((name, station) => {
-    (from, to, is_promoted) = try station.request(@now)
-    (not is_promoted, from + station.keeps, name, from, to)
+  free = @jobs - @stations.count((_, station) => station.running is not none)
+  ranks = @stations.filter_map((name, station) => {
+    urgent = try station.request(@now, is_lent: false)
+    (@now < station.rests_until, not urgent.is_promoted, urgent.from + station.keeps, name)
   })
 
-  (_, _, name, from, to) = try copy requests.min_by(request => (request.0, request.1))
-  @stations[name].asked_from = from
-  (name, span(from, to))
+  (is_resting, _, _, name) = try copy ranks.min_by(rank => (rank.0, rank.1, rank.2))
+  if free == 0 or (is_resting and free == 1 and @jobs > 1) { return none }
+  edit chosen = @stations[name]
+  request = try chosen.request(@now, chosen.lends_turn)
+  chosen.running = request
+  (name, span(request.from, request.to))
+}
+
+// Ends a station's retrieval, if it has one, after it has sent that many minutes.
+fn Model.finish(edit self, edit tracker: Tracker, name: Name, got: Int) {
+  edit station = @stations.get(name) else return
+  request = station.running.take() else return
+  if got > 0 {
+    to = min(request.from + got, @now)
+    expect tracker.record_retrieved(name, [span(request.from, to)], at(@now)).is_empty()
+    for minute in request.from..to { station.received.add(minute) }
+  }
+
+  expect tracker.finish_retrieval(name, at(@now)) == station.finish(request, @now)
 }
 
 fn Model.report(edit self, edit tracker: Tracker, via: Via, name: Name, from: Int, to: Int) {
@@ -145,6 +225,10 @@ fn Model.take_step(edit self, edit tracker: Tracker, step: Step) {
       expect tracker.answer(:add(add), now) is :done
       edit station = @stations.get_or_insert(which.name, ModelStation { since: @now, keeps })
       station.since = since else station.since
+      if keeps < station.keeps {
+        for _, edit failure in station.failed { failure.waits_until = @now }
+      }
+
       station.keeps = keeps
     }
     :live(which, lag) => @report(edit tracker, :live, which.name, @now - lag - 1, @now - lag)
@@ -158,6 +242,11 @@ fn Model.take_step(edit self, edit tracker: Tracker, step: Step) {
       expect (reply is :failed(_)) == stations.any(name => not @stations.has(name))
       for name, edit station in @stations {
         if not (stations.is_empty() or stations.has(name)) { continue }
+        if is_promoted {
+          station.forgive(piece.from, piece.from + piece.length)
+          if station.running is not none { station.promoted_meanwhile.push(piece) }
+        }
+
         for minute in piece.from..piece.from + piece.length {
           if is_promoted {
             station.promoted.add(minute)
@@ -169,19 +258,18 @@ fn Model.take_step(edit self, edit tracker: Tracker, step: Step) {
     }
     :pass(minutes) => @now += minutes
     :start => expect tracker.start_retrieval(now).map(next => (next.station, next.span)) == @start()
-    :finish(which, got) => if edit @stations.get(which.name) is some(station)
-        and station.asked_from.take() is some(from) {
-      to = min(from + got, @now)
-      expect tracker.record_retrieved(which.name, [span(from, to)], now).is_empty()
-      expect tracker.finish_retrieval(which.name, now)
-      for minute in from..to { station.received.add(minute) }
-    }
+    :finish(which, got) => @finish(edit tracker, which.name, got)
+    :get_nothing(which) => @finish(edit tracker, which.name, 0)
     :restart => {
       Disk.restart(Sim.below(9))
-      tracker = Tracker.open("state", policy)
+      tracker = Tracker.open("state", tracker.schedule.policy)
       for _, edit station in @stations {
-        station.live_until = none
-        station.asked_from = none
+        station = ModelStation {
+          since: station.since,
+          keeps: station.keeps,
+          received: station.received,
+          promoted: station.promoted,
+        }
       }
     }
   }
@@ -209,7 +297,7 @@ fn Model.compare(self, edit tracker: Tracker) {
     :summaries(summaries) = status else panic("expected a summary")
     summary = summaries.stations[0]
     expect summary.is_behind == not (station.live_until is some(until) and @now - until <= 5)
-    expect summary.retrieving?.from == station.asked_from.map(at)
+    expect summary.retrieving?.from == station.running.map(request => at(request.from))
     expect [summary.present_seconds, summary.pending_seconds, summary.lost_seconds]
       == State.all.map(state => 1m * expected.count(minute => minute.1 == state))
   }
@@ -223,6 +311,36 @@ test "any history of requests, retrievals and power cuts matches the model" (ste
   ending: List<Step> = [:live(:a, 0), :live(:b, 0), :live(:c, 0), :start, :start, :start]
   for step in opening + steps + ending {
     model.take_step(edit tracker, step)
+    model.compare(edit tracker)
+  }
+}
+
+type FewJobs = Int where 1 <= it <= 3
+
+// A step, and then some minutes in which every retrieval fails, though one station's takes them
+// all. That station's `keeps` is then set.
+data Round { step: Step, minutes: Length, slow: Which, keeps: Keeps }
+
+type Rounds = List<Round> where it.size <= 12
+
+// Failures in a row are rare in the histories above, so they seldom reach a rest or a long wait.
+test "any history that's full of failures matches the model" (rounds: Rounds, jobs: FewJobs) {
+  var tracker = Tracker.open("state", Policy { ..policy, max_running: jobs })
+  var model = Model { now: 40, jobs }
+  for which in Which.all {
+    model.take_step(edit tracker, :add(which, 33, 30 + 10 * Int(which)))
+    model.take_step(edit tracker, :late(which, Piece { from: 35, length: 3 }))
+  }
+
+  for round in rounds {
+    var steps: List<Step> = [round.step]
+    for _ in 0..round.minutes {
+      steps += [:live(:a, 0), :live(:b, 0), :live(:c, 0), :start, :start, :start, :pass(1)]
+      steps += Which.all.filter(which => which != round.slow).map(which => Step.get_nothing(which))
+    }
+
+    steps += [:get_nothing(round.slow), :add(round.slow, none, round.keeps)]
+    for step in steps { model.take_step(edit tracker, step) }
     model.compare(edit tracker)
   }
 }
