@@ -1,18 +1,5 @@
 # Notes
 
-## Open questions
-- **Should a promotion outrank data that's about to be overwritten?** The spec asks for both. Here
-  a promoted hole always goes first, so a very wide promotion can cost older data. `demote` undoes
-  one.
-- **When is a live feed "behind"?** Here, when its newest data is over `--max-lag` old, or it hasn't
-  reported since the daemon started. A station whose feed never recovers is never asked for anything.
-- **Should a request leave a margin before data that's being overwritten?** Here it can begin at the
-  oldest moment that's kept, which is gone by the time that the command connects. So the command
-  has to fetch what's left of a span, and not refuse all of it.
-- **Is "lost for good" final if the facts were wrong?** Here it's worked out from the clock and the
-  station's `--keeps`. So correcting either can make a lost span pending again, and a mistake in
-  one doesn't abandon data that the station still has.
-
 ## Rules that must always hold
 1. Every moment of a station's timeline is shown exactly once, as present, pending or lost.
 2. Only what was reported as received is present. A partial retrieval closes that part and no more.
@@ -35,13 +22,19 @@
 ## Other rules
 - A station's timeline runs from its `--since` to the current whole second. Data from before it is
   kept, and shows if `--since` is moved back.
+- What's lost is worked out from the clock and the station's `--keeps`, so correcting either can
+  make a lost span pending again.
 - A report for a station that hasn't been added is refused. A station can't be removed.
 - A span that ends over a minute in the future is refused whole.
 - What's newer than a feed's last report is pending, but isn't asked for, since it's on its way.
+- A feed is behind when its newest data is over `--max-lag` old, or it hasn't reported since the
+  daemon started. A station whose feed never recovers is never asked for anything.
 - Late and retrieved data never make a feed count as live. `status` calls a feed `unheard` until its
   first report since the daemon started.
 - If the clock is set back, every feed is behind until its next report is accepted. The daemon looks
   each second, so it can miss a step that's shorter than that.
+- A request leaves no margin before what's being overwritten: it can begin at the oldest moment kept.
+- A promotion outranks data that's about to be overwritten.
 - A promoted request joins only promoted holes.
 - A retrieval that's running carries on if its feed falls behind, or something else is promoted.
 - A span that a retrieval reports counts even if it's outside what was asked for.

@@ -42,6 +42,9 @@ Times are RFC 3339, to the microsecond. A span stops just before TO, so report w
 would begin, or there will be a sliver of a hole after each packet. A command exits with 1 if it
 failed or anything was refused, and with 2 for a wrong command line.
 
+**A wide promotion can cost older data,** since it goes ahead even of holes that are about to be
+overwritten. Promote only what you need, and `demote` a mistake.
+
 ## The retrieval command
 
 It's run as `PROGRAM STATION FROM TO`, with times in UTC that may have fractions of a second. For
@@ -49,6 +52,9 @@ each span that it has safely stored, it prints `FROM TO` and a newline, or calls
 Nothing else closes a hole, not even an exit code of 0. It may be asked for data that you already
 have. After `--timeout`, or when the daemon stops, it gets SIGTERM and five seconds to report what
 it has. It inherits `$GAPFILL_SOCKET`, but isn't told the daemon's `--socket`.
+
+**Fetch whatever is left of the span, and don't refuse all of it because part is gone.** FROM can be
+the oldest moment that the station keeps, which is overwritten by the time that you connect.
 
 ## The socket
 
