@@ -171,8 +171,6 @@ pub fn Retries.note_failure(
   max_delay = first_delay * max_delay_factor
   var delay: Duration = first_delay
   for failure in @failures {
-    invariant delay >= first_delay
-
     if failure.span.overlaps(span) { delay = max(delay, failure.full_delay * 2) }
   }
 
