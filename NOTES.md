@@ -33,7 +33,8 @@
   first report since the daemon started.
 - If the clock is set back, every feed is behind until its next report is accepted. The daemon looks
   each second, so it can miss a step that's shorter than that.
-- A request leaves no margin before what's being overwritten: it can begin at the oldest moment kept.
+- A request leaves no margin before what's being overwritten, so it can begin at the oldest moment
+  that's kept.
 - A promotion outranks data that's about to be overwritten.
 - A promoted request joins only promoted holes.
 - A retrieval that's running carries on if its feed falls behind, or something else is promoted.

@@ -90,13 +90,13 @@ Proved:
 - **Order.** A station has one retrieval at most, and no more than `--jobs` count as running. When
   there's room, the next begins at the most urgent moment that can be asked for: promoted ones
   first, and then the one closest to being overwritten. That leaves out what's waiting after a
-  failure. If that station is lending its turn, because a span keeps failing, it's asked for its
-  longest untried hole instead. Each time that the daemon looks, it starts retrievals until there's
-  no room or no more.
-- **Rests.** A station that's resting after several failures is asked only when no other can be,
-  unless that one is resting too, and never takes the last free job of several. The order above
-  holds among resting stations. While a live station has no retrieval running and a hole that isn't
-  waiting, a look never leaves two jobs idle, or the only one.
+  failure, and puts resting stations last. If that station is lending its turn, because a span keeps
+  failing, it's asked for its longest untried hole instead. Each time that the daemon looks, it
+  starts retrievals until there's no room or no more.
+- **Rests.** A station that's resting, after failures in a row, never goes before one that isn't and
+  can be asked, and never takes the last free job of several. The order above holds among resting
+  stations. While a live station has no retrieval running and a hole that isn't waiting, a look
+  never leaves two jobs idle, or the only one.
 - **Requests.** One begins and ends in a hole, is no longer than `--max-request`, and has nothing
   that's overwritten or newer than the feed. It goes on through each hole that can be asked for
   within `--join` of the last, and crosses no wider gap. A promoted one counts only promoted holes,
@@ -105,14 +105,15 @@ Proved:
   freed. Only a retrieval that's judged to have filled nothing makes anything wait. That's at its
   own station, and for no longer than 64 times `--retry`. A promotion ends the wait for its span,
   and a retrieval that was already running can't begin a new one for it. A wait that's longer than
-  `--retry` takes no more than half the time left, and is over before any of its span is overwritten.
-  Shortening a station's `--keeps` ends its waits, and no other `add` ends any.
+  `--retry` takes no more than half the time left, and is over before any of its span is
+  overwritten. Shortening a station's `--keeps` ends its waits, and no other `add` ends any.
 
 Only tested:
 - Reading command lines, reports and a retrieval's output, passing the settings on, and printing.
 - Starting a command with the right arguments, stopping it, seeing that it has ended, and looking
   for work each second.
-- Judging whether a retrieval filled anything, and how long each wait is within its limit.
+- Judging whether a retrieval filled anything, which failures begin a rest, and how long each wait
+  or rest is within its limits.
 - Which turns are lent, and remembering which hole was tried when. So it's only tested that a span
   which keeps failing doesn't shut out the others. Nothing proves that a hole is asked for before
   it's overwritten, and it may not be if its station or the jobs are kept busy.

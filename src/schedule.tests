@@ -302,7 +302,7 @@ test "waits halve as the end nears, down to the first wait, until all of the hol
   }
 }
 
-test "with less than the first wait left, a span waits that long, and what's still kept is asked for" {
+test "a span that's nearly out of time still waits, and then what's left of it is asked for" {
   var network = Network {}
   network.add("A", 90m + 30s, [span(10, 20)])
   expect network.keep_failing(100, 101) == [at(100)]
