@@ -18,6 +18,13 @@
     the last free job of several.
 12. A wait never runs past the moment when its data begins to be overwritten, unless less than
     `--retry` was left when it began.
+13. `holes` lists every moment of every hole that was asked about exactly once, and nothing that's
+    present or lost.
+14. `check` says `ok` only when none of those stations has a hole that will be overwritten within
+    that time.
+15. WHY agrees with what the daemon does. A hole is `queued` or `resting` just when only its turn, a
+    free job or its station's other retrieval keeps it from being asked for.
+16. `holes` and `check` change nothing.
 
 ## Other rules
 - A station's timeline runs from its `--since` to the current whole second. Data from before it is
@@ -27,6 +34,9 @@
 - A report for a station that hasn't been added is refused. A station can't be removed.
 - A span that ends over a minute in the future is refused whole.
 - What's newer than a feed's last report is pending, but isn't asked for, since it's on its way.
+  `holes` and `check` count it as a hole unless the feed is live.
+- `holes` and `check` measure holes and time left from the current whole second. Feeds, waits and
+  rests go by the exact time, as they do for `status` and for retrievals, so a wait shows at once.
 - A feed is behind when its newest data is over `--max-lag` old, or it hasn't reported since the
   daemon started. A station whose feed never recovers is never asked for anything.
 - Late and retrieved data never make a feed count as live. `status` calls a feed `unheard` until its
@@ -55,6 +65,8 @@
 - A promotion ends the wait for its span, and its stations' rests, even if a retrieval that's
   already running then fails. A restart ends all of them.
 - A retrieval command that can't be started is logged, and counts as a failure.
+- FAILURES judges a retrieval as waits do: it filled something if any of what its own span lacked
+  was saved while it ran, whoever reported it.
 - The first ten lines of a retrieval's output that are ignored are logged, and the rest are counted.
   What it writes to standard error goes straight to the daemon's, with no limit.
 - The daemon won't start on a journal with a record that it can't understand. A journal that's been
