@@ -50,6 +50,7 @@ type Subcommand =
   | intake  // read live and late reports from standard input, one on each line
   | show(station: Name, Window)  // list a station's present, pending and lost spans
   | status(stations: List<Name>, Window)  // sum up these stations, or all of them
+  | holes(stations: List<Name>, Holes)  // list what's missing, how long it has left, and why
   // retrieve the minutes around a time first
   | promote(quake: Moment, stations: List<Name>, Around)
   | demote(quake: Moment, stations: List<Name>, Around)  // undo a promotion
@@ -76,6 +77,10 @@ data Window {
 }
   where not (from is some(start) and to is some(end) and end <= start),
     "--to has to be after --from"
+
+data Holes {
+  within: Period?,  // list only what has less than this left before it's overwritten
+}
 
 data Around {
   before: Margin = 2m,  // how long before the quake to begin
@@ -124,6 +129,7 @@ fn ask(socket: net.Host, request: Request) -> u8 {
     }
     :timeline(timeline) => io.with_stdout(print => print(report.timeline(timeline)))
     :summaries(summaries) => io.with_stdout(print => print(report.summaries(summaries)))
+    :holes(holes) => io.with_stdout(print => print(report.holes(holes)))
   }
 
   0
@@ -147,6 +153,8 @@ fn run(options: Gapfill) -> u8 {
       ask(socket, :show(protocol.Show { station, from: window.from, to: window.to }))
     :status(stations, window) =>
       ask(socket, :status(protocol.Status { stations, from: window.from, to: window.to }))
+    :holes(stations, holes) =>
+      ask(socket, :holes(protocol.Holes { stations, within_seconds: holes.within }))
     :promote(quake, stations, around) => ask(socket, :promote(promotion(quake, stations, around)))
     :demote(quake, stations, around) => ask(socket, :demote(promotion(quake, stations, around)))
   }

@@ -2,6 +2,7 @@
 // after 09:00 on 2027-03-01.
 import exec { Script }
 import tasks
+import time
 import unix
 import server/scenarios {
   CommandResult, HostProcess, becomes_true, power_loss, run_command, start_command, set_disk_fault,
@@ -464,5 +465,43 @@ test "a hole that keeps failing is tried again before it's overwritten" {
     Exec.register("fetch", Script { steps: [:stdout("{hole.from} {hole.to}\n")] })
     wait(7s)
     expect is_present(hole) and Clock.now() < began + 30s
+  })
+}
+
+// Waits until the clock is just past that minute.
+fn wait_until(clock: Str) {
+  moment = time.parse(stamp(clock)) else panic("expected a time of day")
+  wait(moment + 100ms - Clock.now())
+  expect Clock.now().round_down(1s) == moment
+}
+
+test "holes prints a table, or just its heading" {
+  with_station(_ => {
+    Exec.register("fetch", Script { steps: [:sleep(1h)] })
+    outage("07:10", "08:30")
+    succeed("add B --keeps 2h --since {stamp("08:30")}")
+    wait_until("09:01")
+    stdout = """
+      STATION  FROM                  TO                    LENGTH     LEFT  WHY
+      A        2027-03-01T07:10:00Z  2027-03-01T08:10:00Z  1h0m0s   1h9m0s  retrieving
+      B        2027-03-01T08:30:00Z  2027-03-01T09:01:00Z   31m0s  1h29m0s  unheard
+      A        2027-03-01T08:10:00Z  2027-03-01T08:30:00Z   20m0s   2h9m0s  queued
+
+      """
+    expect run_command("holes") == CommandResult { stdout }
+    expect run_command("holes B --within 80m")
+      == CommandResult { stdout: "STATION  FROM  TO  LENGTH  LEFT  WHY\n" }
+  })
+}
+
+test "a question about holes that can't be answered prints nothing" {
+  command = "holes"
+  with_station(_ => {
+    expect run_command("{command} A NOPE")
+      == CommandResult { exit_code: 1, stderr: "gapfill: there's no station NOPE\n" }
+    unanswered = run_command("--socket elsewhere {command}")
+    expect unanswered.exit_code == 1 and unanswered.stdout == ""
+    expect run_command("{command} --within 0s").exit_code == 2
+    expect run_command("{command} --within=-1h").exit_code == 2
   })
 }

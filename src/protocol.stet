@@ -9,6 +9,7 @@ pub type Request =
   | arrived(Arrived)
   | show(Show)
   | status(Status)
+  | holes(Holes)
   | promote(Promotion)
   | demote(Promotion)
 
@@ -30,12 +31,16 @@ pub data Show { station: Name, from: Moment? = none, to: Moment? = none }
 pub data Status { stations: List<Name> = [], from: Moment? = none, to: Moment? = none }
 pub data Promotion { stations: List<Name> = [], span: Span }
 
+pub data Holes { stations: List<Name> = [], within_seconds: time.Seconds? = none }
+  where not (within_seconds is some(limit) and limit <= 0s), "within_seconds has to be over zero"
+
 pub type Reply =
   | done
   | failed(Failed)
   | recorded(Recorded)
   | timeline(Timeline)
   | summaries(Summaries)
+  | holes(HoleList)
 
 pub Reply is Json { tag = :member("reply") }
 
@@ -58,3 +63,21 @@ pub data Summary {
   pending_seconds: time.Seconds,
   lost_seconds: time.Seconds,
 }
+
+pub data HoleList { holes: List<Hole> }
+
+pub data Hole {
+  station: Name,
+  span: Span,
+  length_seconds: time.Seconds,
+  left_seconds: time.Seconds,  // until its first moment is overwritten
+  why: Why,
+  is_promoted: Bool,
+}
+
+// Why a hole isn't in yet, which is the first of these that fits.
+pub type Why = retrieving | unheard | behind | waiting(Waiting) | resting | queued
+
+pub Why is Json { tag = :member("reason") }
+
+pub data Waiting { until: Moment }

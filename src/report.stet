@@ -1,7 +1,7 @@
 // How replies are shown to people.
 import time
 import unicode
-import ./protocol { Summaries, Summary, Timeline }
+import ./protocol { HoleList, Summaries, Summary, Timeline, Why }
 
 // RFC 3339 in UTC, with a fraction of a second only where there is one.
 pub fn timestamp(moment: Moment) -> Text { "{time.Timestamp.of(moment)}" }
@@ -38,4 +38,31 @@ pub fn summaries(shown: Summaries) -> Text {
 
 fn feed(summary: Summary) -> Str {
   if summary.live_until is none { "unheard" } else if summary.is_behind { "behind" } else { "live" }
+}
+
+pub fn holes(shown: HoleList) -> Text {
+  var rows: List<List<Text>> = [["STATION", "FROM", "TO", "LENGTH", "LEFT", "WHY"]]
+  for hole in shown.holes {
+    rows.push([
+      hole.station,
+      timestamp(hole.span.from),
+      timestamp(hole.span.to),
+      time.format_duration(hole.length_seconds),
+      time.format_duration(hole.left_seconds),
+      if hole.is_promoted { "{reason(hole.why)} (promoted)" } else { reason(hole.why) },
+    ])
+  }
+
+  unicode.format_table(rows, [:left, :left, :left, :right, :right])
+}
+
+fn reason(why: Why) -> Text {
+  match why {
+    :retrieving => "retrieving"
+    :unheard => "unheard"
+    :behind => "behind"
+    :waiting(waiting) => "waiting until {timestamp(waiting.until)}"
+    :resting => "resting"
+    :queued => "queued"
+  }
 }

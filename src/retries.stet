@@ -11,6 +11,8 @@ data Pause { began: Moment, length: Duration }
 // A pause that begins in the future doesn't count, or setting the clock back would lengthen it.
 fn Pause.is_on(self, now: Moment) -> Bool { 0s <= now - @began < @length }
 
+fn Pause.over_by(self) -> Moment { (@began + @length).round_up(1s) }
+
 data Failure {
   span: Span,
   pause: Pause,
@@ -70,6 +72,18 @@ pub fn Retries.waiting(self, now: Moment) -> SpanSet {
   }
 
   waiting
+}
+
+// Returns the same moments, grouped by the whole second at which their wait is over.
+pub fn Retries.waiting_by_end(self, now: Moment) -> Map<Moment, SpanSet> {
+  var groups = Map<Moment, SpanSet>()
+  for failure in @failures {
+    if failure.pause.is_on(now) {
+      groups.get_or_insert(failure.pause.over_by(), SpanSet.new()).add(failure.span)
+    }
+  }
+
+  groups
 }
 
 // This is higher for a moment that failed more recently, and lowest for one that hasn't failed.

@@ -5,6 +5,7 @@ import ./protocol { Arrival, Reply, Request }
 import ./schedule { Policy, Retrieval, Schedule, max_clock_skew }
 import ./spans { Span }
 import ./station { Name, Segment, State, Station }
+import ./warnings { Outlook }
 
 type Refusal = unknown_station(Name) | in_future
 
@@ -90,6 +91,7 @@ pub fn Tracker.answer(edit self, request: Request, now: Moment) -> Reply {
     :arrived(_) => result is :recorded(_)
     :show(_) => result is :timeline(_)
     :status(_) | :promote(_) => result is :summaries(_)
+    :holes(_) => result is :holes(_)
     :demote(_) => result is :done
   }
 
@@ -104,6 +106,7 @@ pub fn Tracker.answer(edit self, request: Request, now: Moment) -> Reply {
       Reply.timeline(protocol.Timeline { segments })
     }
     :status(status) => @status(status, now)
+    :holes(holes) => Reply.holes(protocol.HoleList { holes: @holes(holes, now) })
     :promote(promotion) => @promote(promotion, now)
     :demote(promotion) => @demote(promotion)
   } catch e {
@@ -250,6 +253,20 @@ fn total(segments: [Segment], state: State) -> Duration {
   }
 
   sum
+}
+
+fn Tracker.outlook(self, name: Name, within: Duration?, now: Moment) -> Outlook {
+  Outlook { name, station: @ledger.stations[name], schedule: @schedule, within, now }
+}
+
+fn Tracker.holes(self, asked: protocol.Holes, now: Moment) -> List<protocol.Hole> {
+  var rows = List<protocol.Hole>()
+  for name in Set.of(@chosen(asked.stations)) {
+    rows += @outlook(name, asked.within_seconds, now).rows()
+  }
+
+  rows.sort_by(row => (row.left_seconds, row.station[..]))
+  rows
 }
 
 // Replies with how much of the span each station is missing.

@@ -1,0 +1,186 @@
+// In these tests, a time counts from the moment of asking, so -71h is 71 hours before it.
+import system { FakeDisk, FakeLog }
+import time
+import ./protocol { Arrival, Request, Via }
+import ./report
+import ./schedule { Jobs, Policy }
+import ./spans { Span }
+import ./tracker { Tracker }
+
+with Fs, Disk, FileInfo, FileControl = FakeDisk.new(), Log = FakeLog.new()
+
+fn at(offset: Duration) -> Moment { Moment.epoch() + 1000h + offset }
+fn span(from: Duration, to: Duration) -> Span { Span { from: at(from), to: at(to) } }
+
+// A tracker with the default settings, and its clock.
+type Scene { tracker: Tracker, now: Duration = 0s }
+
+fn Scene.new(jobs: Jobs = 4, now: Duration = 0s) -> Scene {
+  policy = Policy { max_running: jobs, max_lag: 5m, join: 2m, max_request: 1h, retry: 1m }
+  Scene { tracker: Tracker.open("state", policy), now }
+}
+
+fn Scene.send(edit self, request: Request) {
+  expect @tracker.answer(request, at(@now)) is not :failed(_)
+}
+
+fn Scene.arrive(edit self, via: Via, name: Name, arrived: Span) {
+  arrival = Arrival { via, station: name, span: arrived }
+  expect @tracker.record([arrival], at(@now)).refused.is_empty()
+}
+
+// Adds a station whose feed has delivered all but `missing`, up to `lag` ago.
+fn Scene.add(edit self, name: Name, missing: [Span], keeps: Duration = 72h, lag: Duration = 0s) {
+  var from = at(-100h)
+  @send(:add(protocol.Add { station: name, keeps_seconds: keeps, since: from }))
+  for hole in missing {
+    @arrive(:live, name, Span { from, to: hole.from })
+    from = hole.to
+  }
+
+  @arrive(:live, name, Span { from, to: at(@now - lag) })
+}
+
+fn Scene.promote(edit self, name: Name, promoted: Span) {
+  @send(:promote(protocol.Promotion { stations: [name], span: promoted }))
+}
+
+fn Scene.start(edit self) -> (Name, Span)? {
+  @tracker.start_retrieval(at(@now)).map(next => (next.station, next.span))
+}
+
+fn Scene.finish(edit self, name: Name) { _ = @tracker.finish_retrieval(name, at(@now)) }
+
+// Returns a table's rows, with single spaces, and with times counted from the moment of asking.
+fn plain_rows(table: Str) -> List<Text> {
+  table.lines()[1..].map(line => line.words().map(word => relative(word)).join(" "))
+}
+
+fn relative(word: Str) -> Text {
+  moment = time.parse(word) else return word
+  time.format_duration(moment - at(0s))
+}
+
+fn Scene.holes(edit self, stations: [Name] = [], within: Duration? = none) -> List<Text> {
+  reply = @tracker.answer(:holes(protocol.Holes { stations, within_seconds: within }), at(@now))
+  :holes(listed) = reply else panic("expected holes")
+  plain_rows(report.holes(listed))
+}
+
+fn three_stations() -> Scene {
+  var scene = Scene.new(jobs: 1)
+  scene.add("C", [span(-70h, -69h)], lag: 1h)
+  scene.add("B", [span(-22h - 30m, -22h)], keeps: 24h)
+  scene.add("A", [span(-71h, -69h)])
+  expect scene.start() == ("A", span(-71h, -70h))
+  scene
+}
+
+test "holes go by least time left, and then by name" {
+  var scene = three_stations()
+  expect scene.holes() == [
+    "A -71h0m0s -70h0m0s 1h0m0s 1h0m0s retrieving",
+    "B -22h30m0s -22h0m0s 30m0s 1h30m0s queued",
+    "A -70h0m0s -69h0m0s 1h0m0s 2h0m0s queued",
+    "C -70h0m0s -69h0m0s 1h0m0s 2h0m0s behind",
+    "C -1h0m0s 0s 1h0m0s 71h0m0s behind",
+  ]
+  expect scene.holes(["C", "B", "A", "C"]) == scene.holes()
+  expect scene.holes(["B", "B"]) == ["B -22h30m0s -22h0m0s 30m0s 1h30m0s queued"]
+  scene.promote("C", span(-2h, 1h))
+  expect scene.holes()[4] == "C -1h0m0s 0s 1h0m0s 71h0m0s behind (promoted)"
+}
+
+test "a row is cut short where it has enough time left" {
+  var scene = three_stations()
+  expect scene.holes(within: 100m) == [
+    "A -71h0m0s -70h20m0s 40m0s 1h0m0s retrieving",
+    "B -22h30m0s -22h20m0s 10m0s 1h30m0s queued",
+  ]
+  expect scene.holes(within: 1h) == []
+  expect scene.holes(within: forever) == scene.holes()
+}
+
+fn after_one_failure() -> Scene {
+  var scene = Scene.new(jobs: 1, now: -11s)
+  scene.add("A", [span(-10h, -9h)])
+  scene.add("B", [span(-5h, -4h)])
+  expect scene.start() == ("A", span(-10h, -9h))
+  scene.now = -10.5s
+  scene.finish("A")
+  expect scene.start() == ("B", span(-5h, -4h))
+  scene.now = 0s
+  scene
+}
+
+test "a promotion splits a hole that's waiting" {
+  var scene = after_one_failure()
+  expect scene.holes(["A"]) == ["A -10h0m0s -9h0m0s 1h0m0s 62h0m0s waiting until 50s"]
+  scene.promote("A", span(-9h - 32m, -9h - 20m))
+  expect scene.holes(["A"]) == [
+    "A -10h0m0s -9h32m0s 28m0s 62h0m0s waiting until 50s",
+    "A -9h32m0s -9h20m0s 12m0s 62h28m0s queued (promoted)",
+    "A -9h20m0s -9h0m0s 20m0s 62h40m0s waiting until 50s",
+  ]
+}
+
+test "waits that touch are one row if they end in the same second" {
+  var scene = Scene.new(now: -2s)
+  scene.add("A", [span(-10h, -7h)])
+  for failed_at in [-1.9s, -1s, -0.9s] {
+    expect scene.start() is not none
+    scene.now = failed_at
+    scene.finish("A")
+  }
+
+  scene.now = 0s
+  expect scene.holes() == [
+    "A -10h0m0s -8h0m0s 2h0m0s 62h0m0s waiting until 59s",
+    "A -8h0m0s -7h0m0s 1h0m0s 64h0m0s waiting until 1m0s",
+  ]
+}
+
+test "within a second, the reason changes just when the scheduler's answer does" {
+  var scene = Scene.new(now: 0.3s)
+  scene.add("A", [span(-10h, -9h)], lag: 4m - 0.2s)
+  expect scene.start() is not none
+  scene.finish("A")
+  expect scene.holes() == ["A -10h0m0s -9h0m0s 1h0m0s 62h0m0s waiting until 1m1s"]
+  scene.now = each(60.2s, 60.3s, 60.6s)
+  why = if scene.now < 60.3s { "1m1s" } else if scene.now <= 60.5s { "queued" } else { "behind" }
+  expect scene.holes()[0].ends_with(why)
+  expect (scene.start() is not none) == (why == "queued")
+}
+
+test "a running retrieval's holes go as they're filled, and outrank a feed that's behind" {
+  var scene = Scene.new()
+  scene.add("A", [span(-60m, -50m), span(-49m, -40m)])
+  expect scene.start() == ("A", span(-60m, -40m))
+  second = "A -49m0s -40m0s 9m0s 71h11m0s retrieving"
+  expect scene.holes() == ["A -1h0m0s -50m0s 10m0s 71h0m0s retrieving", second]
+  expect scene.tracker.record_retrieved("A", [span(-60m, -50m)], at(0s)).is_empty()
+  expect scene.holes() == [second]
+
+  scene.now = 6m
+  expect scene.holes()
+    == ["A -49m0s -40m0s 9m0s 71h5m0s retrieving", "A 0s 6m0s 6m0s 71h54m0s behind"]
+
+  Disk.restart(0)
+  scene = Scene.new(now: 6m)
+  expect scene.holes()
+    == ["A -49m0s -40m0s 9m0s 71h5m0s unheard", "A 0s 6m0s 6m0s 71h54m0s unheard"]
+}
+
+test "what's lost isn't a hole" {
+  var scene = Scene.new()
+  scene.add("A", [span(-70m, -50m)], keeps: 1h, lag: 10m)
+  expect scene.holes() == ["A -1h0m0s -50m0s 10m0s 0s behind", "A -10m0s 0s 10m0s 50m0s behind"]
+}
+
+test "what a live feed has yet to report isn't a hole" {
+  var scene = Scene.new()
+  scene.add("A", [], keeps: 1h, lag: 2m)
+  reply = scene.tracker.answer(:show(protocol.Show { station: "A" }), at(0s))
+  expect reply is :timeline(shown) and report.timeline(shown).ends_with(" 2m0s  pending\n")
+  expect scene.holes() == []
+}
