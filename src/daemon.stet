@@ -83,7 +83,7 @@ fn Daemon.handle_events(edit self) {
       }
       // After a retrieval that got nothing, the next waits for the tick, so that a command which
       // fails at once isn't run in a tight loop.
-      :ended(name) => if @tracker.finish_retrieval(name, Clock.now()) {
+      :ended(name, ending) => if @tracker.finish_retrieval(name, ending, Clock.now()) {
         @next_tick = Clock.monotonic()
       }
     }

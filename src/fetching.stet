@@ -1,9 +1,10 @@
 // Runs the retrieval commands. Each is run as `PROGRAM STATION FROM TO`, and prints `FROM TO` for
-// each span that it has stored. Those lines are all that counts: its exit code is only logged.
+// each span that it has stored. Those lines are all that counts: its exit code is only shown.
 import children
 import cli
 import exec { any_argument }
 import ./lines
+import ./protocol { Ending }
 import ./report { timestamp }
 import ./schedule { Retrieval }
 import ./spans { Span }
@@ -17,7 +18,7 @@ const max_logged_lines = 10
 
 type Output { splitter: lines.Splitter = lines.Splitter.new(), ignored_lines: Int = 0 }
 
-pub type Event = received(Name, List<Span>) | ended(Name)
+pub type Event = received(Name, List<Span>) | ended(Name, Ending)
 
 pub type Fetcher {
   program: cli.Setting,
@@ -72,7 +73,7 @@ pub fn Fetcher.next(edit self) -> Event? {
         }
 
         Log.line("{name}: the retrieval {describe(outcome.status)}")
-        return :ended(name)
+        return :ended(name, ending(outcome.status))
       }
       :error(_, _) | :writable(_) => {}
     }
@@ -101,6 +102,16 @@ fn Fetcher.read_spans(edit self, name: Name, take chunk: List<u8>?) -> List<Span
   }
 
   spans
+}
+
+fn ending(status: exec.ExitStatus) -> Ending {
+  match status {
+    :exited(code) => :exit(protocol.Exit { code })
+    :killed(number) => :signal(protocol.Signal { number })
+    :timed_out => :timeout
+    :not_runnable | :failed(_) => :unstarted
+    :needs_terminal | :too_large | :canceled => :stopped
+  }
 }
 
 fn describe(status: exec.ExitStatus) -> LogLine {

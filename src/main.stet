@@ -29,7 +29,7 @@ claim before Tracker.start_retrieval(_, now) { last Clock.now returned now }
 // What's lost, what's in the future and when a wait begins are judged by the clock too.
 claim before Tracker.answer(_, _, now) { last Clock.now returned now }
 claim before Tracker.record_retrieved(_, _, _, now) { last Clock.now returned now }
-claim before Tracker.finish_retrieval(_, _, now) { last Clock.now returned now }
+claim before Tracker.finish_retrieval(_, _, _, now) { last Clock.now returned now }
 
 // A report, from a caller or a retrieval, is the only thing that can move a feed.
 claim never uses schedule.Schedule.hear_live except [Tracker.record]
@@ -51,6 +51,7 @@ type Subcommand =
   | show(station: Name, Window)  // list a station's present, pending and lost spans
   | status(stations: List<Name>, Window)  // sum up these stations, or all of them
   | holes(stations: List<Name>, Holes)  // list what's missing, how long it has left, and why
+  | check(stations: List<Name>, Check)  // exit with 3 if any missing data will soon be overwritten
   // retrieve the minutes around a time first
   | promote(quake: Moment, stations: List<Name>, Around)
   | demote(quake: Moment, stations: List<Name>, Around)  // undo a promotion
@@ -80,6 +81,10 @@ data Window {
 
 data Holes {
   within: Period?,  // list only what has less than this left before it's overwritten
+}
+
+data Check {
+  within: Period = protocol.default_notice,  // a hole with less than this left is at risk
 }
 
 data Around {
@@ -130,6 +135,10 @@ fn ask(socket: net.Host, request: Request) -> u8 {
     :timeline(timeline) => io.with_stdout(print => print(report.timeline(timeline)))
     :summaries(summaries) => io.with_stdout(print => print(report.summaries(summaries)))
     :holes(holes) => io.with_stdout(print => print(report.holes(holes)))
+    :risks(risks) => {
+      io.with_stdout(print => print(report.risks(risks)))
+      if not risks.stations.is_empty() { return 3 }
+    }
   }
 
   0
@@ -155,6 +164,8 @@ fn run(options: Gapfill) -> u8 {
       ask(socket, :status(protocol.Status { stations, from: window.from, to: window.to }))
     :holes(stations, holes) =>
       ask(socket, :holes(protocol.Holes { stations, within_seconds: holes.within }))
+    :check(stations, check) =>
+      ask(socket, :check(protocol.Check { stations, within_seconds: check.within }))
     :promote(quake, stations, around) => ask(socket, :promote(promotion(quake, stations, around)))
     :demote(quake, stations, around) => ask(socket, :demote(promotion(quake, stations, around)))
   }

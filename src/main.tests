@@ -495,7 +495,7 @@ test "holes prints a table, or just its heading" {
 }
 
 test "a question about holes that can't be answered prints nothing" {
-  command = "holes"
+  command = each("holes", "check")
   with_station(_ => {
     expect run_command("{command} A NOPE")
       == CommandResult { exit_code: 1, stderr: "gapfill: there's no station NOPE\n" }
@@ -503,5 +503,42 @@ test "a question about holes that can't be answered prints nothing" {
     expect unanswered.exit_code == 1 and unanswered.stdout == ""
     expect run_command("{command} --within 0s").exit_code == 2
     expect run_command("{command} --within=-1h").exit_code == 2
+  })
+}
+
+test "check exits with 3 once a hole has less than six hours left" {
+  with_station(_ => {
+    Exec.register("fetch", Script { steps: [:sleep(1h)] })
+    succeed("live A {times("05:00", "09:00")}")
+    add_with_outages("B", "8h", [("07:01", "07:30")])
+    wait_until("09:01")
+    expect run_command("check") == CommandResult { stdout: "ok\n" }
+    wait_until("09:02")
+    stdout = """
+      STATION  AT-RISK     LEFT  FEED  FAILURES  LAST
+      B           1m0s  5h59m0s  live         0  -
+
+      """
+    expect run_command("check") == CommandResult { exit_code: 3, stdout }
+    expect run_command("check A") == CommandResult { stdout: "ok\n" }
+    expect run_command("check --within 5h") == CommandResult { stdout: "ok\n" }
+  })
+}
+
+test "check says how the latest failure ended" {
+  (script, last) = each(
+    (Script {}, "exit 0"),
+    (Script { code: 7 }, "exit 7"),
+    (Script { runnable: false }, "unstarted"),
+    (Script { steps: [:sleep(1h)] }, "timeout"),
+    (Script { steps: [:sleep(1h)], ignores_signals: true }, "timeout"),
+  )
+  scenarios.run(main, autostart: false, () => {
+    Exec.register("fetch", script)
+    Exec.register_once("fetch", Script { code: 1 })
+    _ = start_daemon("--timeout 10s")
+    add_with_outages("A", "3h", [("07:10", "07:20"), ("07:40", "07:50")])
+    wait(20s)
+    expect run_command("check").stdout.ends_with(" 2  {last}\n")
   })
 }

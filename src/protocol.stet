@@ -10,6 +10,7 @@ pub type Request =
   | show(Show)
   | status(Status)
   | holes(Holes)
+  | check(Check)
   | promote(Promotion)
   | demote(Promotion)
 
@@ -34,6 +35,11 @@ pub data Promotion { stations: List<Name> = [], span: Span }
 pub data Holes { stations: List<Name> = [], within_seconds: time.Seconds? = none }
   where not (within_seconds is some(limit) and limit <= 0s), "within_seconds has to be over zero"
 
+pub const default_notice = 6h
+
+pub data Check { stations: List<Name> = [], within_seconds: time.Seconds = default_notice }
+  where within_seconds > 0s, "within_seconds has to be over zero"
+
 pub type Reply =
   | done
   | failed(Failed)
@@ -41,6 +47,7 @@ pub type Reply =
   | timeline(Timeline)
   | summaries(Summaries)
   | holes(HoleList)
+  | risks(Risks)
 
 pub Reply is Json { tag = :member("reply") }
 
@@ -81,3 +88,29 @@ pub type Why = retrieving | unheard | behind | waiting(Waiting) | resting | queu
 pub Why is Json { tag = :member("reason") }
 
 pub data Waiting { until: Moment }
+
+// The stations that are at risk, so none if all is well.
+pub data Risks { stations: List<Risk> }
+
+pub data Risk {
+  station: Name,
+  at_risk_seconds: time.Seconds,
+  left_seconds: time.Seconds,
+  feed: Feed,
+  failures: Int,  // how many retrievals in a row have filled nothing
+  last: Ending?,  // how the latest of those ended
+}
+
+pub type Feed = unheard | behind | live
+
+pub fn Feed.new(live_until: Moment?, is_behind: Bool) -> Feed {
+  if live_until is none { :unheard } else if is_behind { :behind } else { :live }
+}
+
+// How a retrieval's command ended.
+pub type Ending = exit(Exit) | signal(Signal) | timeout | unstarted | stopped
+
+pub Ending is Json { tag = :member("ending") }
+
+pub data Exit { code: Int }
+pub data Signal { number: Int }

@@ -1,7 +1,7 @@
 // How replies are shown to people.
 import time
 import unicode
-import ./protocol { HoleList, Summaries, Summary, Timeline, Why }
+import ./protocol { Ending, Feed, HoleList, Risks, Summaries, Timeline, Why }
 
 // RFC 3339 in UTC, with a fraction of a second only where there is one.
 pub fn timestamp(moment: Moment) -> Text { "{time.Timestamp.of(moment)}" }
@@ -21,7 +21,7 @@ pub fn summaries(shown: Summaries) -> Text {
   for summary in shown.stations {
     rows.push([
       summary.station,
-      feed(summary),
+      Feed.new(summary.live_until, summary.is_behind).name,
       time.format_duration(summary.present_seconds),
       time.format_duration(summary.pending_seconds),
       time.format_duration(summary.lost_seconds),
@@ -34,10 +34,6 @@ pub fn summaries(shown: Summaries) -> Text {
   }
 
   unicode.format_table(rows, [:left, :left, :right, :right, :right])
-}
-
-fn feed(summary: Summary) -> Str {
-  if summary.live_until is none { "unheard" } else if summary.is_behind { "behind" } else { "live" }
 }
 
 pub fn holes(shown: HoleList) -> Text {
@@ -64,5 +60,32 @@ fn reason(why: Why) -> Text {
     :waiting(waiting) => "waiting until {timestamp(waiting.until)}"
     :resting => "resting"
     :queued => "queued"
+  }
+}
+
+pub fn risks(shown: Risks) -> Text {
+  if shown.stations.is_empty() { return "ok\n" }
+  var rows: List<List<Text>> = [["STATION", "AT-RISK", "LEFT", "FEED", "FAILURES", "LAST"]]
+  for risk in shown.stations {
+    rows.push([
+      risk.station,
+      time.format_duration(risk.at_risk_seconds),
+      time.format_duration(risk.left_seconds),
+      risk.feed.name,
+      "{risk.failures}",
+      if risk.last is some(last) { ending(last) } else { "-" },
+    ])
+  }
+
+  unicode.format_table(rows, [:left, :right, :right, :left, :right])
+}
+
+fn ending(last: Ending) -> Text {
+  match last {
+    :exit(exit) => "exit {exit.code}"
+    :signal(signal) => "signal {signal.number}"
+    :timeout => "timeout"
+    :unstarted => "unstarted"
+    :stopped => "stopped"
   }
 }

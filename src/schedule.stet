@@ -56,12 +56,7 @@ pub data Attempt {
 }
 
 fn missing_in(span: Span, station: Station) -> Duration {
-  var total = 0s
-  for hole in SpanSet.between(span.from, span.to).minus(station.received).spans {
-    total += hole.length()
-  }
-
-  total
+  SpanSet.between(span.from, span.to).minus(station.received).length()
 }
 
 // `running` is keyed by station, so a station's thin link carries one retrieval at most.

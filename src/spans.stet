@@ -31,6 +31,13 @@ pub fn SpanSet.between(from: Moment, to: Moment) -> SpanSet {
   if from < to { SpanSet { spans: [Span { from, to }] } } else { SpanSet {} }
 }
 
+pub fn SpanSet.length(self) -> Duration {
+  var total = 0s
+  for span in @spans { total += span.length() }
+
+  total
+}
+
 pub fn SpanSet.add(edit self, span: Span) {
   claim every t: Moment {
     @covers(t) == ((old self).covers(t) or span.from <= t < span.to)

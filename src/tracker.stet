@@ -1,11 +1,11 @@
 // The daemon's state, and what each request does to it.
 import error
 import ./ledger { Entry, Facts, Ledger }
-import ./protocol { Arrival, Reply, Request }
+import ./protocol { Arrival, Ending, Reply, Request }
 import ./schedule { Policy, Retrieval, Schedule, max_clock_skew }
 import ./spans { Span }
 import ./station { Name, Segment, State, Station }
-import ./warnings { Outlook }
+import ./warnings { Outlook, Streak }
 
 type Refusal = unknown_station(Name) | in_future
 
@@ -18,7 +18,8 @@ Refusal is Shown {
   }
 }
 
-pub type Tracker { ledger: Ledger, schedule: Schedule }
+// `streaks` is only for `check` to report. It isn't saved, and has no say in what's retrieved.
+pub type Tracker { ledger: Ledger, schedule: Schedule, streaks: Map<Name, Streak> = Map() }
   claim every name, _ in @schedule.running { @ledger.stations.has(name) }
   claim every name, _ in @schedule.links { @ledger.stations.has(name) }
 
@@ -92,6 +93,7 @@ pub fn Tracker.answer(edit self, request: Request, now: Moment) -> Reply {
     :show(_) => result is :timeline(_)
     :status(_) | :promote(_) => result is :summaries(_)
     :holes(_) => result is :holes(_)
+    :check(_) => result is :risks(_)
     :demote(_) => result is :done
   }
 
@@ -107,6 +109,7 @@ pub fn Tracker.answer(edit self, request: Request, now: Moment) -> Reply {
     }
     :status(status) => @status(status, now)
     :holes(holes) => Reply.holes(protocol.HoleList { holes: @holes(holes, now) })
+    :check(check) => Reply.risks(protocol.Risks { stations: @risks(check, now) })
     :promote(promotion) => @promote(promotion, now)
     :demote(promotion) => @demote(promotion)
   } catch e {
@@ -269,6 +272,16 @@ fn Tracker.holes(self, asked: protocol.Holes, now: Moment) -> List<protocol.Hole
   rows
 }
 
+fn Tracker.risks(self, asked: protocol.Check, now: Moment) -> List<protocol.Risk> {
+  var rows = List<protocol.Risk>()
+  for name in Set.of(@chosen(asked.stations)) {
+    rows.push(@outlook(name, asked.within_seconds, now).risk(@streaks.get(name)) else continue)
+  }
+
+  rows.sort_by(row => (row.left_seconds, row.station[..]))
+  rows
+}
+
 // Replies with how much of the span each station is missing.
 fn Tracker.promote(edit self, promotion: protocol.Promotion, now: Moment) -> Reply {
   claim if succeeds { result is :summaries(_) }
@@ -399,10 +412,17 @@ pub fn Tracker.record_retrieved(
 }
 
 // Returns true if the retrieval filled anything.
-pub fn Tracker.finish_retrieval(edit self, name: Name, now: Moment) -> Bool {
+pub fn Tracker.finish_retrieval(edit self, name: Name, ending: Ending, now: Moment) -> Bool {
   claim not @schedule.running.has(name)
 
-  @schedule.finish(name, @ledger.stations[name], now)
+  has_helped = @schedule.finish(name, @ledger.stations[name], now)
+  if has_helped {
+    @streaks.swap_remove(name)
+  } else {
+    @streaks[name] = Streak { failures: (@streaks.get(name)?.failures else 0) + 1, last: ending }
+  }
+
+  has_helped
 }
 
 // The rest of this file defines the terms that the claims above use.

@@ -201,7 +201,7 @@ fn Model.finish(edit self, edit tracker: Tracker, name: Name, got: Int) {
     for minute in request.from..to { station.received.add(minute) }
   }
 
-  expect tracker.finish_retrieval(name, at(@now)) == station.finish(request, @now)
+  expect tracker.finish_retrieval(name, :timeout, at(@now)) == station.finish(request, @now)
 }
 
 fn Model.report(edit self, edit tracker: Tracker, via: Via, name: Name, from: Int, to: Int) {
@@ -377,7 +377,7 @@ fn Tracker.fail_for_a_minute(edit self, edit now: Int, edit busy_until: Int?, ta
   now += 1
   _ = @record([Arrival { via: :live, station: "A", span: span(60, now) }], at(now))
   if busy_until == now {
-    expect not @finish_retrieval("A", at(now))
+    expect not @finish_retrieval("A", :timeout, at(now))
     busy_until = none
   }
 
@@ -416,7 +416,7 @@ test "however the clock is set back, only a feed with recent data is live" (
     if happening is :packet(lag) and lag <= 5 { expect started is not none }
     if started is some(retrieval) {
       expect tracker.record_retrieved("A", [retrieval.span], at(now)).is_empty()
-      expect tracker.finish_retrieval("A", at(now))
+      expect tracker.finish_retrieval("A", :timeout, at(now))
     }
   }
 }

@@ -2,10 +2,13 @@
 //
 // Holes are measured from the current whole second. The reasons go by the exact time, as the
 // scheduler does, or a span that failed within this second wouldn't be waiting yet.
-import ./protocol { Hole, Why }
+import ./protocol { Ending, Feed, Hole, Risk, Why }
 import ./schedule { Schedule }
 import ./spans { SpanSet }
 import ./station { Name, Station }
+
+// A station's latest retrievals, which all filled nothing.
+pub data Streak { failures: Int, last: Ending } where failures >= 1
 
 // One station, as it stands at the moment of asking.
 pub data Outlook {
@@ -20,12 +23,16 @@ fn Outlook.as_of(self) -> Moment { @now.round_down(1s) }
 
 fn Outlook.time_left(self, t: Moment) -> Duration { @station.keeps - (@as_of() - t) }
 
+fn Outlook.feed(self) -> Feed {
+  Feed.new(@schedule.links.get(@name)?.live_until, @schedule.is_behind(@name, @now))
+}
+
 fn Outlook.holes(self) -> SpanSet {
   var end = @as_of()
   if @within is some(limit) { end += limit - @station.keeps }
 
   // What's newer than the last report is only on its way if the feed is live.
-  if not @schedule.is_behind(@name, @now) { end = min(end, @schedule.links[@name].live_until) }
+  if @feed() is :live { end = min(end, @schedule.links[@name].live_until) }
   @station.holes(end, @as_of())
 }
 
@@ -37,18 +44,18 @@ fn Outlook.holes_by_reason(self) -> Map<Why, SpanSet> {
     rest = rest.minus(asked)
   }
 
-  if not @schedule.links.has(@name) {
-    groups[:unheard] = rest
-  } else if @schedule.is_behind(@name, @now) {
-    groups[:behind] = rest
-  } else {
-    retries = @schedule.links[@name].retries
-    for until, waiting in retries.waiting_by_end(@now) {
-      groups[:waiting(protocol.Waiting { until })] = waiting.intersection(rest)
-    }
+  match @feed() {
+    :unheard => groups[:unheard] = rest
+    :behind => groups[:behind] = rest
+    :live => {
+      retries = @schedule.links[@name].retries
+      for until, waiting in retries.waiting_by_end(@now) {
+        groups[:waiting(protocol.Waiting { until })] = waiting.intersection(rest)
+      }
 
-    why: Why = if retries.is_resting(@now) { :resting } else { :queued }
-    groups[why] = rest.minus(retries.waiting(@now))
+      why: Why = if retries.is_resting(@now) { :resting } else { :queued }
+      groups[why] = rest.minus(retries.waiting(@now))
+    }
   }
 
   groups
@@ -74,4 +81,18 @@ fn Outlook.rows_for(self, holes: SpanSet, why: Why, is_promoted: Bool) -> List<H
     why,
     is_promoted,
   })
+}
+
+// Returns the station's row for `check`, or none if it isn't at risk.
+pub fn Outlook.risk(self, streak: Streak?) -> Risk? {
+  holes = @holes()
+  first = try holes.spans.first()
+  Risk {
+    station: @name,
+    at_risk_seconds: holes.length(),
+    left_seconds: @time_left(first.from),
+    feed: @feed(),
+    failures: streak?.failures else 0,
+    last: streak?.last,
+  }
 }

@@ -1,7 +1,7 @@
 // In these tests, a time counts from the moment of asking, so -71h is 71 hours before it.
 import system { FakeDisk, FakeLog }
 import time
-import ./protocol { Arrival, Request, Via }
+import ./protocol { Arrival, Ending, Request, Via }
 import ./report
 import ./schedule { Jobs, Policy }
 import ./spans { Span }
@@ -49,7 +49,9 @@ fn Scene.start(edit self) -> (Name, Span)? {
   @tracker.start_retrieval(at(@now)).map(next => (next.station, next.span))
 }
 
-fn Scene.finish(edit self, name: Name) { _ = @tracker.finish_retrieval(name, at(@now)) }
+fn Scene.finish(edit self, name: Name, ending: Ending = :timeout) {
+  _ = @tracker.finish_retrieval(name, ending, at(@now))
+}
 
 // Returns a table's rows, with single spaces, and with times counted from the moment of asking.
 fn plain_rows(table: Str) -> List<Text> {
@@ -65,6 +67,13 @@ fn Scene.holes(edit self, stations: [Name] = [], within: Duration? = none) -> Li
   reply = @tracker.answer(:holes(protocol.Holes { stations, within_seconds: within }), at(@now))
   :holes(listed) = reply else panic("expected holes")
   plain_rows(report.holes(listed))
+}
+
+fn Scene.check(edit self, stations: [Name] = [], within: Duration = 6h) -> List<Text> {
+  reply = @tracker.answer(:check(protocol.Check { stations, within_seconds: within }), at(@now))
+  :risks(risks) = reply else panic("expected risks")
+  printed = report.risks(risks)
+  if printed == "ok\n" { ["ok"] } else { plain_rows(printed) }
 }
 
 fn three_stations() -> Scene {
@@ -101,13 +110,22 @@ test "a row is cut short where it has enough time left" {
   expect scene.holes(within: forever) == scene.holes()
 }
 
+test "check sums up each station that has a hole with too little time left" {
+  var scene = three_stations()
+  expect scene.check()
+    == ["A 2h0m0s 1h0m0s live 0 -", "B 30m0s 1h30m0s live 0 -", "C 1h0m0s 2h0m0s behind 0 -"]
+  expect scene.check(within: 1h) == ["ok"] and scene.check(["C"], 2h) == ["ok"]
+  scene.arrive(:late, "A", span(-71h, -70h))
+  expect scene.check(["C", "A", "C"], 2h + 1s) == ["A 1s 2h0m0s live 0 -", "C 1s 2h0m0s behind 0 -"]
+}
+
 fn after_one_failure() -> Scene {
   var scene = Scene.new(jobs: 1, now: -11s)
   scene.add("A", [span(-10h, -9h)])
   scene.add("B", [span(-5h, -4h)])
   expect scene.start() == ("A", span(-10h, -9h))
   scene.now = -10.5s
-  scene.finish("A")
+  scene.finish("A", :exit(protocol.Exit { code: 7 }))
   expect scene.start() == ("B", span(-5h, -4h))
   scene.now = 0s
   scene
@@ -122,6 +140,46 @@ test "a promotion splits a hole that's waiting" {
     "A -9h32m0s -9h20m0s 12m0s 62h28m0s queued (promoted)",
     "A -9h20m0s -9h0m0s 20m0s 62h40m0s waiting until 50s",
   ]
+}
+
+test "a failure is still counted after a promotion or an add, but not after a restart" {
+  var scene = after_one_failure()
+  expect scene.check(["A"], 72h) == ["A 1h0m0s 62h0m0s live 1 exit 7"]
+  scene.promote("A", span(-9h - 32m, -9h - 20m))
+  expect scene.check(["A"], 72h) == ["A 1h0m0s 62h0m0s live 1 exit 7"]
+  scene.send(:add(protocol.Add { station: "A", keeps_seconds: 24h }))
+  expect scene.check(["A"], 72h) == ["A 1h0m0s 14h0m0s live 1 exit 7"]
+
+  Disk.restart(0)
+  scene = Scene.new()
+  expect scene.check(["A"], 72h) == ["A 1h0m11s 14h0m0s unheard 0 -"]  // It last reported at -11s.
+}
+
+test "failures are counted until a retrieval ends having filled something" {
+  var scene = Scene.new(jobs: 2, now: -30m)
+  scene.add("A", [span(-10h, -7h)])
+  scene.add("B", [span(-5h, -4h)])
+  expect scene.start() == ("A", span(-10h, -9h)) and scene.start() == ("B", span(-5h, -4h))
+  for now in [-15m, 0s] {
+    scene.now = now
+    scene.arrive(:live, "A", span(-30m, now))
+    scene.finish("A", :timeout)
+    expect scene.start() == if now < 0s { ("A", span(-9h, -8h)) } else { none }
+  }
+
+  expect scene.holes(["A"]) == [
+    "A -10h0m0s -9h0m0s 1h0m0s 62h0m0s resting",
+    "A -9h0m0s -8h0m0s 1h0m0s 63h0m0s waiting until 1m0s",
+    "A -8h0m0s -7h0m0s 1h0m0s 64h0m0s resting",
+  ]
+  expect scene.check(["A"], 72h) == ["A 3h0m0s 62h0m0s live 2 timeout"]
+
+  scene.finish("B")
+  expect scene.start() == ("A", span(-10h, -9h))
+  expect scene.tracker.record_retrieved("A", [span(-10h, -10h + 1s)], at(0s)).is_empty()
+  expect scene.check(["A"], 72h) == ["A 2h59m59s 62h0m1s live 2 timeout"]
+  scene.finish("A", :exit(protocol.Exit { code: 1 }))
+  expect scene.check(["A"], 72h) == ["A 2h59m59s 62h0m1s live 0 -"]
 }
 
 test "waits that touch are one row if they end in the same second" {
@@ -175,6 +233,9 @@ test "what's lost isn't a hole" {
   var scene = Scene.new()
   scene.add("A", [span(-70m, -50m)], keeps: 1h, lag: 10m)
   expect scene.holes() == ["A -1h0m0s -50m0s 10m0s 0s behind", "A -10m0s 0s 10m0s 50m0s behind"]
+  expect scene.check(within: 30m) == ["A 10m0s 0s behind 0 -"]
+  scene.arrive(:late, "A", span(-60m, -50m))
+  expect scene.check(within: 30m) == ["ok"]
 }
 
 test "what a live feed has yet to report isn't a hole" {
@@ -182,5 +243,5 @@ test "what a live feed has yet to report isn't a hole" {
   scene.add("A", [], keeps: 1h, lag: 2m)
   reply = scene.tracker.answer(:show(protocol.Show { station: "A" }), at(0s))
   expect reply is :timeline(shown) and report.timeline(shown).ends_with(" 2m0s  pending\n")
-  expect scene.holes() == []
+  expect scene.holes() == [] and scene.check() == ["ok"]
 }
