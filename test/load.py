@@ -17,9 +17,10 @@ def stamp(seconds_ago):
     return time.strftime("%Y-%m-%dT%H:%M:%SZ", time.gmtime(NOW - seconds_ago))
 
 
-def run(*arguments, stdin=None):
+def run(*arguments, stdin=None, code=0):
     began = time.monotonic()
-    done = subprocess.run([PROGRAM, *arguments], input=stdin, stdout=subprocess.PIPE, text=True, check=True)
+    done = subprocess.run([PROGRAM, *arguments], input=stdin, stdout=subprocess.PIPE, text=True)
+    assert done.returncode == code, (arguments, done.returncode)
     print(f"{arguments[0]}: {time.monotonic() - began:.2f} s")
     return [line.split() for line in done.stdout.splitlines()]
 
@@ -52,6 +53,43 @@ def start_daemon():
 def check_totals():
     rows = run("status", "--to", stamp(0))[1:]
     assert [row[2:5] for row in rows] == [["18h0m0s", "6h0m0s", "0s"]] * STATIONS, rows[0]
+
+
+def check_warnings():
+    names = sorted(f"S{n}" for n in range(STATIONS))
+    rows = run("check", "--within", "3d", code=3)[1:]
+    assert [row[:2] for row in rows] == [[name, "6h0m0s"] for name in names], rows[0]
+    holes = [[stamp(m * 60 + 60), stamp(m * 60 + 45), "15s"] for m in reversed(range(MINUTES))]
+    rows = run("holes")[1:]
+    assert [row[:4] for row in rows] == [[name, *hole] for hole in holes for name in names], rows[0]
+
+
+def check_warning_fields():
+    """Other programs rely on these names, which README.md gives."""
+    def ask(request, **fields):
+        return call(json.dumps({"request": request, "stations": ["ONE"], **fields}).encode() + b"\n")
+
+    run("add", "ONE", "--keeps", "3h", "--since", stamp(600))
+    run("live", "ONE", stamp(540), stamp(NOW - int(time.time())))
+    for _ in range(100):
+        [risk] = ask("check")["stations"]
+        if risk["failures"]:
+            break
+        time.sleep(0.2)
+    assert 0 < risk.pop("left_seconds") <= 10200
+    last = {"ending": "exit", "code": 0}
+    assert risk == {"station": "ONE", "at_risk_seconds": 60, "feed": "live", "failures": 1, "last": last}, risk
+
+    [hole] = ask("holes")["holes"]
+    assert 0 < hole.pop("left_seconds") <= 10200 and hole["why"].pop("until") > stamp(0)
+    span = {"from": stamp(600).replace("Z", ".000Z"), "to": stamp(540).replace("Z", ".000Z")}
+    why = {"reason": "waiting"}
+    assert hole == {"station": "ONE", "span": span, "length_seconds": 60, "why": why, "is_promoted": False}, hole
+
+    assert ask("check", within_seconds=60) == {"reply": "risks", "stations": []}
+    assert ask("holes", within_seconds=60) == {"reply": "holes", "holes": []}
+    for request in ["holes", "check"]:
+        assert "over zero" in ask(request, within_seconds=0)["reason"]
 
 
 def check_crowd():
@@ -88,6 +126,7 @@ try:
     spans = [f"{stamp(m * 60 + 45)} {stamp(m * 60)}" for m in reversed(range(MINUTES))]
     run("intake", stdin="".join(f"live S{n} {span}\n" for span in spans for n in range(STATIONS)))
     check_totals()
+    check_warnings()
     assert len(run("show", "S0", "--to", stamp(0))) == 2 * MINUTES
     assert len(run("promote", stamp(3600))) == 1 + STATIONS
 
@@ -99,6 +138,7 @@ try:
     daemon = start_daemon()
     check_totals()
     check_crowd()
+    check_warning_fields()
 finally:
     daemon.kill()
     daemon.wait()

@@ -23,6 +23,7 @@ shows() {
 }
 
 is_free() { "$PROGRAM" status "$1" | grep -q ' -$'; }
+last_failed_by() { "$PROGRAM" check "$1" --within 3d | grep -q "  $2\$"; }
 is_gone() { ! grep -qs '^State:[[:space:]]*[^Z[:space:]]' "/proc/$1/status"; }
 
 start_daemon() {
@@ -71,6 +72,10 @@ for station in LEAVES DIES; do
   wait_for is_free $station
 done
 
+# Their second tries fill nothing.
+wait_for last_failed_by PART "exit 1"
+wait_for last_failed_by DIES "signal 9"
+
 # At SIGTERM, a retrieval gets to report what it has so far.
 wait_for test -s helper
 kill -TERM $daemon
@@ -88,3 +93,7 @@ kill -KILL $daemon
 wait_for is_gone "$(cat helper)"
 start_daemon
 shows PART "1h0m0s present"
+
+rm fetch
+outage NO-PROGRAM
+wait_for last_failed_by NO-PROGRAM unstarted
