@@ -1,6 +1,6 @@
 import sim
 import system { FakeDisk, FakeLog }
-import ./protocol { Via }
+import ./protocol { Feed, Hole, Risk, Via, Why }
 import ./minutes { Length, Minute, Piece, at, span }
 
 with Fs, Disk, FileInfo, FileControl = FakeDisk.new(), Log = FakeLog.new()
@@ -80,7 +80,7 @@ type Steps = List<Step> where it.size <= 40
 data ModelRequest { from: Int, to: Int, is_promoted: Bool, missing: Int, asked_at: Int }
 
 // The last time that a minute was asked for in vain.
-data ModelFailure { number: Int, doubled_wait: Int, waits_until: Int }
+data ModelFailure { number: Int, doubled_wait: Int, waits_until: Moment }
 
 data ModelStation {
   since: Int,
@@ -95,6 +95,7 @@ data ModelStation {
   wasted: Int = 0,
   rests_until: Int = 0,
   lends_turn: Bool = false,
+  fruitless: List<Ending> = [],  // how each retrieval has ended since one filled anything
 }
 
 data Model { now: Int, jobs: Int = 2, stations: Map<Name, ModelStation> = Map() }
@@ -112,7 +113,7 @@ fn ModelStation.request(self, now: Int, is_lent: Bool) -> ModelRequest? {
   if now - live_until > 5 or @running is not none { return none }
   var holes = List<Int>()
   for minute in @since..min(live_until, now) {
-    is_waiting = @failed.get(minute) is some(failure) and now < failure.waits_until
+    is_waiting = @failed.get(minute) is some(failure) and at(now) < failure.waits_until
     if @state(minute, now) is :pending and not is_waiting { holes.push(minute) }
   }
 
@@ -147,9 +148,8 @@ fn ModelStation.note_failure(edit self, request: ModelRequest, now: Int) {
     }
   }
 
-  // A wait that ends on a half minute is seen to be over at the next whole one.
   time_left = max(request.from + @keeps - now, 0)
-  waits_until = now + time_left.ceil_div(2).clamp(1, doubled_wait)
+  waits_until = at(now) + (30s * time_left).clamp(1m, 1m * doubled_wait)
   @failure_count += 1
   for minute in request.from..request.to {
     @failed[minute] = ModelFailure { number: @failure_count, doubled_wait, waits_until }
@@ -201,7 +201,10 @@ fn Model.finish(edit self, edit tracker: Tracker, name: Name, got: Int) {
     for minute in request.from..to { station.received.add(minute) }
   }
 
-  expect tracker.finish_retrieval(name, :timeout, at(@now)) == station.finish(request, @now)
+  ending: Ending = :exit(protocol.Exit { code: @now })
+  has_helped = station.finish(request, @now)
+  expect tracker.finish_retrieval(name, ending, at(@now)) == has_helped
+  if has_helped { station.fruitless.clear() } else { station.fruitless.push(ending) }
 }
 
 fn Model.report(edit self, edit tracker: Tracker, via: Via, name: Name, from: Int, to: Int) {
@@ -226,7 +229,7 @@ fn Model.take_step(edit self, edit tracker: Tracker, step: Step) {
       edit station = @stations.get_or_insert(which.name, ModelStation { since: @now, keeps })
       station.since = since else station.since
       if keeps < station.keeps {
-        for _, edit failure in station.failed { failure.waits_until = @now }
+        for _, edit failure in station.failed { failure.waits_until = now }
       }
 
       station.keeps = keeps
@@ -275,7 +278,78 @@ fn Model.take_step(edit self, edit tracker: Tracker, step: Step) {
   }
 }
 
+fn ModelStation.feed(self, now: Int) -> Feed {
+  until = @live_until else return :unheard
+  if now - until > 5 { :behind } else { :live }
+}
+
+// Returns none if that minute isn't a hole.
+fn ModelStation.why(self, minute: Int, now: Int) -> Why? {
+  if @state(minute, now) is not :pending { return none }
+  if @feed(now) is :live and @live_until is some(until) and minute >= until { return none }
+  if @running is some(request) and request.from <= minute < request.to { return :retrieving }
+  if @feed(now) is :unheard { return :unheard }
+  if @feed(now) is :behind { return :behind }
+  if @failed.get(minute) is some(failure) and at(now) < failure.waits_until {
+    return :waiting(protocol.Waiting { until: failure.waits_until })
+  }
+
+  if now < @rests_until { :resting } else { :queued }
+}
+
+fn ModelStation.holes(self, name: Name, within: Int, now: Int) -> List<Hole> {
+  var rows = List<Hole>()
+  for minute in @since..now {
+    left = minute + @keeps - now
+    if left >= within { continue }
+    why = @why(minute, now) else continue
+    is_promoted = @promoted.has(minute)
+    if edit rows.last() is some(row)
+        and (row.span.to, row.why, row.is_promoted) == (at(minute), why, is_promoted) {
+      row.span = Span { from: row.span.from, to: at(minute + 1) }
+      row.length_seconds += 1m
+    } else {
+      rows.push(Hole {
+        station: name,
+        span: span(minute, minute + 1),
+        length_seconds: 1m,
+        left_seconds: 1m * left,
+        why,
+        is_promoted,
+      })
+    }
+  }
+
+  rows
+}
+
+fn Model.compare_warnings(self, edit tracker: Tracker, within: Int) {
+  var holes = List<Hole>(), risks = List<Risk>()
+  for name in @stations.keys().sorted() {
+    station = @stations[name]
+    rows = station.holes(name, within, @now)
+    risks.push(Risk {
+      station: name,
+      at_risk_seconds: 1m * rows.sum(row => row.length_seconds / 1m),
+      left_seconds: rows.map(row => row.left_seconds).min() else continue,
+      feed: station.feed(@now),
+      failures: station.fruitless.size,
+      last: station.fruitless.last(),
+    })
+
+    holes += rows
+  }
+
+  holes.sort_by(row => row.left_seconds)
+  risks.sort_by(row => row.left_seconds)
+  expect tracker.answer(:holes(protocol.Holes { within_seconds: 1m * within }), at(@now))
+    == :holes(protocol.HoleList { holes })
+  expect tracker.answer(:check(protocol.Check { within_seconds: 1m * within }), at(@now))
+    == :risks(protocol.Risks { stations: risks })
+}
+
 fn Model.compare(self, edit tracker: Tracker) {
+  for within in [1, 15, 60] { @compare_warnings(edit tracker, within) }
   for name, station in @stations {
     var expected = List<(Moment, State, Bool)>(), shown = List<(Moment, State, Bool)>()
     for minute in station.since..@now {
@@ -340,7 +414,11 @@ test "any history that's full of failures matches the model" (rounds: Rounds, jo
     }
 
     steps += [:get_nothing(round.slow), :add(round.slow, none, round.keeps)]
-    for step in steps { model.take_step(edit tracker, step) }
+    for step in steps {
+      model.take_step(edit tracker, step)
+      if step is :live(:c, _) | :pass(_) { model.compare_warnings(edit tracker, 60) }
+    }
+
     model.compare(edit tracker)
   }
 }
