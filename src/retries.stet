@@ -25,6 +25,7 @@ pub type Retries {
   rest: Pause? = none,  // a pause for the whole station
   pub readonly lends_turn: Bool = false,  // whether the next retrieval is for `longest_untried`
 }
+  claim are_apart(@failures)
   claim every method except [note_failure] {
     every keeps: Period {
       every first_delay: Period {
@@ -34,6 +35,13 @@ pub type Retries {
       }
     }
   }
+
+// Whether no moment is in two of them, and so none has two waits.
+spec fn are_apart(failures: [Failure]) -> Bool {
+  every i in 0..failures.size {
+    every j in i + 1..failures.size { not failures[i].span.overlaps(failures[j].span) }
+  }
+}
 
 pub fn Retries.new() -> Retries {
   claim every t: Moment {
@@ -74,10 +82,37 @@ pub fn Retries.waiting(self, now: Moment) -> SpanSet {
   waiting
 }
 
-// Returns the same moments, grouped by the whole second at which their wait is over.
+// The whole second by which the moment `t` stops waiting, or none if it isn't waiting.
+pub spec fn Retries.wait_end(self, t: Moment, now: Moment) -> Moment? {
+  claim (result is not none) == @is_waiting(t, now)
+  claim every later: Moment {
+    if result is some(until) and now <= later and later == later.round_down(1s) {
+      @is_waiting(t, later) == (later < until)
+    }
+  }
+
+  index = try @failures.find_where(failure => failure.span.has(t) and failure.pause.is_on(now))
+  @failures[index].pause.over_by()
+}
+
+// Returns what's waiting, grouped by when its wait is over.
 pub fn Retries.waiting_by_end(self, now: Moment) -> Map<Moment, SpanSet> {
+  claim every until: Moment {
+    every t: Moment {
+      (result.has(until) and result[until].covers(t)) == (@wait_end(t, now) == until)
+    }
+  }
+
   var groups = Map<Moment, SpanSet>()
-  for failure in @failures {
+  for done, failure in @failures {
+    invariant every until: Moment {
+      every t: Moment {
+        (groups.has(until) and groups[until].covers(t)) == any other in @failures[..done] {
+          other.span.has(t) and other.pause.is_on(now) and other.pause.over_by() == until
+        }
+      }
+    }
+
     if failure.pause.is_on(now) {
       groups.get_or_insert(failure.pause.over_by(), SpanSet.new()).add(failure.span)
     }
@@ -255,6 +290,7 @@ pub fn Retries.clear_each(edit self, set: SpanSet) {
 
 fn Retries.forget(edit self, span: Span) {
   claim @lends_turn == old @lends_turn
+  claim every failure in @failures { not failure.span.overlaps(span) }
   claim every t: Moment {
     every later: Moment {
       @is_waiting(t, later) == ((old self).is_waiting(t, later) and not span.has(t))
@@ -267,6 +303,12 @@ fn Retries.forget(edit self, span: Span) {
       every later: Moment {
         sets_aside(kept, t, later) == (sets_aside(@failures[..done], t, later) and not span.has(t))
       }
+    }
+
+    invariant are_apart(kept)
+    invariant every part in kept {
+      not part.span.overlaps(span)
+        and every i in done..@failures.size { not part.span.overlaps(@failures[i].span) }
     }
 
     if Span.between(failure.span.from, min(failure.span.to, span.from)) is some(earlier) {

@@ -1,7 +1,7 @@
 // The daemon's state, and what each request does to it.
 import error
 import ./ledger { Entry, Facts, Ledger }
-import ./protocol { Arrival, Ending, Reply, Request }
+import ./protocol { Arrival, Ending, Hole, Reply, Request, Risk }
 import ./schedule { Policy, Retrieval, Schedule, max_clock_skew }
 import ./spans { Span }
 import ./station { Name, Segment, State, Station }
@@ -47,6 +47,9 @@ pub type Tracker { ledger: Ledger, schedule: Schedule, streaks: Map<Name, Streak
   // Only `add` changes a station's settings.
   claim every method except [answer, add] { @has_same_settings(old self) }
 
+  // Only the end of a retrieval changes a count of failures.
+  claim every method except [finish_retrieval] { identical(@streaks, old @streaks) }
+
 pub fn Tracker.open(folder: Path, policy: Policy) -> Tracker {
   claim if succeeds {
     every name: Name { result.schedule.heard(name) is none }
@@ -86,6 +89,24 @@ pub fn Tracker.answer(edit self, request: Request, now: Moment) -> Reply {
       result is :failed(_)
     }
   }
+
+  claim if request is :holes(asked) {
+    if @knows_all(asked.stations) {
+      result is :holes(listed) and @lists_holes(listed.holes, asked, now)
+    } else {
+      result is :failed(_)
+    }
+  }
+
+  claim if request is :check(asked) {
+    if @knows_all(asked.stations) {
+      result is :risks(listed) and @lists_risks(listed.stations, asked, now)
+    } else {
+      result is :failed(_)
+    }
+  }
+
+  claim if request is :holes(_) | :check(_) { identical(self, old self) }
 
   claim result is :failed(_) or match request {
     :add(add) => result is :done and @has_added(old self, add, now)
@@ -262,9 +283,26 @@ fn Tracker.outlook(self, name: Name, within: Duration?, now: Moment) -> Outlook 
   Outlook { name, station: @ledger.stations[name], schedule: @schedule, within, now }
 }
 
-fn Tracker.holes(self, asked: protocol.Holes, now: Moment) -> List<protocol.Hole> {
-  var rows = List<protocol.Hole>()
-  for name in Set.of(@chosen(asked.stations)) {
+fn Tracker.holes(self, asked: protocol.Holes, now: Moment) -> List<Hole> {
+  claim succeeds == @knows_all(asked.stations)
+  claim if succeeds { @lists_holes(result, asked, now) }
+
+  names = Set.of(@chosen(asked.stations))
+  var rows = List<Hole>()
+  for name in names {
+    invariant every other: Name {
+      every t: Moment {
+        is_done = @is_chosen(other, asked.stations) and not _rest.has(other)
+        warnings.times_listed(rows, other, t)
+          == Int(is_done and @outlook(other, asked.within_seconds, now).is_hole(t))
+      }
+    }
+
+    invariant every row in rows {
+      @is_chosen(row.station, asked.stations)
+        and @outlook(row.station, asked.within_seconds, now).is_true_of(row)
+    }
+
     rows += @outlook(name, asked.within_seconds, now).rows()
   }
 
@@ -272,9 +310,35 @@ fn Tracker.holes(self, asked: protocol.Holes, now: Moment) -> List<protocol.Hole
   rows
 }
 
-fn Tracker.risks(self, asked: protocol.Check, now: Moment) -> List<protocol.Risk> {
-  var rows = List<protocol.Risk>()
-  for name in Set.of(@chosen(asked.stations)) {
+fn Tracker.risks(self, asked: protocol.Check, now: Moment) -> List<Risk> {
+  claim succeeds == @knows_all(asked.stations)
+  claim if succeeds { @lists_risks(result, asked, now) }
+
+  // After an `ok`, nothing that's pending is lost within that time, unless a live feed is due to
+  // bring it.
+  claim every name, station in @ledger.stations {
+    every t: Moment {
+      as_of = now.round_down(1s)
+      if succeeds
+          and result.is_empty()
+          and @is_chosen(name, asked.stations)
+          and station.since <= t < as_of
+          and station.state_at(t, as_of) is :pending
+          and station.state_at(t, as_of + asked.within_seconds) is :lost {
+        not @schedule.is_behind(name, now) and @schedule.heard(name) is some(until) and until <= t
+      }
+    }
+  }
+
+  names = Set.of(@chosen(asked.stations))
+  var rows = List<Risk>()
+  for name in names {
+    invariant every other: Name {
+      if @is_chosen(other, asked.stations) and not _rest.has(other) {
+        @outlook(other, asked.within_seconds, now).is_warned_of(rows)
+      }
+    }
+
     rows.push(@outlook(name, asked.within_seconds, now).risk(@streaks.get(name)) else continue)
   }
 
@@ -414,6 +478,17 @@ pub fn Tracker.record_retrieved(
 // Returns true if the retrieval filled anything.
 pub fn Tracker.finish_retrieval(edit self, name: Name, ending: Ending, now: Moment) -> Bool {
   claim not @schedule.running.has(name)
+  claim if result {
+    not @streaks.has(name)
+  } else {
+    @streaks.get(name) is some(streak)
+      and streak.failures == ((old @streaks).get(name)?.failures else 0) + 1
+      and streak.last == ending
+  }
+
+  claim every other: Name {
+    if other != name { @streaks.get(other) == (old @streaks).get(other) }
+  }
 
   has_helped = @schedule.finish(name, @ledger.stations[name], now)
   if has_helped {
@@ -489,6 +564,50 @@ spec fn Tracker.has_marked(
       }
     }
   }
+}
+
+spec fn Tracker.knows_all(self, names: [Name]) -> Bool {
+  every name in names { @ledger.stations.has(name) }
+}
+
+spec fn Tracker.is_chosen(self, name: Name, names: [Name]) -> Bool {
+  @ledger.stations.has(name) and (names.is_empty() or names.has(name))
+}
+
+// Whether the rows have each moment of each hole just once, are true, and are in order.
+spec fn Tracker.lists_holes(self, rows: [Hole], asked: protocol.Holes, now: Moment) -> Bool {
+  within = asked.within_seconds
+  each_is_listed_once = every name: Name {
+    every t: Moment {
+      warnings.times_listed(rows, name, t)
+        == Int(@is_chosen(name, asked.stations) and @outlook(name, within, now).is_hole(t))
+    }
+  }
+
+  are_true = every row in rows {
+    @is_chosen(row.station, asked.stations) and @outlook(row.station, within, now).is_true_of(row)
+  }
+
+  are_in_order = every i in 1..rows.size {
+    (rows[i - 1].left_seconds, rows[i - 1].station) <= (rows[i].left_seconds, rows[i].station)
+  }
+
+  each_is_listed_once and are_true and are_in_order
+}
+
+// Whether the rows are for just the stations that have a hole, and give their least time left.
+spec fn Tracker.lists_risks(self, rows: [Risk], asked: protocol.Check, now: Moment) -> Bool {
+  within = asked.within_seconds
+  misses_none = every name: Name {
+    if @is_chosen(name, asked.stations) { @outlook(name, within, now).is_warned_of(rows) }
+  }
+
+  invents_none = every row in rows {
+    @is_chosen(row.station, asked.stations)
+      and @outlook(row.station, within, now).has_hole_with(row.left_seconds)
+  }
+
+  misses_none and invents_none
 }
 
 spec fn Tracker.accepts(self, arrival: Arrival, now: Moment) -> Bool {
