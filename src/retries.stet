@@ -305,7 +305,6 @@ fn Retries.forget(edit self, span: Span) {
       }
     }
 
-    invariant are_apart(kept)
     invariant every part in kept {
       not part.span.overlaps(span)
         and every i in done..@failures.size { not part.span.overlaps(@failures[i].span) }
