@@ -35,6 +35,8 @@ kill $!
 | `intake` | Reads `live …` and `late …` lines from standard input |
 | `show STATION` | Lists its present, pending and lost spans. Takes `--from` and `--to` |
 | `status [STATION...]` | Gives each one's totals, feed and running retrieval. Takes the same |
+| `holes [STATION...]` | Lists each hole, its time left and why it isn't in yet. `--within` keeps what has less than that left |
+| `check [STATION...]` | Prints `ok`, or exits with 3 and lists the stations that have a hole with less than `--within` (6h) left |
 | `promote TIME [STATION...]` | Retrieves from `--before` (2m) to `--after` (10m) that time first, at every station unless you name some |
 | `demote TIME [STATION...]` | Undoes that |
 
@@ -44,6 +46,41 @@ failed or anything was refused, and with 2 for a wrong command line.
 
 **A wide promotion can cost older data,** since it goes ahead even of holes that are about to be
 overwritten. Promote only what you need, and `demote` a mistake.
+
+## Warnings
+
+A hole is time that's pending, except what's newer than the last report of a feed that's live. Its
+time left runs from the current whole second until the station overwrites it. Both commands put the
+least time left first.
+
+    $ gapfill holes
+    STATION  FROM                  TO                    LENGTH    LEFT  WHY
+    CN.RES   2027-01-05T10:00:00Z  2027-01-05T11:00:00Z  1h0m0s  1h0m0s  waiting until 2027-01-08T09:00:50Z
+    CN.RES   2027-01-05T11:00:00Z  2027-01-05T12:00:00Z  1h0m0s  2h0m0s  retrieving
+    $ gapfill check
+    STATION  AT-RISK    LEFT  FEED  FAILURES  LAST
+    CN.RES    2h0m0s  1h0m0s  live         1  exit 7
+
+WHY is the first of these that fits, with ` (promoted)` after it if the hole is promoted:
+
+| WHY | What it means |
+|-|-|
+| `retrieving` | It's inside the span of a running retrieval |
+| `unheard`, `behind` | The station isn't asked for anything until its feed is live |
+| `waiting until TIME` | Its span is waiting after a failure |
+| `resting` | Its station goes last, after failures in a row |
+| `queued` | It needs only its turn |
+
+FAILURES counts the station's retrievals in a row that filled nothing, since the daemon started.
+LAST is how the latest ended: `exit N`, `signal N`, `timeout`, `unstarted`, or `stopped` if the
+daemon ended it for another reason, as when it needs a terminal.
+
+To raise an alarm, run this every minute. It goes off for any exit code but 0, since a daemon that's
+down (1) loses data too:
+
+```sh
+report=$(gapfill check 2>&1) || echo "$report" | mail -s "Seismic data is at risk" oncall
+```
 
 ## The retrieval command
 
@@ -63,6 +100,22 @@ command. Other programs can connect, send one line of JSON and read one back
 (src/protocol.stet has them all):
 
     {"request":"show","station":"CN.RES"}
+    {"request":"holes","stations":["CN.RES"],"within_seconds":7200}
+    {"request":"check"}
+
+`holes` and `check` both take `stations` and `within_seconds`, with the commands' defaults. Here are
+their replies, wrapped to fit:
+
+    {"reply":"holes","holes":[{"station":"CN.RES",
+      "span":{"from":"2027-01-05T10:00:00.000Z","to":"2027-01-05T11:00:00.000Z"},
+      "length_seconds":3600,"left_seconds":3600,
+      "why":{"reason":"waiting","until":"2027-01-08T09:00:50.000Z"},"is_promoted":false}]}
+
+    {"reply":"risks","stations":[{"station":"CN.RES","at_risk_seconds":7200,"left_seconds":3600,
+      "feed":"live","failures":1,"last":{"ending":"exit","code":7}}]}
+
+An empty `stations` there means `ok`. Only `waiting` has an `until`. A `signal` has a `number` in
+place of `code`, and `last` is left out if `failures` is 0.
 
 ## What's proved, and what's tested
 
@@ -107,6 +160,16 @@ Proved:
   and a retrieval that was already running can't begin a new one for it. A wait that's longer than
   `--retry` takes no more than half the time left, and is over before any of its span is
   overwritten. Shortening a station's `--keeps` ends its waits, and no other `add` ends any.
+- **Holes.** The rows that `holes` is sent have each moment of each hole that was asked about
+  exactly once, and nothing else, in order. Each has the right length, time left, WHY and promotion,
+  and is as long as it can be. A moment is `queued` or `resting` just when it isn't being retrieved,
+  and could be asked for if its station were free. That leaves out what was overwritten within the
+  current second.
+- **Checks.** `check` is sent just the stations that have such a hole, with the least time left of
+  each. If there are none, nothing that's pending at those stations would be lost within that time,
+  apart from what a live feed has yet to report. Neither request changes anything, and they fail
+  just when a station is unknown. Only the end of a retrieval changes a count of failures: its own
+  station's goes up by one, or back to 0 if it's judged to have filled anything.
 
 Only tested:
 - Reading command lines, reports and a retrieval's output, passing the settings on, and printing.
@@ -118,6 +181,7 @@ Only tested:
   which keeps failing doesn't shut out the others. Nothing proves that a hole is asked for before
   it's overwritten, and it may not be if its station or the jobs are kept busy.
 - `status` and its totals.
+- `check`'s exit code, that it has one row for each station and in order, and its other columns.
 - That the journal is given each checkpoint record, and hands every record back in order, so that
   what was acknowledged survives a kill, a power cut or a failing disk. Those are simulated, and
   test/processes.sh uses real processes and signals.
@@ -129,4 +193,5 @@ src/tracker.tests also compares random histories of requests, retrievals, failur
 with a model that looks at one minute at a time.
 
 test/load.py runs 300 stations with 432,000 holes between them. At that size the daemon took about
-15 MB, and 50 ms to choose each retrieval.
+15 MB, and 50 ms to choose each retrieval. `check` took 30 ms. `holes` took a second to list them all,
+and 200 MB meanwhile in both the daemon and the command, so have monitors use `check`.
