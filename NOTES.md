@@ -4,7 +4,8 @@
 1. Every moment of a station's timeline is shown exactly once, as present, pending or lost.
 2. Only what was reported as received is present. A partial retrieval closes that part and no more.
 3. Data that arrives is present from then on, even if it had been marked lost.
-4. Nothing is called lost while the station still has it.
+4. Nothing is called lost while the station still has it. A retrieval's `none` line is taken as the
+   station's word that it doesn't.
 5. No retrieval starts for a station whose live feed is behind.
 6. Of the holes that can be asked for, promoted ones go first, and then those closest to being
    overwritten. The exceptions are a turn that's lent by a span that keeps failing, and rule 11.
@@ -25,12 +26,20 @@
 15. WHY agrees with what the daemon does. A hole is `queued` or `resting` just when only its turn, a
     free job or its station's other retrieval keeps it from being asked for.
 16. `holes` and `check` change nothing.
+17. Time that the station has nothing for never causes another retrieval or an alarm, even after a
+    crash.
+18. Silence, a timeout or an exit code never makes anything lost.
 
 ## Other rules
 - A station's timeline runs from its `--since` to the current whole second. Data from before it is
   kept, and shows if `--since` is moved back.
-- What's lost is worked out from the clock and the station's `--keeps`, so correcting either can
-  make a lost span pending again.
+- What's overwritten is worked out from the clock and the station's `--keeps`, so correcting either
+  can make a lost span pending again, unless a `none` line covered it.
+- A `none` line leaves what's present as it is, and never makes a feed count as live. All of its
+  span counts, even a part that's before `--since` or up to a minute in the future.
+- If a `none` span begins within the second that's being overwritten, the fraction before it shows
+  as lost once it's overwritten, without waiting for the next whole second.
+- A request may cross a `none` span that's no longer than `--join`, to join the holes on each side.
 - A report for a station that hasn't been added is refused. A station can't be removed.
 - A span that ends over a minute in the future is refused whole.
 - What's newer than a feed's last report is pending, but isn't asked for, since it's on its way.
@@ -66,7 +75,8 @@
   already running then fails. A restart ends all of them.
 - A retrieval command that can't be started is logged, and counts as a failure.
 - FAILURES judges a retrieval as waits do: it filled something if any of what its own span lacked
-  was saved while it ran, whoever reported it.
+  was saved while it ran, as data from anyone or as `none`. What an earlier `none` closed isn't
+  lacking, so a line that only repeats it, or brings data for it, fills nothing.
 - The first ten lines of a retrieval's output that are ignored are logged, and the rest are counted.
   What it writes to standard error goes straight to the daemon's, with no limit.
 - The daemon won't start on a journal with a record that it can't understand. A journal that's been
