@@ -11,6 +11,7 @@ pub type Change =
   | received(Span)
   | promoted(Span)
   | demoted(Span)
+  | absent(Span)
 
 pub data Entry { station: Name, change: Change }
 
@@ -29,6 +30,7 @@ pub data Facts {
   since: Moment,
   keeps: Period,
   is_received: Bool = false,
+  is_absent: Bool = false,
   is_promoted: Bool = false,
 }
 
@@ -42,6 +44,7 @@ pub spec fn station_facts(station: Station, t: Moment) -> Facts {
     since: station.since,
     keeps: station.keeps,
     is_received: station.received.covers(t),
+    is_absent: station.absent.covers(t),
     is_promoted: station.promoted.covers(t),
   }
 }
@@ -53,11 +56,13 @@ pub spec fn Change.effect(self, was: Facts?, t: Moment) -> Facts? {
       since,
       keeps,
       is_received: was?.is_received else false,
+      is_absent: was?.is_absent else false,
       is_promoted: was?.is_promoted else false,
     }
     :received(span) => if span.has(t) { Facts { ..try was, is_received: true } } else { was }
     :promoted(span) => if span.has(t) { Facts { ..try was, is_promoted: true } } else { was }
     :demoted(span) => if span.has(t) { Facts { ..try was, is_promoted: false } } else { was }
+    :absent(span) => if span.has(t) { Facts { ..try was, is_absent: true } } else { was }
   }
 }
 
@@ -202,6 +207,7 @@ fn apply_one(edit stations: Map<Name, Station>, entry: Entry) {
     :received(span) => stations[name].receive(span)
     :promoted(span) => stations[name].promote(span)
     :demoted(span) => stations[name].demote(span)
+    :absent(span) => stations[name].note_absent(span)
   }
 }
 
@@ -253,6 +259,7 @@ fn dump_station(name: Name, station: Station, put: fn([u8]), edit written: Writt
 
   write(name, [:configured(station.since, station.keeps)], put, edit written)
   changes = station.received.spans.map(span => Change.received(span))
+    + station.absent.spans.map(span => Change.absent(span))
     + station.promoted.spans.map(span => Change.promoted(span))
 
   // The first `done` changes have been written, on top of a station that has nothing yet.

@@ -1,3 +1,4 @@
+import codec
 import error
 import sim
 import system { FakeDisk, FakeLog }
@@ -5,7 +6,12 @@ import ./minutes { Length, Minute, Piece, at }
 
 with Fs, Disk, FileInfo, FileControl = FakeDisk.new(), Log = FakeLog.new()
 
-type Step = configure(Minute, Length) | receive(Piece) | promote(Piece) | demote(Piece)
+type Step =
+  | configure(Minute, Length)
+  | receive(Piece)
+  | promote(Piece)
+  | demote(Piece)
+  | note_absent(Piece)
 
 fn Step.change(self) -> Change {
   match self {
@@ -13,6 +19,7 @@ fn Step.change(self) -> Change {
     :receive(piece) => :received(piece.as_span())
     :promote(piece) => :promoted(piece.as_span())
     :demote(piece) => :demoted(piece.as_span())
+    :note_absent(piece) => :absent(piece.as_span())
   }
 }
 
@@ -75,4 +82,16 @@ test "a journal with a record that makes no sense isn't opened without it" {
   ledger.commit([Entry { station: "A", change: :received(minutes.span(0, 1)) }])
   Disk.restart(0)
   expect Ledger.open("state") fails error.Error { cause: :damaged, .. }
+}
+
+test "a record that was saved before there were absent spans means what it did" {
+  hex = "81abeda4022073c482c2aa11001b00a493d64141c11e3682610ab8151b0046c323004141c1a4bb"
+    + "82610ab8151b00180d8f1b008c86474141c1a53482610ab8151b00180d8f1b00d2496b4141"
+  var stations = Map<Name, Station>()
+  stations["A"] = Station.new(at(5), 2h)
+  var expected = Station.new(at(0), 1h)
+  expected.receive(minutes.span(0, 10))
+  expected.promote(minutes.span(20, 30))
+  expect replay(edit stations, codec.from_hex(hex) else panic("expected hex"))
+  expect stations["A"] == expected
 }

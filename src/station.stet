@@ -1,7 +1,8 @@
 // What's known of one station's data, and the timeline that follows from it.
 //
-// Only arrivals are recorded. Pending and lost are worked out from those and the time, so there's
-// nothing to keep in step, and late data needs no special case.
+// Only reports are recorded: what has arrived, and what the station has nothing for. Pending and
+// lost are worked out from those and the time, so there's nothing to keep in step, and late data
+// needs no special case.
 import ./spans { Span, SpanSet }
 
 const name_punctuation = ascii_set("._-")
@@ -29,6 +30,7 @@ pub type Station {
   pub readonly since: Moment,  // where its timeline begins
   pub readonly keeps: Period,  // how long it holds a reading before overwriting it
   pub readonly received: SpanSet = SpanSet.new(),
+  pub readonly absent: SpanSet = SpanSet.new(),  // what it has said that it has no data for
   pub readonly promoted: SpanSet = SpanSet.new(),
 }
   // Nothing that has arrived is ever forgotten.
@@ -50,7 +52,8 @@ pub fn Station.configure(edit self, since: Moment, keeps: Period) {
 }
 
 pub spec fn Station.state_at(self, t: Moment, now: Moment) -> State {
-  if @received.covers(t) { :present } else if now - t > @keeps { :lost } else { :pending }
+  if @received.covers(t) { return :present }
+  if @absent.covers(t) or now - t > @keeps { :lost } else { :pending }
 }
 
 pub fn Station.receive(edit self, span: Span) {
@@ -66,6 +69,8 @@ pub fn Station.receive(edit self, span: Span) {
 
   @received.add(span)
 }
+
+pub fn Station.note_absent(edit self, span: Span) { @absent.add(span) }
 
 pub fn Station.promote(edit self, span: Span) {
   claim every t: Moment {
@@ -95,7 +100,7 @@ pub fn Station.holes(self, end: Moment, now: Moment) -> SpanSet {
     result.covers(t) == (@since <= t < end and t < now and @state_at(t, now) is :pending)
   }
 
-  SpanSet.between(max(@since, @oldest_kept(now)), min(end, now)).minus(@received)
+  SpanSet.between(max(@since, @oldest_kept(now)), min(end, now)).minus(@absent).minus(@received)
 }
 
 // Returns the part of the timeline that's between `from` and `to`. The whole of it runs from
@@ -155,12 +160,17 @@ fn Station.first_segment(self, window: Span, now: Moment) -> Segment {
     return Segment { span: Span { from, to: run.to }, state: :present }
   }
 
-  oldest_kept = @oldest_kept(now)
-  if from < oldest_kept {
-    return Segment { span: Span { from, to: min(run.to, oldest_kept) }, state: :lost }
+  kept = Span.between(max(from, @oldest_kept(now)), run.to)
+    else return Segment { span: Span { from, to: run.to }, state: :lost }
+
+  // What's overwritten makes one segment with any absent span that it reaches.
+  absence = @absent.first_run(kept)
+  lost_until = if absence.is_covered { absence.to } else { kept.from }
+  if from < lost_until {
+    return Segment { span: Span { from, to: lost_until }, state: :lost }
   }
 
-  promotion = @promoted.first_run(Span { from, to: run.to })
+  promotion = @promoted.first_run(Span { from, to: absence.to })
   Segment {
     span: Span { from, to: promotion.to },
     state: :pending,

@@ -28,7 +28,32 @@ test "data from before the timeline shows once the timeline is extended" {
   expect station.whole(20) == [segment(0, 20, :present)]
 }
 
-data History { received: List<Piece>, promoted: List<Piece>, demoted: List<Piece> }
+test "lost spans that touch are one segment, however they were lost" {
+  var station = Station.new(at(0), 30m)
+  station.note_absent(span(15, 20))
+  station.note_absent(span(10, 15))
+  rest = segment(20, 39, :pending)
+  expect station.whole(39)
+    == [segment(0, 9, :lost), segment(9, 10, :pending), segment(10, 20, :lost), rest]
+  now = each(40, 45, 50)
+  expect station.whole(now) == [segment(0, 20, :lost), segment(20, now, :pending)]
+}
+
+test "data is present whether it came before or after the station said that it had none" {
+  var station = Station.new(at(0), 1h)
+  station.receive(span(0, 5))
+  station.note_absent(span(0, 20))
+  station.receive(span(15, 20))
+  expect station.whole(20)
+    == [segment(0, 5, :present), segment(5, 15, :lost), segment(15, 20, :present)]
+}
+
+data History {
+  received: List<Piece>,
+  absent: List<Piece>,
+  promoted: List<Piece>,
+  demoted: List<Piece>,
+}
 
 test "the timeline matches a model that looks at each minute" (
   history: History,
@@ -38,6 +63,7 @@ test "the timeline matches a model that looks at each minute" (
 ) {
   var station = Station.new(at(since), 1m * keeps)
   for piece in history.received { station.receive(piece.as_span()) }
+  for piece in history.absent { station.note_absent(piece.as_span()) }
   for piece in history.promoted { station.promote(piece.as_span()) }
   for piece in history.demoted { station.demote(piece.as_span()) }
 
@@ -46,7 +72,7 @@ test "the timeline matches a model that looks at each minute" (
     is_present = has_minute(history.received, minute)
     state: State = if is_present {
       :present
-    } else if minute + keeps < now {
+    } else if minute + keeps < now or has_minute(history.absent, minute) {
       :lost
     } else {
       :pending

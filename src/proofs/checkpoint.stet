@@ -11,13 +11,19 @@ spec fn differs_only_at(name: Name, was: [Record], now: [Record]) -> Bool {
 
 // The order of such changes doesn't matter.
 spec fn only_adds(changes: [Change]) -> Bool {
-  every change in changes { change is :received(_) | :promoted(_) }
+  every change in changes { change is :received(_) | :absent(_) | :promoted(_) }
 }
 
 spec fn Facts.plus(self, changes: [Change], t: Moment) -> Facts {
   receives = any change in changes { change is :received(span) and span.has(t) }
+  rules_out = any change in changes { change is :absent(span) and span.has(t) }
   promotes = any change in changes { change is :promoted(span) and span.has(t) }
-  Facts { ..self, is_received: @is_received or receives, is_promoted: @is_promoted or promotes }
+  Facts {
+    ..self,
+    is_received: @is_received or receives,
+    is_absent: @is_absent or rules_out,
+    is_promoted: @is_promoted or promotes,
+  }
 }
 
 proof fn effect_of_adding(entries: [Entry], changes: [Change], name: Name) {
