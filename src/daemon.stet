@@ -78,8 +78,10 @@ fn Daemon.handle_events(edit self) {
   @callers.serve(request => @tracker.answer(request, Clock.now()))
   while @fetcher.next() is some(event) {
     match event {
-      :received(name, spans) => for refused in @tracker.record_retrieved(name, spans, Clock.now()) {
-        @fetcher.ignore_line(name, "{refused.reason}")
+      :found(name, findings) => {
+        refusals = @tracker.record_retrieved(name, findings.stored, Clock.now())
+          + @tracker.record_absent(name, findings.absent, Clock.now())
+        for refused in refusals { @fetcher.ignore_line(name, "{refused.reason}") }
       }
       // After a retrieval that got nothing, the next waits for the tick, so that a command which
       // fails at once isn't run in a tight loop.

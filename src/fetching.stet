@@ -1,5 +1,6 @@
-// Runs the retrieval commands. Each is run as `PROGRAM STATION FROM TO`, and prints `FROM TO` for
-// each span that it has stored. Those lines are all that counts: its exit code is only shown.
+// Runs the retrieval commands. Each is run as `PROGRAM STATION FROM TO`. It prints `FROM TO` for
+// each span that it has stored, and `none FROM TO` for each that the station has no data for. Those
+// lines are all that counts: its exit code is only shown.
 import children
 import cli
 import exec { any_argument }
@@ -18,7 +19,10 @@ const max_logged_lines = 10
 
 type Output { splitter: lines.Splitter = lines.Splitter.new(), ignored_lines: Int = 0 }
 
-pub type Event = received(Name, List<Span>) | ended(Name, Ending)
+// What some lines of a command's output said.
+pub data Findings { stored: List<Span> = [], absent: List<Span> = [] }
+
+pub type Event = found(Name, Findings) | ended(Name, Ending)
 
 pub type Fetcher {
   program: cli.Setting,
@@ -64,7 +68,7 @@ pub fn Fetcher.wait(edit self) { @commands.wait() }
 pub fn Fetcher.next(edit self) -> Event? {
   loop {
     match take try @commands.next() {
-      :output(name, chunk) => return :received(name, @read_spans(name, chunk))
+      :output(name, chunk) => return :found(name, @read_spans(name, chunk))
       :exited(name, outcome) => {
         _ = @read_spans(name, none)  // All that can be left is an unfinished line, which is logged.
         output = @outputs.swap_remove(name) else panic("every command has an output")
@@ -87,21 +91,20 @@ pub fn Fetcher.ignore_line(edit self, name: Name, reason: LogLine) {
   if output.ignored_lines <= max_logged_lines { Log.line("{name}: ignoring output: {reason}") }
 }
 
-fn Fetcher.read_spans(edit self, name: Name, take chunk: List<u8>?) -> List<Span> {
-  var spans = List<Span>()
+fn Fetcher.read_spans(edit self, name: Name, take chunk: List<u8>?) -> Findings {
+  var findings = Findings {}
   for line in @outputs[name].splitter.split(chunk) {
     match line {
-      :whole(text) => if text.words().list() is [from, to]
-          and lines.parse_span(from, to) is some(span) {
-        spans.push(span)
-      } else {
-        @ignore_line(name, "{text.utf8_lossy()} isn't a span")
+      :whole(text) => match text.words().list() {
+        [from, to] if lines.parse_span(from, to) is some(span) => findings.stored.push(span)
+        ["none", from, to] if lines.parse_span(from, to) is some(span) => findings.absent.push(span)
+        else => @ignore_line(name, "{text.utf8_lossy()} isn't a span")
       }
       :faulty(fault) => @ignore_line(name, "{fault.message}")
     }
   }
 
-  spans
+  findings
 }
 
 fn ending(status: exec.ExitStatus) -> Ending {

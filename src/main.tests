@@ -395,7 +395,15 @@ test "a command that prints its data by mistake doesn't flood the log" {
   })
 }
 
-type Printed = span | junk | blank | backwards | in_future | too_long
+type Printed =
+  | span
+  | junk
+  | blank
+  | backwards
+  | in_future
+  | too_long
+  | none_backwards
+  | none_in_future
 
 fn Printed.line(self) -> Text {
   match self {
@@ -405,6 +413,8 @@ fn Printed.line(self) -> Text {
     :backwards => times("07:30", "07:20")
     :in_future => times("07:20", "23:00")
     :too_long => "x".repeat(5000)
+    :none_backwards => "none {times("07:30", "07:20")}"
+    :none_in_future => "none {times("07:20", "23:00")}"
   }
 }
 
@@ -540,5 +550,168 @@ test "check says how the latest failure ended" {
     add_with_outages("A", "3h", [("07:10", "07:20"), ("07:40", "07:50")])
     wait(20s)
     expect run_command("check").stdout.ends_with(" 2  {last}\n")
+  })
+}
+
+// The rest are about `none` lines. Their times count from 09:01, when each scene begins.
+
+fn at(offset: Duration) -> Moment {
+  (time.parse(stamp("09:01")) else panic("expected a time")) + offset
+}
+
+fn between(from: Duration, to: Duration) -> Text { "{at(from)} {at(to)}" }
+
+// Gives a line single spaces, and its times as offsets.
+fn relative(line: Str) -> Text {
+  line.words()
+    .map(word => {
+      moment = time.parse(word) else return "{word}"
+      time.format_duration(moment - at(0s))
+    })
+    .join(" ")
+}
+
+fn printed_by(command: Str) -> List<Text> { run_command(command).stdout.lines().map(relative) }
+
+fn missing_rows(name: Str) -> List<Text> {
+  printed_by("show {name} --to {at(0s)}").filter(row => not row.ends_with("present"))
+}
+
+fn requests() -> List<Text> {
+  Exec.calls.filter(call => call[0] == "fetch").map(call => relative(call[1..].join(" ")))
+}
+
+// Runs a scene with the default settings, in which a retrieval hangs unless it's told otherwise.
+fn with_daemon(scene: fn(HostProcess)) {
+  scenarios.run(main, autostart: false, () => {
+    Exec.register("fetch", Script { steps: [:sleep(24h)] })
+    process = start_daemon()
+    wait_until("09:01")
+    scene(process)
+  })
+}
+
+// Adds a live station that misses just that span.
+fn add_missing(name: Str, from: Duration, to: Duration, keeps: Str = "3d") {
+  succeed("add {name} --keeps {keeps} --since {at(-100h)}")
+  succeed("late {name} {between(-100h, from)}")
+  succeed("live {name} {between(to, 0s)}")
+}
+
+fn feed_for(minutes: Int) {
+  for _ in 0..minutes {
+    succeed("live A {at(0s)} {Clock.now()}")
+    wait(1m)
+  }
+}
+
+test "what the station has nothing for is lost at once, and stays lost" {
+  with_daemon(process => {
+    Exec.register_once("fetch", Script {
+      steps: [:sleep(5s), :stdout("none {between(-71h, -70h)}\n"), :sleep(24h)],
+    })
+
+    add_missing("A", -71h, -70h)
+    expect run_command("check").exit_code == 3
+    wait(10s)
+    hour = "-71h0m0s -70h0m0s"
+    expect missing_rows("A") == ["{hour} 1h0m0s lost"]
+    expect printed_by("status --to {at(0s)}")[1] == "A live 99h0m0s 0s 1h0m0s {hour}"
+    expect printed_by("holes") == ["STATION FROM TO LENGTH LEFT WHY"]
+    expect run_command("check") == CommandResult { stdout: "ok\n" }
+    feed_for(20)
+    expect process.stderr().contains("took too long") and requests() == ["A {hour}"]
+
+    process.signal(:kill)
+    expect process.wait_for_exit(10s) == 137
+    if each(false, true) { power_loss() }
+    _ = start_daemon()
+    feed_for(1)
+    succeed("add A --keeps 30d")
+    expect run_command("promote {at(-70h - 30m)}").exit_code == 0
+    feed_for(2)
+    expect missing_rows("A") == ["{hour} 1h0m0s lost"] and requests() == ["A {hour}"]
+    expect run_command("check --within 30d") == CommandResult { stdout: "ok\n" }
+  })
+}
+
+test "closing part of its own hole ends a retrieval's failures, with or without any data" {
+  has_data = each(true, false)
+  with_daemon(_ => {
+    Exec.register("fetch", Script { code: 1 })
+    add_missing("A", -10h, -9h)
+    feed_for(2)
+    expect printed_by("check --within 3d")[1].ends_with("live 2 exit 1")
+
+    stored = if has_data { "{between(-600m, -580m)}\n" } else { "" }
+    Exec.register("fetch", Script { steps: [:sleep(24h)] })
+    Exec.register_once("fetch", Script {
+      code: 1,
+      steps: [:stdout("{stored}none {between(-580m, -560m)}\n")],
+    })
+
+    expect becomes_true(2m, () => requests().size >= 3)
+    wait(1s)
+    expect printed_by("show A --from {at(-10h)} --to {at(-9h)}") == [
+      "-10h0m0s -9h40m0s 20m0s {if has_data { "present" } else { "pending" }}",
+      "-9h40m0s -9h20m0s 20m0s lost",
+      "-9h20m0s -9h0m0s 20m0s pending",
+    ]
+    expect printed_by("check --within 3d")[1].ends_with("live 0 -")
+    expect requests()[3..] == [if has_data { "A -9h20m0s -9h0m0s" } else { "A -10h0m0s -9h40m0s" }]
+  })
+}
+
+test "one line covers a whole outage, at just its own station" {
+  with_daemon(_ => {
+    Exec.register_once("fetch", Script { steps: [:stdout("none {between(-20h, -8h)}\n")] })
+    add_missing("A", -20h, -8h)
+    add_missing("B", -20h, -8h)
+    feed_for(3)
+    expect missing_rows("A") == ["-20h0m0s -8h0m0s 12h0m0s lost"]
+    expect missing_rows("B") == ["-20h0m0s -8h0m0s 12h0m0s pending"]
+    expect requests() == ["A -20h0m0s -19h0m0s", "B -20h0m0s -19h0m0s"]
+  })
+}
+
+test "a faulty none line is logged, and closes nothing" {
+  with_daemon(process => {
+    faulty = ["{at(-10h)}", between(-9h, -10h), between(5m, 10m), between(-10h, -9h)]
+    Exec.register_once("fetch", Script {
+      steps: [:stdout(faulty.map(rest => "none {rest}").join("\n"))],
+    })
+
+    add_missing("A", -10h, -9h)
+    wait(3s)
+    expect missing_rows("A") == ["-10h0m0s -9h0m0s 1h0m0s pending"]
+    expect printed_by("holes")[1].contains("waiting until")
+    expect printed_by("check --within 3d")[1].ends_with("live 1 exit 0")
+    log = process.stderr()
+    expect log.count(`"A": ignoring output: `) == 4 and log.count("isn't a span") == 2
+    expect log.contains("ends in the future") and log.contains("doesn't end with a newline")
+  })
+}
+
+test "only a retrieval can say none" {
+  with_daemon(_ => {
+    add_missing("A", -10h, -9h)
+    line = "none A {between(-10h, -9h)}"
+    stderr = "gapfill: line 1: expected live or late, a station, a time and a later time\n"
+    expect run_command("intake", input: "{line}\n") == CommandResult { exit_code: 1, stderr }
+    expect run_command(line).exit_code == 2
+    expect missing_rows("A") == ["-10h0m0s -9h0m0s 1h0m0s pending"]
+  })
+}
+
+test "a none line that can't be saved leaves its hole to be asked for again" {
+  with_daemon(process => {
+    Exec.register("fetch", Script { steps: [:sleep(5s), :stdout("none {between(-10h, -9h)}\n")] })
+    add_missing("A", -10h, -9h)
+    set_disk_fault(:full)
+    expect becomes_true(10s, () => process.stderr().contains("couldn't be saved"))
+    expect missing_rows("A") == ["-10h0m0s -9h0m0s 1h0m0s pending"]
+    set_disk_fault(:ok)
+    feed_for(4)
+    expect missing_rows("A") == ["-10h0m0s -9h0m0s 1h0m0s lost"] and requests().size == 2
   })
 }

@@ -55,8 +55,9 @@ pub data Attempt {
   excused: SpanSet = SpanSet.new(),  // what's been promoted since, and won't wait if it fails
 }
 
+// This counts what has been overwritten, so that only a report can make it smaller.
 fn missing_in(span: Span, station: Station) -> Duration {
-  SpanSet.between(span.from, span.to).minus(station.received).length()
+  SpanSet.between(span.from, span.to).minus(station.absent).minus(station.received).length()
 }
 
 // `running` is keyed by station, so a station's thin link carries one retrieval at most.

@@ -170,9 +170,9 @@ fn Tracker.add(edit self, add: protocol.Add, now: Moment) -> Reply {
 }
 
 // A station whose clock has jumped ahead would hide the holes that are yet to come.
-fn Tracker.refusal_of(self, arrival: Arrival, now: Moment) -> Refusal? {
-  if not @ledger.stations.has(arrival.station) { return :unknown_station(arrival.station) }
-  if arrival.span.to - now > max_clock_skew { :in_future } else { none }
+fn Tracker.refusal_of(self, name: Name, span: Span, now: Moment) -> Refusal? {
+  if not @ledger.stations.has(name) { return :unknown_station(name) }
+  if span.to - now > max_clock_skew { :in_future } else { none }
 }
 
 // Saves the arrivals with one write. One that's refused doesn't keep the others out.
@@ -194,7 +194,7 @@ pub fn Tracker.record(edit self, arrivals: [Arrival], now: Moment) -> protocol.R
 
   var accepted = List<Arrival>(), refused = List<protocol.Refused>()
   for index, arrival in arrivals {
-    if @refusal_of(arrival, now) is some(refusal) {
+    if @refusal_of(arrival.station, arrival.span, now) is some(refusal) {
       refused.push(protocol.Refused { index, reason: "{refusal}" })
     } else {
       accepted.push(arrival)
@@ -473,6 +473,31 @@ pub fn Tracker.record_retrieved(
   }
 
   recorded.refused
+}
+
+// Like `record_retrieved`, for spans that the station has said it has no data for.
+pub fn Tracker.record_absent(
+  edit self,
+  name: Name,
+  spans: [Span],
+  now: Moment,
+) -> List<protocol.Refused> {
+  var entries = List<Entry>(), refused = List<protocol.Refused>()
+  for index, span in spans {
+    if @refusal_of(name, span, now) is some(refusal) {
+      refused.push(protocol.Refused { index, reason: "{refusal}" })
+    } else {
+      entries.push(Entry { station: name, change: :absent(span) })
+    }
+  }
+
+  if entries.is_empty() { return refused }
+  @ledger.commit(entries) catch e {
+    Log.line("{name}: what was retrieved couldn't be saved: {e}")
+    return []
+  }
+
+  refused
 }
 
 // Returns true if the retrieval filled anything.
