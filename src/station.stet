@@ -94,6 +94,17 @@ pub fn Station.demote(edit self, span: Span) {
 
 pub fn Station.oldest_kept(self, now: Moment) -> Moment { now - @keeps }
 
+// Returns the time by which replies judge what's overwritten, which is usually the whole second.
+// But a request can begin at the oldest moment that's kept by the exact time. If the station has
+// nothing there, the whole second would leave a sliver of a hole between two lost spans.
+pub fn Station.judged_at(self, now: Moment) -> Moment {
+  second = now.round_down(1s)
+  edge = @oldest_kept(now)
+  reached = SpanSet.between(@oldest_kept(second), edge + 1us).intersection(@absent)
+  latest = reached.spans.last() else return second
+  now - (edge - latest.from)
+}
+
 // Returns what's pending before `end`.
 pub fn Station.holes(self, end: Moment, now: Moment) -> SpanSet {
   claim every t: Moment {

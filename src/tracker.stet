@@ -82,9 +82,10 @@ pub fn Tracker.answer(edit self, request: Request, now: Moment) -> Reply {
   claim if request is :show(show) {
     if @ledger.stations.get(show.station) is some(station) {
       as_of = now.round_down(1s)
+      end = min(show.to else as_of, as_of)
       result is :timeline(shown)
         and shown.segments
-          == station.timeline(show.from else station.since, show.to else as_of, as_of)
+          == station.timeline(show.from else station.since, end, station.judged_at(now))
     } else {
       result is :failed(_)
     }
@@ -234,7 +235,7 @@ fn hear_feeds(edit schedule: Schedule, arrivals: [Arrival], now: Moment) {
 fn Tracker.timeline(self, name: Name, from: Moment?, to: Moment?, now: Moment) -> List<Segment> {
   found = @find(name)
   as_of = now.round_down(1s)  // The clock's microseconds would only clutter the answer.
-  found.timeline(from else found.since, to else as_of, as_of)
+  found.timeline(from else found.since, min(to else as_of, as_of), found.judged_at(now))
 }
 
 // Returns the stations that a request names, or all of them if it names none.
@@ -323,7 +324,7 @@ fn Tracker.risks(self, asked: protocol.Check, now: Moment) -> List<Risk> {
           and result.is_empty()
           and @is_chosen(name, asked.stations)
           and station.since <= t < as_of
-          and station.state_at(t, as_of) is :pending
+          and station.state_at(t, station.judged_at(now)) is :pending
           and station.state_at(t, as_of + asked.within_seconds) is :lost {
         not @schedule.is_behind(name, now) and @schedule.heard(name) is some(until) and until <= t
       }

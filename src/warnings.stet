@@ -31,11 +31,11 @@ fn Outlook.holes(self) -> SpanSet {
   claim every t: Moment { result.covers(t) == @is_hole(t) }
 
   var end = @as_of()
-  if @within is some(limit) { end += limit - @station.keeps }
+  if @within is some(limit) { end += min(limit - @station.keeps, 0s) }
 
   // What's newer than the last report is only on its way if the feed is live.
   if @feed() is :live { end = min(end, @schedule.links[@name].live_until) }
-  @station.holes(end, @as_of())
+  @station.holes(end, @station.judged_at(@now))
 }
 
 fn Outlook.holes_by_reason(self) -> Map<Why, SpanSet> {
@@ -156,7 +156,7 @@ pub spec fn Outlook.is_hole(self, t: Moment) -> Bool {
   is_on_its_way =
     not @schedule.is_behind(@name, @now) and @schedule.heard(@name) is some(until) and until <= t
   @station.since <= t < as_of
-    and @station.state_at(t, as_of) is :pending
+    and @station.state_at(t, @station.judged_at(@now)) is :pending
     and not is_on_its_way
     and not (@within is some(limit) and @left_at(t) >= limit)
 }

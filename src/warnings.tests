@@ -5,6 +5,7 @@ import ./protocol { Arrival, Ending, Request, Via }
 import ./report
 import ./schedule { Jobs, Policy }
 import ./spans { Span }
+import ./station { Segment }
 import ./tracker { Tracker }
 
 with Fs, Disk, FileInfo, FileControl = FakeDisk.new(), Log = FakeLog.new()
@@ -244,4 +245,34 @@ test "what a live feed has yet to report isn't a hole" {
   reply = scene.tracker.answer(:show(protocol.Show { station: "A" }), at(0s))
   expect reply is :timeline(shown) and report.timeline(shown).ends_with(" 2m0s  pending\n")
   expect scene.holes() == [] and scene.check() == ["ok"]
+}
+
+fn Scene.show(edit self, name: Name) -> List<Segment> {
+  reply = @tracker.answer(:show(protocol.Show { station: name }), at(@now))
+  :timeline(shown) = reply else panic("expected a timeline")
+  shown.segments
+}
+
+test "none for a request that began at the oldest moment kept leaves no sliver of a hole" {
+  (asked_at, shown_at) = each((0s, 0s), (300ms, 300ms), (300ms, 900ms))
+  hole = span(-70m, each(-50m, -1h + 500ms))
+  var scene = Scene.new(now: asked_at)
+  scene.add("A", [hole], keeps: 1h)
+  asked = Span { from: at(asked_at - 1h), to: hole.to }
+  expect scene.start() == ("A", asked)
+  expect scene.tracker.record_absent("A", [asked], at(asked_at)).is_empty()
+  scene.now = shown_at
+  expect scene.show("A")[1..] == [
+    Segment { span: hole, state: :lost },
+    Segment { span: Span { from: hole.to, to: at(0s) }, state: :present },
+  ]
+  expect scene.holes() == [] and scene.check() == ["ok"]
+}
+
+test "a sliver that the station still has is a hole, even beside an absent span" {
+  var scene = Scene.new(now: 300ms)
+  scene.add("A", [span(-70m, -50m)], keeps: 1h)
+  expect scene.tracker.record_absent("A", [span(-1h + 301ms, -50m)], at(300ms)).is_empty()
+  expect scene.show("A")[2] == Segment { span: span(-1h, -1h + 301ms), state: :pending }
+  expect scene.holes().size == 1 and scene.check() != ["ok"]
 }
