@@ -62,6 +62,7 @@ test "the clock puts no fractions of a second in a timeline" {
 
 type Which = a | b | c
 type Keeps = Int where 5 <= it <= 60
+type Offset = Int where -10 <= it <= 20
 type Lag = Int where -2 <= it <= 7
 
 type Step =
@@ -73,6 +74,7 @@ type Step =
   | start
   | finish(Which, got: Length)
   | get_nothing(Which)
+  | say_none(Which, Offset, Length)  // a running retrieval's line, placed from its request's start
   | restart
 
 type Steps = List<Step> where it.size <= 40
@@ -86,6 +88,7 @@ data ModelStation {
   since: Int,
   keeps: Int,
   received: Set<Int> = Set(),
+  absent: Set<Int> = Set(),
   promoted: Set<Int> = Set(),
   live_until: Int? = none,
   running: ModelRequest? = none,
@@ -101,11 +104,12 @@ data ModelStation {
 data Model { now: Int, jobs: Int = 2, stations: Map<Name, ModelStation> = Map() }
 
 fn ModelStation.state(self, minute: Int, now: Int) -> State {
-  if @received.has(minute) { :present } else if minute + @keeps < now { :lost } else { :pending }
+  if @received.has(minute) { return :present }
+  if minute + @keeps < now or @absent.has(minute) { :lost } else { :pending }
 }
 
 fn ModelStation.missing(self, from: Int, to: Int) -> Int {
-  to - from - @received.count(minute => from <= minute < to)
+  to - from - @received.union(@absent).count(minute => from <= minute < to)
 }
 
 fn ModelStation.request(self, now: Int, is_lent: Bool) -> ModelRequest? {
@@ -207,6 +211,18 @@ fn Model.finish(edit self, edit tracker: Tracker, name: Name, got: Int) {
   if has_helped { station.fruitless.clear() } else { station.fruitless.push(ending) }
 }
 
+// Has a station's retrieval print a `none` line, if it has one running.
+fn Model.say_none(edit self, edit tracker: Tracker, name: Name, offset: Int, length: Int) {
+  edit station = @stations.get(name) else return
+  request = station.running else return
+  from = request.from + offset
+  to = from + length
+  is_accepted = to <= @now + 1
+  expect tracker.record_absent(name, [span(from, to)], at(@now)).is_empty() == is_accepted
+  if not is_accepted { return }
+  for minute in from..to { station.absent.add(minute) }
+}
+
 fn Model.report(edit self, edit tracker: Tracker, via: Via, name: Name, from: Int, to: Int) {
   arrivals = [Arrival { via, station: name, span: span(from, to) }]
   reply = tracker.answer(:arrived(protocol.Arrived { arrivals }), at(@now))
@@ -263,6 +279,7 @@ fn Model.take_step(edit self, edit tracker: Tracker, step: Step) {
     :start => expect tracker.start_retrieval(now).map(next => (next.station, next.span)) == @start()
     :finish(which, got) => @finish(edit tracker, which.name, got)
     :get_nothing(which) => @finish(edit tracker, which.name, 0)
+    :say_none(which, offset, length) => @say_none(edit tracker, which.name, offset, length)
     :restart => {
       Disk.restart(Sim.below(9))
       tracker = Tracker.open("state", tracker.schedule.policy)
@@ -271,6 +288,7 @@ fn Model.take_step(edit self, edit tracker: Tracker, step: Step) {
           since: station.since,
           keeps: station.keeps,
           received: station.received,
+          absent: station.absent,
           promoted: station.promoted,
         }
       }
@@ -420,6 +438,29 @@ test "any history that's full of failures matches the model" (rounds: Rounds, jo
     }
 
     model.compare(edit tracker)
+  }
+}
+
+// A retrieval that prints a `none` line, and a step that's taken before it ends.
+data Denial { which: Which, offset: Offset, length: Length, meanwhile: Step }
+
+type Denials = List<Denial> where it.size <= 10
+
+// The histories above seldom have a retrieval running when it's time for a `none` line.
+test "any history that's full of none lines matches the model" (denials: Denials) {
+  var tracker = Tracker.open("state", policy), model = Model { now: 40 }
+  for which in Which.all {
+    model.take_step(edit tracker, :add(which, 10, 20 + 15 * Int(which)))
+  }
+
+  for denial in denials {
+    which = denial.which
+    line = Step.say_none(which, denial.offset, denial.length)
+    steps: List<Step> = [:live(which, 0), :start, line, denial.meanwhile, :get_nothing(which)]
+    for step in steps {
+      model.take_step(edit tracker, step)
+      model.compare(edit tracker)
+    }
   }
 }
 

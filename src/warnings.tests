@@ -276,3 +276,16 @@ test "a sliver that the station still has is a hole, even beside an absent span"
   expect scene.show("A")[2] == Segment { span: span(-1h, -1h + 301ms), state: :pending }
   expect scene.holes().size == 1 and scene.check() != ["ok"]
 }
+
+test "a none line that closes none of its retrieval's own holes is still a failure" {
+  var scene = Scene.new()
+  scene.add("A", [span(-600m, -590m), span(-589m, -570m), span(-5h, -4h)])
+  known = span(-580m, -579m)
+  expect scene.tracker.record_absent("A", [known], at(0s)).is_empty()
+  expect scene.start() == ("A", span(-600m, -570m))
+  said = each(known, span(-590m, -589m), span(-5h, -4h))
+  expect scene.tracker.record_absent("A", [said], at(0s)).is_empty()
+  scene.finish("A")
+  expect scene.holes()[0].ends_with("waiting until 1m0s")
+  expect scene.check(within: 72h)[0].ends_with("live 1 timeout")
+}
