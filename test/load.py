@@ -39,8 +39,8 @@ def call(request):
         return json.loads(connection.makefile().readline())
 
 
-def start_daemon():
-    daemon = subprocess.Popen([PROGRAM, "serve", "--state", "state", "--fetch", "true"])
+def start_daemon(fetch="true"):
+    daemon = subprocess.Popen([PROGRAM, "serve", "--state", "state", "--fetch", fetch])
     while daemon.poll() is None:
         try:
             connect().close()
@@ -50,9 +50,9 @@ def start_daemon():
     raise SystemExit("the daemon didn't start")
 
 
-def check_totals():
+def check_totals(pending="6h0m0s", lost="0s"):
     rows = run("status", "--to", stamp(0))[1:]
-    assert [row[2:5] for row in rows] == [["18h0m0s", "6h0m0s", "0s"]] * STATIONS, rows[0]
+    assert [row[2:5] for row in rows] == [["18h0m0s", pending, lost]] * STATIONS, rows[0]
 
 
 def check_warnings():
@@ -90,6 +90,25 @@ def check_warning_fields():
     assert ask("holes", within_seconds=60) == {"reply": "holes", "holes": []}
     for request in ["holes", "check"]:
         assert "over zero" in ask(request, within_seconds=0)["reason"]
+
+
+def write_denying_command():
+    """It says that the station has nothing for any of its holes, newest first."""
+    lines = "".join(f"none {stamp(m * 60 + 60)} {stamp(m * 60 + 45)}\n" for m in range(MINUTES))
+    with open("deny", "w") as script:
+        script.write(f"#!/bin/sh\ncat <<END\n{lines}END\n")
+    os.chmod("deny", 0o755)
+    return "./deny"
+
+
+def wait_for_denials():
+    since_start = f"{stamp(0)} {stamp(NOW - int(time.time()))}"
+    run("intake", stdin="".join(f"live S{n} {since_start}\n" for n in range(STATIONS)))
+    began = time.monotonic()
+    while call(b'{"request":"check","within_seconds":259200}\n')["stations"]:
+        assert time.monotonic() - began < 240, "some holes are still pending"
+        time.sleep(0.5)
+    print(f"none lines: {time.monotonic() - began:.2f} s")
 
 
 def check_crowd():
@@ -137,6 +156,17 @@ try:
     daemon.wait()
     daemon = start_daemon()
     check_totals()
+
+    daemon.kill()
+    daemon.wait()
+    daemon = start_daemon(write_denying_command())
+    wait_for_denials()
+    daemon.kill()
+    daemon.wait()
+    daemon = start_daemon()
+    check_totals(pending="0s", lost="6h0m0s")
+    assert len(run("show", "S0", "--to", stamp(0))) == 2 * MINUTES
+
     check_crowd()
     check_warning_fields()
 finally:

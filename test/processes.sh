@@ -43,6 +43,7 @@ cat > fetch <<END
 #!/bin/sh
 case \$1 in
   WHOLE) echo "\$2 \$3" ;;
+  NONE) echo "none \$2 \$3"; kill -KILL \$\$ ;;
   PART) echo "$(ago 50) $(ago 40)"; echo "link dropped" >&2; exit 1 ;;
   CALLS) "$PROGRAM" late "\$@" ;;
   LEAVES) sleep 60 & echo "$(ago 50) $(ago 45)" ;;
@@ -60,8 +61,9 @@ trap 'kill $daemon 2> /dev/null || true' EXIT
 start_daemon
 test "$(stat -c %a daemon.sock)" = 660
 
-for station in WHOLE PART CALLS LEAVES DIES SLOW; do outage $station; done
+for station in WHOLE NONE PART CALLS LEAVES DIES SLOW; do outage $station; done
 wait_for shows WHOLE "1h0m0s present"
+wait_for shows NONE "10m0s present, 30m0s lost, 20m0s present"
 wait_for shows CALLS "1h0m0s present"
 wait_for shows PART "20m0s present, 20m0s pending, 20m0s present"
 wait_for grep -q "link dropped" log
@@ -93,6 +95,11 @@ kill -KILL $daemon
 wait_for is_gone "$(cat helper)"
 start_daemon
 shows PART "1h0m0s present"
+shows NONE "10m0s present, 30m0s lost, 20m0s present"
+
+# Data still counts after the station has said that it has none.
+"$PROGRAM" late NONE "$(ago 50)" "$(ago 40)"
+shows NONE "20m0s present, 20m0s lost, 20m0s present"
 
 rm fetch
 outage NO-PROGRAM
