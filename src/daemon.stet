@@ -75,6 +75,11 @@ fn Daemon.handle_events(edit self) {
     Tracker.finish_retrieval(name: name) called
   }
 
+  // Only a command's output can say that its station has nothing, and never how it ends.
+  claim before Tracker.record_absent(_, name, _, _) {
+    last children.Children<Name>.next returned some(:output(source, _)) and source == name
+  }
+
   @callers.serve(request => @tracker.answer(request, Clock.now()))
   while @fetcher.next() is some(event) {
     match event {

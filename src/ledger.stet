@@ -85,6 +85,14 @@ pub spec fn effect(entries: [Entry], was: Facts?, name: Name, t: Moment) -> Fact
     }
   }
 
+  claim if entries.all(entry => entry.change is :absent(_)) {
+    if was is some(earlier) {
+      result == Facts { ..earlier, is_absent: earlier.is_absent or rules_out(entries, name, t) }
+    } else {
+      result is none
+    }
+  }
+
   claim if entries.all(entry => entry.station != name) { result == was }
 
   entry = entries.last() else return was
@@ -95,6 +103,12 @@ pub spec fn effect(entries: [Entry], was: Facts?, name: Name, t: Moment) -> Fact
 pub spec fn receives(entries: [Entry], name: Name, t: Moment) -> Bool {
   any entry in entries {
     entry.station == name and entry.change is :received(span) and span.has(t)
+  }
+}
+
+pub spec fn rules_out(entries: [Entry], name: Name, t: Moment) -> Bool {
+  any entry in entries {
+    entry.station == name and entry.change is :absent(span) and span.has(t)
   }
 }
 

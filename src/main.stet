@@ -29,11 +29,19 @@ claim before Tracker.start_retrieval(_, now) { last Clock.now returned now }
 // What's lost, what's in the future and when a wait begins are judged by the clock too.
 claim before Tracker.answer(_, _, now) { last Clock.now returned now }
 claim before Tracker.record_retrieved(_, _, _, now) { last Clock.now returned now }
+claim before Tracker.record_absent(_, _, _, now) { last Clock.now returned now }
 claim before Tracker.finish_retrieval(_, _, _, now) { last Clock.now returned now }
 
 // A report, from a caller or a retrieval, is the only thing that can move a feed.
 claim never uses schedule.Schedule.hear_live except [Tracker.record]
 claim never uses Tracker.record except [Tracker.answer, Tracker.record_retrieved]
+
+// A station is only taken to have nothing for what was just read from its own retrieval's output.
+claim before Tracker.record_absent(_, name, absent, _) {
+  last Fetcher.next returned some(:found(source, findings))
+    and source == name
+    and findings.absent == absent
+}
 
 // Tracks missing seismometer data, and retrieves it before the stations overwrite it.
 // Times are RFC 3339, such as 2027-01-07T09:30:00Z. A span includes FROM, and stops just before TO.

@@ -66,6 +66,8 @@ pub fn SpanSet.first_run(self, window: Span) -> Run {
     if window.from <= t < result.to { @covers(t) == result.is_covered }
   }
 
+  claim result.to == window.to or @covers(result.to) != result.is_covered
+
   position = @spans.partition_point(span => span.to <= window.from)
   next = @spans.get(position) else return Run { is_covered: false, to: window.to }
   is_covered = next.from <= window.from

@@ -41,7 +41,9 @@ pub type Station {
   }
 
 pub fn Station.new(since: Moment, keeps: Period) -> Station {
-  claim every t: Moment { not result.received.covers(t) }
+  claim every t: Moment {
+    not result.received.covers(t) and not result.absent.covers(t)
+  }
 
   Station { since, keeps }
 }
@@ -70,7 +72,15 @@ pub fn Station.receive(edit self, span: Span) {
   @received.add(span)
 }
 
-pub fn Station.note_absent(edit self, span: Span) { @absent.add(span) }
+pub fn Station.note_absent(edit self, span: Span) {
+  claim every t: Moment {
+    @absent.covers(t) == ((old @absent).covers(t) or span.from <= t < span.to)
+  }
+
+  claim identical(self, Station { ..old self, absent: @absent })
+
+  @absent.add(span)
+}
 
 pub fn Station.promote(edit self, span: Span) {
   claim every t: Moment {
@@ -98,6 +108,9 @@ pub fn Station.oldest_kept(self, now: Moment) -> Moment { now - @keeps }
 // But a request can begin at the oldest moment that's kept by the exact time. If the station has
 // nothing there, the whole second would leave a sliver of a hole between two lost spans.
 pub fn Station.judged_at(self, now: Moment) -> Moment {
+  claim now.round_down(1s) <= result <= now
+  claim result == now.round_down(1s) or @absent.covers(@oldest_kept(result))
+
   second = now.round_down(1s)
   edge = @oldest_kept(now)
   reached = SpanSet.between(@oldest_kept(second), edge + 1us).intersection(@absent)
@@ -137,7 +150,18 @@ pub fn Station.timeline(self, from: Moment, to: Moment, now: Moment) -> List<Seg
   }
 
   claim every part in result {
-    if part.state is :lost { now - part.span.to >= @keeps }
+    every t: Moment {
+      if part.state is :lost and part.span.from <= t < part.span.to {
+        now - t > @keeps or @absent.covers(t)
+      }
+    }
+  }
+
+  // Lost spans that touch are one segment.
+  claim every part in result {
+    if part.state is :lost and part.span.to < min(to, now) {
+      @state_at(part.span.to, now) is not :lost
+    }
   }
 
   start = max(from, @since)
@@ -164,6 +188,9 @@ pub spec fn Station.is_true_of(self, segment: Segment, now: Moment) -> Bool {
 fn Station.first_segment(self, window: Span, now: Moment) -> Segment {
   claim result.span.from == window.from and result.span.to <= window.to
   claim @is_true_of(result, now)
+  claim if result.state is :lost and result.span.to < window.to {
+    @state_at(result.span.to, now) is not :lost
+  }
 
   from = window.from
   run = @received.first_run(window)

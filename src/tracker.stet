@@ -41,6 +41,10 @@ pub type Tracker { ledger: Ledger, schedule: Schedule, streaks: Map<Name, Streak
   // Only a report makes anything present, or moves a feed.
   claim every method except [answer, record, record_retrieved] { @has_same_reports(old self) }
 
+  // Only a `none` line changes what a station is known to have nothing for. No request does, and
+  // nor does the end of a retrieval.
+  claim every method except [record_absent] { @has_same_absences(old self) }
+
   // Only an analyst changes what's promoted.
   claim every method except [answer, promote, demote] { @has_same_marks(old self) }
 
@@ -315,6 +319,18 @@ fn Tracker.risks(self, asked: protocol.Check, now: Moment) -> List<Risk> {
   claim succeeds == @knows_all(asked.stations)
   claim if succeeds { @lists_risks(result, asked, now) }
 
+  // No alarm is raised unless there's something missing that the station may have.
+  claim if succeeds {
+    every row in result {
+      any t: Moment {
+        station = @ledger.stations[row.station]
+        station.keeps - (now.round_down(1s) - t) == row.left_seconds
+          and not station.received.covers(t)
+          and not station.absent.covers(t)
+      }
+    }
+  }
+
   // After an `ok`, nothing that's pending is lost within that time, unless a live feed is due to
   // bring it.
   claim every name, station in @ledger.stations {
@@ -338,6 +354,11 @@ fn Tracker.risks(self, asked: protocol.Check, now: Moment) -> List<Risk> {
       if @is_chosen(other, asked.stations) and not _rest.has(other) {
         @outlook(other, asked.within_seconds, now).is_warned_of(rows)
       }
+    }
+
+    invariant every row in rows {
+      @is_chosen(row.station, asked.stations)
+        and @outlook(row.station, asked.within_seconds, now).has_hole_with(row.left_seconds)
     }
 
     rows.push(@outlook(name, asked.within_seconds, now).risk(@streaks.get(name)) else continue)
@@ -431,6 +452,12 @@ pub fn Tracker.start_retrieval(edit self, now: Moment) -> Retrieval? {
     }
   }
 
+  // A retrieval never begins or ends in time that the station has nothing for.
+  claim if result is some(next) {
+    not @is_absent(next.station, next.span.from)
+      and not @is_absent(next.station, next.span.to - 1us)
+  }
+
   // While a live station is free and has a hole that isn't waiting, two jobs are never left idle,
   // and nor is the only one.
   claim every name, station in @ledger.stations {
@@ -483,12 +510,32 @@ pub fn Tracker.record_absent(
   spans: [Span],
   now: Moment,
 ) -> List<protocol.Refused> {
+  claim every other: Name {
+    every t: Moment {
+      is_saved = other == name
+        and @ledger.stations.has(name)
+        and Ledger.commit never failed
+        and any span in spans { span.has(t) and span.to - now <= 1m }
+      @is_absent(other, t) == ((old self).is_absent(other, t) or is_saved)
+    }
+  }
+
   var entries = List<Entry>(), refused = List<protocol.Refused>()
   for index, span in spans {
     if @refusal_of(name, span, now) is some(refusal) {
       refused.push(protocol.Refused { index, reason: "{refusal}" })
     } else {
       entries.push(Entry { station: name, change: :absent(span) })
+    }
+  }
+
+  prove entries.all(entry => entry.change is :absent(_))
+  prove every other: Name {
+    every t: Moment {
+      ledger.rules_out(entries, other, t)
+        == (other == name
+          and @ledger.stations.has(name)
+          and any span in spans { span.has(t) and span.to - now <= 1m })
     }
   }
 
@@ -540,6 +587,16 @@ spec fn Tracker.has_same_reports(self, other: Tracker) -> Bool {
   every name: Name {
     @schedule.heard(name) == other.schedule.heard(name)
       and every t: Moment { @is_present(name, t) == other.is_present(name, t) }
+  }
+}
+
+spec fn Tracker.is_absent(self, name: Name, t: Moment) -> Bool {
+  @facts(name, t) is some(known) and known.is_absent
+}
+
+spec fn Tracker.has_same_absences(self, other: Tracker) -> Bool {
+  every name: Name {
+    every t: Moment { @is_absent(name, t) == other.is_absent(name, t) }
   }
 }
 
