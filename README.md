@@ -86,12 +86,24 @@ report=$(gapfill check 2>&1) || echo "$report" | mail -s "Seismic data is at ris
 
 It's run as `PROGRAM STATION FROM TO`, with times in UTC that may have fractions of a second. For
 each span that it has safely stored, it prints `FROM TO` and a newline, or calls `gapfill late`.
-Nothing else closes a hole, not even an exit code of 0. It may be asked for data that you already
-have. After `--timeout`, or when the daemon stops, it gets SIGTERM and five seconds to report what
-it has. It inherits `$GAPFILL_SOCKET`, but isn't told the daemon's `--socket`.
+Only that or a `none` line closes a hole, and an exit code of 0 doesn't. It may be asked for data
+that you already have. After `--timeout`, or when the daemon stops, it gets SIGTERM and five seconds
+to report what it has. It inherits `$GAPFILL_SOCKET`, but isn't told the daemon's `--socket`.
 
 **Fetch whatever is left of the span, and don't refuse all of it because part is gone.** FROM can be
 the oldest moment that the station keeps, which is overwritten by the time that you connect.
+
+When the station says that it has no data for a span, as after a power cut, print `none FROM TO`:
+
+    none 2027-01-05T10:00:00Z 2027-01-05T22:00:00Z
+
+What's missing there is lost as soon as the line is saved, however the command ends, and causes no
+more retrievals or alarms. The span may reach outside the request, to cover a whole outage. If it
+closes any of the retrieval's own holes, that counts as filling something.
+
+**Print `none` only on the station's own word, and never for a connection that failed.** It can't be
+taken back, even by a restart, a `promote` or a longer `--keeps`. Data that's reported later still
+makes the span present, but the daemon won't go looking for it.
 
 ## The socket
 
@@ -126,16 +138,21 @@ and take the wall clock at its word.
 Proved:
 - **Timelines.** The spans that `show` is sent cover the timeline exactly, in order and without
   overlap. A moment is present just when it was recorded as received, lost just when it's missing
-  and older than the station keeps, and marked as promoted just when it's pending and promoted.
+  and either older than the station keeps or recorded as `none`, and marked as promoted just when
+  it's pending and promoted. Lost spans that touch are sent as one.
 - **Reports.** One is refused just when its station is unknown or it ends over a minute in the
   future. Those that are accepted and saved, from a caller or a retrieval, make just their spans
   present at just their stations, even where they were lost. Nothing else makes anything present,
   and nothing makes it missing again. If they can't be saved, no station or feed changes.
+- **`none` spans.** Once one has been read from a retrieval's output, it's recorded just when it ends
+  no more than a minute in the future and can be saved, and only at that retrieval's station. No
+  request and no end of a command records one or undoes one. No retrieval begins or ends in one, and
+  `holes` and `check` never count one as a hole.
 - **Promotions.** `promote` and `demote` change just their span, at just their stations. No other
   request changes what's promoted.
 - **The journal's records.** A change only takes effect if the journal has accepted its record, and
   replaying that record has the same effect. A checkpoint's records rebuild the same stations, with
-  the same settings, data and promotions.
+  the same settings, data, `none` spans and promotions.
 - **Feeds.** Each feed starts unheard. Only an accepted live report moves it, and only to that
   report's end. No retrieval is chosen for a station whose feed is unheard or behind at that moment,
   or hasn't reported since the clock was seen to go back. No command is run except for the retrieval
@@ -181,6 +198,7 @@ Only tested:
   which keeps failing doesn't shut out the others. Nothing proves that a hole is asked for before
   it's overwritten, and it may not be if its station or the jobs are kept busy.
 - `status` and its totals.
+- That no sliver of a hole shows between what's just been overwritten and a `none` span.
 - `check`'s exit code, that it has one row for each station and in order, and its other columns.
 - That the journal is given each checkpoint record, and hands every record back in order, so that
   what was acknowledged survives a kill, a power cut or a failing disk. Those are simulated, and
@@ -194,4 +212,5 @@ with a model that looks at one minute at a time.
 
 test/load.py runs 300 stations with 432,000 holes between them. At that size the daemon took about
 15 MB, and 50 ms to choose each retrieval. `check` took 30 ms. `holes` took a second to list them all,
-and 200 MB meanwhile in both the daemon and the command, so have monitors use `check`.
+and 200 MB meanwhile in both the daemon and the command, so have monitors use `check`. Closing them
+all by `none` lines, in 300 retrievals, took 17 s.
