@@ -135,19 +135,23 @@ The proofs cover the daemon from a request that has been read to its reply, and 
 bytes that it gives the journal and the retrievals that it chooses. They're about calls that return,
 and take the wall clock at its word.
 
+For a retrieval's output, they begin where its spans are handed over to be recorded. It's only tested
+that each line gets that far, and that what's recorded as stored is what the command printed as
+stored.
+
 Proved:
-- **Timelines.** The spans that `show` is sent cover the timeline exactly, in order and without
-  overlap. A moment is present just when it was recorded as received, lost just when it's missing
-  and either older than the station keeps or recorded as `none`, and marked as promoted just when
-  it's pending and promoted. Lost spans that touch are sent as one.
+- **Timelines.** The daemon's answer to `show` covers the timeline exactly, in order and without
+  overlap. A moment is present just when it was recorded as received. It's lost just when it's
+  missing, and is either older than the station keeps or recorded as `none`. It's marked as promoted
+  just when it's pending and promoted. Lost spans that touch make one row.
 - **Reports.** One is refused just when its station is unknown or it ends over a minute in the
   future. Those that are accepted and saved, from a caller or a retrieval, make just their spans
   present at just their stations, even where they were lost. Nothing else makes anything present,
   and nothing makes it missing again. If they can't be saved, no station or feed changes.
-- **`none` spans.** Once one has been read from a retrieval's output, it's recorded just when it ends
-  no more than a minute in the future and can be saved, and only at that retrieval's station. No
-  request and no end of a command records one or undoes one. No retrieval begins or ends in one, and
-  `holes` and `check` never count one as a hole.
+- **`none` spans.** Only a retrieval's output records one, and only at its own station. One that's
+  handed over is recorded unless it ends over a minute in the future or can't be saved. No request
+  undoes one, and nor does the way a command ends. `holes` and `check` never count one as a hole. No
+  retrieval begins or ends in one, though it may cross a short one to join two holes.
 - **Promotions.** `promote` and `demote` change just their span, at just their stations. No other
   request changes what's promoted.
 - **The journal's records.** A change only takes effect if the journal has accepted its record, and
@@ -160,32 +164,33 @@ Proved:
 - **Order.** A station has one retrieval at most, and no more than `--jobs` count as running. When
   there's room, the next begins at the most urgent moment that can be asked for: promoted ones
   first, and then the one closest to being overwritten. That leaves out what's waiting after a
-  failure, and puts resting stations last. If that station is lending its turn, because a span keeps
-  failing, it's asked for its longest untried hole instead. Each time that the daemon looks, it
-  starts retrievals until there's no room or no more.
+  failure, and puts resting stations last. A span that keeps failing can *lend* its turn, and then
+  its station is asked for the hole that has gone longest without a try. Each time that the daemon
+  looks for work, it starts retrievals until there's no room or nothing more to ask for.
 - **Rests.** A station that's resting, after failures in a row, never goes before one that isn't and
   can be asked, and never takes the last free job of several. The order above holds among resting
   stations. While a live station has no retrieval running and a hole that isn't waiting, a look
   never leaves two jobs idle, or the only one.
-- **Requests.** One begins and ends in a hole, is no longer than `--max-request`, and has nothing
-  that's overwritten or newer than the feed. It goes on through each hole that can be asked for
-  within `--join` of the last, and crosses no wider gap. A promoted one counts only promoted holes,
-  and a lent one only the longest untried.
+- **What's asked for.** A retrieval's span begins and ends in a hole, and has nothing that's
+  overwritten or newer than the feed when it's chosen. It joins the holes that can be asked for and
+  are within `--join` of each other, up to `--max-request` in all, and crosses no wider gap. A
+  promoted one joins only promoted holes, and a lent one only those longest without a try.
 - **Waits.** When a command is seen to have ended, in whatever way, its station and its job are
   freed. Only a retrieval that's judged to have filled nothing makes anything wait. That's at its
   own station, and for no longer than 64 times `--retry`. A promotion ends the wait for its span,
   and a retrieval that was already running can't begin a new one for it. A wait that's longer than
   `--retry` takes no more than half the time left, and is over before any of its span is
   overwritten. Shortening a station's `--keeps` ends its waits, and no other `add` ends any.
-- **Holes.** The rows that `holes` is sent have each moment of each hole that was asked about
-  exactly once, and nothing else, in order. Each has the right length, time left, WHY and promotion,
-  and is as long as it can be. A moment is `queued` or `resting` just when it isn't being retrieved,
-  and could be asked for if its station were free. That leaves out what was overwritten within the
-  current second.
-- **Checks.** `check` is sent just the stations that have such a hole, with the least time left of
-  each. If there are none, nothing that's pending at those stations would be lost within that time,
-  apart from what a live feed has yet to report. Neither request changes anything, and they fail
-  just when a station is unknown. Only the end of a retrieval changes a count of failures: its own
+- **Holes.** The answer to `holes` has each moment of each hole that was asked about exactly once,
+  and nothing else, in order. Each row has the right length, time left, WHY and promotion, and is as
+  long as it can be. A moment is `queued` or `resting` just when it isn't being retrieved, and could
+  be asked for if its station were free. But it can still show that way for up to a second after
+  it's overwritten.
+- **Checks.** Of the stations asked about, the answer to `check` has just those with a hole that has
+  less than `--within` left, and gives each one's least time left. If it has none, nothing that's
+  pending there will be overwritten within that time, apart from what a live feed has yet to report.
+  `holes` and `check` change nothing, and are refused just when a station is unknown.
+- **FAILURES.** While the daemon runs, only the end of a retrieval changes this count. Its own
   station's goes up by one, or back to 0 if it's judged to have filled anything.
 
 Only tested:
