@@ -1,81 +1,11 @@
 // In these tests, a time counts from the moment of asking, so -71h is 71 hours before it.
 import system { FakeDisk, FakeLog }
-import time
-import ./protocol { Arrival, Ending, Request, Via }
 import ./report
-import ./schedule { Jobs, Policy }
+import ./scenes { Scene, at, span }
 import ./spans { Span }
 import ./station { Segment }
-import ./tracker { Tracker }
 
 with Fs, Disk, FileInfo, FileControl = FakeDisk.new(), Log = FakeLog.new()
-
-fn at(offset: Duration) -> Moment { Moment.epoch() + 1000h + offset }
-fn span(from: Duration, to: Duration) -> Span { Span { from: at(from), to: at(to) } }
-
-// A tracker with the default settings, and its clock.
-type Scene { tracker: Tracker, now: Duration = 0s }
-
-fn Scene.new(jobs: Jobs = 4, now: Duration = 0s) -> Scene {
-  policy = Policy { max_running: jobs, max_lag: 5m, join: 2m, max_request: 1h, retry: 1m }
-  Scene { tracker: Tracker.open("state", policy), now }
-}
-
-fn Scene.send(edit self, request: Request) {
-  expect @tracker.answer(request, at(@now)) is not :failed(_)
-}
-
-fn Scene.arrive(edit self, via: Via, name: Name, arrived: Span) {
-  arrival = Arrival { via, station: name, span: arrived }
-  expect @tracker.record([arrival], at(@now)).refused.is_empty()
-}
-
-// Adds a station whose feed has delivered all but `missing`, up to `lag` ago.
-fn Scene.add(edit self, name: Name, missing: [Span], keeps: Duration = 72h, lag: Duration = 0s) {
-  var from = at(-100h)
-  @send(:add(protocol.Add { station: name, keeps_seconds: keeps, since: from }))
-  for hole in missing {
-    @arrive(:live, name, Span { from, to: hole.from })
-    from = hole.to
-  }
-
-  @arrive(:live, name, Span { from, to: at(@now - lag) })
-}
-
-fn Scene.promote(edit self, name: Name, promoted: Span) {
-  @send(:promote(protocol.Promotion { stations: [name], span: promoted }))
-}
-
-fn Scene.start(edit self) -> (Name, Span)? {
-  @tracker.start_retrieval(at(@now)).map(next => (next.station, next.span))
-}
-
-fn Scene.finish(edit self, name: Name, ending: Ending = :timeout) {
-  _ = @tracker.finish_retrieval(name, ending, at(@now))
-}
-
-// Returns a table's rows, with single spaces, and with times counted from the moment of asking.
-fn plain_rows(table: Str) -> List<Text> {
-  table.lines()[1..].map(line => line.words().map(word => relative(word)).join(" "))
-}
-
-fn relative(word: Str) -> Text {
-  moment = time.parse(word) else return word
-  time.format_duration(moment - at(0s))
-}
-
-fn Scene.holes(edit self, stations: [Name] = [], within: Duration? = none) -> List<Text> {
-  reply = @tracker.answer(:holes(protocol.Holes { stations, within_seconds: within }), at(@now))
-  :holes(listed) = reply else panic("expected holes")
-  plain_rows(report.holes(listed))
-}
-
-fn Scene.check(edit self, stations: [Name] = [], within: Duration = 6h) -> List<Text> {
-  reply = @tracker.answer(:check(protocol.Check { stations, within_seconds: within }), at(@now))
-  :risks(risks) = reply else panic("expected risks")
-  printed = report.risks(risks)
-  if printed == "ok\n" { ["ok"] } else { plain_rows(printed) }
-}
 
 fn three_stations() -> Scene {
   var scene = Scene.new(jobs: 1)
@@ -245,12 +175,6 @@ test "what a live feed has yet to report isn't a hole" {
   reply = scene.tracker.answer(:show(protocol.Show { station: "A" }), at(0s))
   expect reply is :timeline(shown) and report.timeline(shown).ends_with(" 2m0s  pending\n")
   expect scene.holes() == [] and scene.check() == ["ok"]
-}
-
-fn Scene.show(edit self, name: Name) -> List<Segment> {
-  reply = @tracker.answer(:show(protocol.Show { station: name }), at(@now))
-  :timeline(shown) = reply else panic("expected a timeline")
-  shown.segments
 }
 
 test "none for a request that began at the oldest moment kept leaves no sliver of a hole" {
