@@ -1,0 +1,46 @@
+// Tests that stations which keep failing leave turns for the others.
+import system { FakeDisk, FakeLog }
+import ./scenes { Scene, span }
+import ./station { Name }
+
+with Fs, Disk, FileInfo, FileControl = FakeDisk.new(), Log = FakeLog.new()
+
+// Keeps every feed live, and fails each of these stations' retrievals after the time that's given
+// for it. Returns how many start before station B is asked, or none if it isn't by `end`.
+fn tries_before_b(edit scene: Scene, failing: Map<Name, Duration>, end: Duration) -> Int? {
+  var tries = 0, ends = Map<Name, Duration>()
+  while scene.now < end {
+    while scene.start() is some((name, _)) {
+      if name == "B" { return tries }
+      tries += 1
+      ends[name] = scene.now + failing[name]
+    }
+
+    scene.now += 5m
+    scene.arrive(:live, "B", span(0s, scene.now))
+    for name, _ in failing {
+      scene.arrive(:live, name, span(0s, scene.now))
+      if ends.get(name) is some(due) and due <= scene.now {
+        ends.swap_remove(name)
+        scene.finish(name)
+      }
+    }
+  }
+
+  none
+}
+
+test "two dozen stations that hang don't shut out a healthy one" {
+  is_promoted = each(true, false)
+  var scene = Scene.new(), failing = Map<Name, Duration>()
+  for n in 0..24 {
+    name: Name = "A{n}"
+    failing[name] = 15m
+    scene.add(name, [if is_promoted { span(-120m, -110m) } else { span(-73h, -60h) }])
+    if is_promoted { scene.promote(name, span(-122m, -110m)) }
+  }
+
+  scene.add("B", [span(-60h, -59h)])
+  expect tries_before_b(edit scene, failing, 4h) is not none
+  expect scene.holes(["B"]) is [row] and row.ends_with("retrieving")
+}
