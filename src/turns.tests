@@ -44,3 +44,32 @@ test "two dozen stations that hang don't shut out a healthy one" {
   expect tries_before_b(edit scene, failing, 4h) is not none
   expect scene.holes(["B"]) is [row] and row.ends_with("retrieving")
 }
+
+type Slowness = Int where 0 <= it <= 16
+type Crowd = Int where 1 <= it <= 30
+type FewJobs = Int where 1 <= it <= 4
+
+// How a station fails. Each try takes five minutes for each step of its slowness.
+data Trouble { slowness: Slowness, is_promoted: Bool, has_many_holes: Bool }
+
+type Troubles = List<Trouble> where 1 <= it.size <= 3
+
+test "however many stations keep failing, and however they do, a healthy one gets its turn" (
+  troubles: Troubles,
+  crowd: Crowd,
+  jobs: FewJobs,
+) {
+  var scene = Scene.new(jobs), failing = Map<Name, Duration>()
+  for n in 0..crowd {
+    name: Name = "A{n}"
+    trouble = troubles[n % troubles.size]
+    hole = span(-90h, if trouble.has_many_holes { -10h } else { -89h })
+    failing[name] = 5m * trouble.slowness
+    scene.add(name, [hole], keeps: 1000h)
+    if trouble.is_promoted { scene.promote(name, hole) }
+  }
+
+  // Each gets two tries for free. Any more cost a turn, which goes to B or to one that's untried.
+  scene.add("B", [span(-2h, -1h)], keeps: 1000h)
+  expect tries_before_b(edit scene, failing, 5h * crowd) is some(tries) and tries <= 3 * crowd
+}
