@@ -1,6 +1,7 @@
-// Decides which retrieval starts next. It knows nothing about processes, and none of it is saved:
-// after a restart nothing is running, and each feed has to show again that it's live.
+// Decides which retrieval starts next. It runs no processes, and none of it is saved: after a
+// restart nothing is running, and each feed has to show again that it's live.
 import ./joining
+import ./protocol { Ending }
 import ./retries { Retries }
 import ./spans { Span, SpanSet }
 import ./station { Margin, Name, Period, Station }
@@ -60,11 +61,15 @@ fn missing_in(span: Span, station: Station) -> Duration {
   SpanSet.between(span.from, span.to).minus(station.absent).minus(station.received).length()
 }
 
+// A station's latest retrievals, which all failed.
+pub data Streak { failures: Int, last: Ending } where failures >= 1
+
 // `running` is keyed by station, so a station's thin link carries one retrieval at most.
 pub type Schedule {
   pub readonly policy: Policy,
   pub readonly links: Map<Name, Link> = Map(),
   pub readonly running: Map<Name, Attempt> = Map(),
+  pub readonly streaks: Map<Name, Streak> = Map(),
   pub readonly last_look: Moment = Moment.epoch(),  // the time that `start_next` was last given
 }
   claim @running.size <= @policy.max_running
@@ -81,6 +86,7 @@ pub type Schedule {
   }
 
   claim every method except [finish] { @is_as_timely_as(old self) }
+  claim every method except [finish] { identical(@streaks, old @streaks) }
   claim every method except [start_next, finish, retry_now] { identical(@running, old @running) }
 
   // Only a report from a feed changes how far it's thought to have got.
@@ -102,6 +108,8 @@ pub fn Schedule.new(policy: Policy) -> Schedule {
 
   Schedule { policy }
 }
+
+pub fn Schedule.failures(self, name: Name) -> Int { @streaks.get(name)?.failures else 0 }
 
 // Whether an earlier failure keeps the moment `t` from being asked for.
 pub spec fn Schedule.is_waiting(self, name: Name, t: Moment, now: Moment) -> Bool {
@@ -468,7 +476,13 @@ pub fn Schedule.start_next(edit self, stations: Map<Name, Station>, now: Moment)
 
 // Ends a station's retrieval. Returns true if that filled anything, in which case the rest can be
 // asked for at once.
-pub fn Schedule.finish(edit self, name: Name, station: Station, now: Moment) -> Bool {
+pub fn Schedule.finish(
+  edit self,
+  name: Name,
+  station: Station,
+  ending: Ending,
+  now: Moment,
+) -> Bool {
   // That station is free again, and so is its job.
   claim every other: Name {
     @running.has(other) == (other != name and (old @running).has(other))
@@ -522,9 +536,11 @@ pub fn Schedule.finish(edit self, name: Name, station: Station, now: Moment) -> 
   has_helped = missing_in(attempt.span, station) < attempt.missing
   if has_helped {
     link.retries.clear(attempt.span)
+    @streaks.swap_remove(name)
   } else {
     took = now - attempt.started
     link.retries.note_failure(attempt.span, took, station.keeps, @policy.retry, now)
+    @streaks[name] = Streak { failures: (@streaks.get(name)?.failures else 0) + 1, last: ending }
   }
 
   link.retries.clear_each(attempt.excused)

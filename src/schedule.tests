@@ -27,7 +27,7 @@ fn Network.start(edit self, now: Int) -> (Name, Span)? {
 
 fn Network.finish(edit self, name: Name, received: [Span], now: Int) {
   for part in received { @stations[name].receive(part) }
-  _ = @schedule.finish(name, @stations[name], at(now))
+  _ = @schedule.finish(name, @stations[name], :timeout, at(now))
 }
 
 test "the hole that will be overwritten first goes first, even if it isn't the oldest" {
@@ -280,7 +280,7 @@ fn Network.keep_failing(edit self, from: Int, to: Int) -> List<Moment> {
     now = at(0) + 1s * second
     if second % 60 == 0 { @feed("A", second / 60) }
     if @schedule.start_next(@stations, now) is none { continue }
-    expect not @schedule.finish("A", @stations["A"], now)
+    expect not @schedule.finish("A", @stations["A"], :timeout, now)
     tries.push(now)
   }
 

@@ -5,7 +5,7 @@ import ./protocol { Arrival, Ending, Hole, Reply, Request, Risk }
 import ./schedule { Policy, Retrieval, Schedule, max_clock_skew }
 import ./spans { Span }
 import ./station { Name, Segment, State, Station }
-import ./warnings { Outlook, Streak }
+import ./warnings { Outlook }
 
 type Refusal = unknown_station(Name) | in_future
 
@@ -18,8 +18,7 @@ Refusal is Shown {
   }
 }
 
-// `streaks` is only for `check` to report. It isn't saved, and has no say in what's retrieved.
-pub type Tracker { ledger: Ledger, schedule: Schedule, streaks: Map<Name, Streak> = Map() }
+pub type Tracker { ledger: Ledger, schedule: Schedule }
   claim every name, _ in @schedule.running { @ledger.stations.has(name) }
   claim every name, _ in @schedule.links { @ledger.stations.has(name) }
 
@@ -52,7 +51,9 @@ pub type Tracker { ledger: Ledger, schedule: Schedule, streaks: Map<Name, Streak
   claim every method except [answer, add] { @has_same_settings(old self) }
 
   // Only the end of a retrieval changes a count of failures.
-  claim every method except [finish_retrieval] { identical(@streaks, old @streaks) }
+  claim every method except [finish_retrieval] {
+    identical(@schedule.streaks, old @schedule.streaks)
+  }
 
 pub fn Tracker.open(folder: Path, policy: Policy) -> Tracker {
   claim if succeeds {
@@ -361,7 +362,7 @@ fn Tracker.risks(self, asked: protocol.Check, now: Moment) -> List<Risk> {
         and @outlook(row.station, asked.within_seconds, now).has_hole_with(row.left_seconds)
     }
 
-    rows.push(@outlook(name, asked.within_seconds, now).risk(@streaks.get(name)) else continue)
+    rows.push(@outlook(name, asked.within_seconds, now).risk() else continue)
   }
 
   rows.sort_by(row => (row.left_seconds, row.station[..]))
@@ -552,25 +553,20 @@ pub fn Tracker.record_absent(
 pub fn Tracker.finish_retrieval(edit self, name: Name, ending: Ending, now: Moment) -> Bool {
   claim not @schedule.running.has(name)
   claim if result {
-    not @streaks.has(name)
+    not @schedule.streaks.has(name)
   } else {
-    @streaks.get(name) is some(streak)
-      and streak.failures == ((old @streaks).get(name)?.failures else 0) + 1
+    @schedule.streaks.get(name) is some(streak)
+      and streak.failures == (old @schedule).failures(name) + 1
       and streak.last == ending
   }
 
   claim every other: Name {
-    if other != name { @streaks.get(other) == (old @streaks).get(other) }
+    if other != name {
+      @schedule.streaks.get(other) == (old @schedule).streaks.get(other)
+    }
   }
 
-  has_helped = @schedule.finish(name, @ledger.stations[name], now)
-  if has_helped {
-    @streaks.swap_remove(name)
-  } else {
-    @streaks[name] = Streak { failures: (@streaks.get(name)?.failures else 0) + 1, last: ending }
-  }
-
-  has_helped
+  @schedule.finish(name, @ledger.stations[name], ending, now)
 }
 
 // The rest of this file defines the terms that the claims above use.

@@ -2,13 +2,10 @@
 //
 // Holes are measured from the current whole second. The reasons go by the exact time, as the
 // scheduler does, or a span that failed within this second wouldn't be waiting yet.
-import ./protocol { Ending, Feed, Hole, Risk, Why }
+import ./protocol { Feed, Hole, Risk, Why }
 import ./schedule { Schedule }
 import ./spans { SpanSet }
 import ./station { Name, Station }
-
-// A station's latest retrievals, which all filled nothing.
-pub data Streak { failures: Int, last: Ending } where failures >= 1
 
 // One station, as it stands at the moment of asking.
 pub data Outlook {
@@ -115,7 +112,7 @@ fn Outlook.rows_for(self, holes: SpanSet, why: Why, is_promoted: Bool) -> List<H
 }
 
 // Returns the station's row for `check`, or none if it isn't at risk.
-pub fn Outlook.risk(self, streak: Streak?) -> Risk? {
+pub fn Outlook.risk(self) -> Risk? {
   claim every t: Moment {
     if @is_hole(t) { result is some(risk) and risk.left_seconds <= @left_at(t) }
   }
@@ -129,8 +126,8 @@ pub fn Outlook.risk(self, streak: Streak?) -> Risk? {
     at_risk_seconds: holes.length(),
     left_seconds: @time_left(first.from),
     feed: @feed(),
-    failures: streak?.failures else 0,
-    last: streak?.last,
+    failures: @schedule.failures(@name),
+    last: @schedule.streaks.get(@name)?.last,
   }
 }
 
