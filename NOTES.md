@@ -8,7 +8,8 @@
    station's word that it doesn't.
 5. No retrieval starts for a station whose live feed is behind.
 6. Of the holes that can be asked for, promoted ones go first, and then those closest to being
-   overwritten. The exceptions are a turn that's lent by a span that keeps failing, and rule 11.
+   overwritten. The exceptions are a turn that's lent by a span that keeps failing, one that's
+   given up by a station that keeps failing, and rule 11.
 7. What the daemon has acknowledged survives a crash or a power cut.
 8. No hole is held back for ever: a retrieval that ends frees its station, every wait ends, and a
    span that keeps failing can't take all of its station's turns.
@@ -29,6 +30,8 @@
 17. Time that the station has nothing for never causes another retrieval or an alarm, even after a
     crash.
 18. Silence, a timeout or an exit code never makes anything lost.
+19. However many stations keep failing, they can't take all the turns from one that isn't failing. A
+    station that recovers loses only one turn by this.
 
 ## Other rules
 - A station's timeline runs from its `--since` to the current whole second. Data from before it is
@@ -71,8 +74,8 @@
   ones took, up to the same limit. A retrieval that fills anything ends the rest.
 - A resting station goes last, even if its hole is promoted. The usual order holds among resting
   stations, with promotions and lent turns, and each span's own wait still holds.
-- A promotion ends the wait for its span, and its stations' rests, even if a retrieval that's
-  already running then fails. A restart ends all of them.
+- A promotion ends the wait for its span, and its stations' rests and the turns that they owe, even
+  if a retrieval that's already running then fails. A restart ends all of them.
 - A retrieval command that can't be started is logged, and counts as a failure.
 - FAILURES judges a retrieval as waits do: it filled something if any of what its own span lacked
   was saved while it ran, as data from anyone or as `none`. What an earlier `none` closed isn't

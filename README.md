@@ -47,6 +47,10 @@ failed or anything was refused, and with 2 for a wrong command line.
 **A wide promotion can cost older data,** since it goes ahead even of holes that are about to be
 overwritten. Promote only what you need, and `demote` a mistake.
 
+After each failure from its second in a row, a station gives up its next turn, once, if a station
+with fewer FAILURES can be asked and isn't resting. The turn goes to the one with the fewest, by the
+usual order among equals. That holds even for a promoted hole, but a new promotion cancels it.
+
 ## Warnings
 
 A hole is time that's pending, except what's newer than the last report of a feed that's live. Its

@@ -553,7 +553,7 @@ test "check says how the latest failure ended" {
   })
 }
 
-// The rest are about `none` lines. Their times count from 09:01, when each scene begins.
+// In the rest, times count from 09:01, when each scene begins.
 
 fn at(offset: Duration) -> Moment {
   (time.parse(stamp("09:01")) else panic("expected a time")) + offset
@@ -581,11 +581,11 @@ fn requests() -> List<Text> {
   Exec.calls.filter(call => call[0] == "fetch").map(call => relative(call[1..].join(" ")))
 }
 
-// Runs a scene with the default settings, in which a retrieval hangs unless it's told otherwise.
-fn with_daemon(scene: fn(HostProcess)) {
+// Runs a scene in which a retrieval hangs unless it's told otherwise.
+fn with_daemon(scene: fn(HostProcess), options: Str = "") {
   scenarios.run(main, autostart: false, () => {
     Exec.register("fetch", Script { steps: [:sleep(24h)] })
-    process = start_daemon()
+    process = start_daemon(options)
     wait_until("09:01")
     scene(process)
   })
@@ -598,9 +598,9 @@ fn add_missing(name: Str, from: Duration, to: Duration, keeps: Str = "3d") {
   succeed("live {name} {between(to, 0s)}")
 }
 
-fn feed_for(minutes: Int) {
+fn feed_for(minutes: Int, names: [Str] = ["A"]) {
   for _ in 0..minutes {
-    succeed("live A {at(0s)} {Clock.now()}")
+    for name in names { succeed("live {name} {at(0s)} {Clock.now()}") }
     wait(1m)
   }
 }
@@ -713,5 +713,29 @@ test "a none line that can't be saved leaves its hole to be asked for again" {
     set_disk_fault(:ok)
     feed_for(4)
     expect missing_rows("A") == ["-10h0m0s -9h0m0s 1h0m0s lost"] and requests().size == 2
+  })
+}
+
+test "after its second failure a station gives up one turn, unless it's promoted again" {
+  is_promoted = each(false, true)
+  with_daemon(options: "--jobs 1", scene: _ => {
+    Exec.register("fetch", Script { steps: [:stdout("{between(-71h, -70h)}\n")] }, ["A"])
+    for _ in 0..2 { Exec.register_once("fetch", Script { code: 1 }, ["A"]) }
+    for hour in -40..-36 {
+      line = "{between(1h * hour, 1h * (hour + 1))}\n"
+      Exec.register_once("fetch", Script { steps: [:sleep(5m), :stdout(line)] }, ["B"])
+    }
+
+    add_missing("A", -71h, -70h)
+    add_missing("B", -40h, -10h)
+    feed_for(8, ["A", "B"])
+    if is_promoted {
+      expect run_command("promote {at(-70h - 30m)} A").exit_code == 0
+    }
+
+    feed_for(8, ["A", "B"])
+    expect requests()[..6].map(request => request[..1]).join(" ")
+      == if is_promoted { "A B A B A B" } else { "A B A B B A" }
+    expect missing_rows("A") == []
   })
 }

@@ -25,6 +25,7 @@ pub data Retrieval {
   is_promoted: Bool,
   overwritten_at: Moment,
   is_lent: Bool,  // whether it's for the station's longest untried holes, and not its most urgent
+  given_by: Name? = none,  // the failing station whose turn this was
 }
 
 fn Retrieval.goes_before(self, other: Retrieval) -> Bool {
@@ -40,6 +41,7 @@ pub data Link {
   live_until: Moment,
   saw_clock_go_back: Bool = false,  // since its last report
   retries: Retries = Retries.new(),
+  owes_turn: Bool = false,  // whether its next turn goes to a station with fewer failures
 }
 
 // A report's age can't be told once our clock has been set back. That's also the only way for it to
@@ -88,6 +90,13 @@ pub type Schedule {
   claim every method except [finish] { @is_as_timely_as(old self) }
   claim every method except [finish] { identical(@streaks, old @streaks) }
   claim every method except [start_next, finish, retry_now] { identical(@running, old @running) }
+
+  // Only the end of a retrieval makes a station owe a turn.
+  claim every method except [finish] {
+    every name: Name {
+      if @owes_turn(name) { (old self).owes_turn(name) }
+    }
+  }
 
   // Only a report from a feed changes how far it's thought to have got.
   claim every method except [hear_live] {
@@ -167,6 +176,10 @@ pub spec fn Schedule.has_same_retrievals(self, other: Schedule) -> Bool {
 
 pub spec fn Schedule.lends_turn(self, name: Name) -> Bool {
   @links.get(name) is some(link) and link.retries.lends_turn
+}
+
+spec fn Schedule.owes_turn(self, name: Name) -> Bool {
+  @links.get(name) is some(link) and link.owes_turn
 }
 
 pub spec fn Schedule.recency(self, name: Name, t: Moment) -> Int {
@@ -292,7 +305,8 @@ pub spec fn Schedule.puts_first(self, retrieval: Retrieval, station: Station, t:
 }
 
 // Whether a retrieval goes before the moment `t` at the station `name`. Resting stations go last.
-// One whose turn was lent ranks among the other stations by the hole that lent it.
+// One whose turn was lent ranks among the other stations by the hole that lent it. In a turn that
+// was given up, the fewest failures go first.
 pub spec fn Schedule.goes_first(
   self,
   retrieval: Retrieval,
@@ -306,6 +320,10 @@ pub spec fn Schedule.goes_first(
   if name == retrieval.station { return @puts_first(retrieval, station, t) }
   is_other_resting = @is_resting(name, now)
   if is_other_resting != @is_resting(retrieval.station, now) { return is_other_resting }
+  if retrieval.given_by is not none and @failures(retrieval.station) != @failures(name) {
+    return @failures(retrieval.station) < @failures(name)
+  }
+
   if not retrieval.is_lent { return retrieval.is_as_urgent_as(station, t) }
   any lender: Retrieval {
     lender.station == retrieval.station
@@ -314,8 +332,23 @@ pub spec fn Schedule.goes_first(
   }
 }
 
+// Whether that station has the most urgent hole, of those that aren't resting.
+spec fn Schedule.is_next(self, name: Name, stations: Map<Name, Station>, now: Moment) -> Bool {
+  own_station = stations.get(name) else return false
+  not @is_resting(name, now) and any due: Retrieval {
+    due.station == name and @allows(due, own_station, now) and every other, station in stations {
+      every t: Moment {
+        if not @is_resting(other, now) and @can_ask(other, station, t, now) {
+          due.is_as_urgent_as(station, t)
+        }
+      }
+    }
+  }
+}
+
 fn Schedule.next_for(self, name: Name, station: Station, now: Moment, is_lent: Bool) -> Retrieval? {
   claim if result is some(next) { next.station == name and next.is_lent == is_lent }
+  claim result?.given_by is none
   claim if result is some(next) { @allows(next, station, now) }
   claim if result is some(next) { @ends_well(next, station, now) }
   claim every t: Moment {
@@ -340,12 +373,14 @@ fn Schedule.next_for(self, name: Name, station: Station, now: Moment, is_lent: B
   }
 }
 
-// Looks at either the stations that are resting, or those that aren't.
+// Looks at either the stations that are resting, or those that aren't. With `by_failures`, urgency
+// only decides among those that have the fewest failures.
 fn Schedule.most_urgent(
   self,
   stations: Map<Name, Station>,
   now: Moment,
   are_resting: Bool,
+  by_failures: Bool = false,
 ) -> Retrieval? {
   claim if result is some(next) { @is_resting(next.station, now) == are_resting }
   claim if result is some(next) {
@@ -353,13 +388,18 @@ fn Schedule.most_urgent(
   }
 
   claim if result is some(next) {
-    not next.is_lent and @ends_well(next, stations[next.station], now)
+    not next.is_lent and next.given_by is none and @ends_well(next, stations[next.station], now)
   }
 
   claim every name, station in stations {
     every t: Moment {
       if @is_resting(name, now) == are_resting and @can_ask(name, station, t, now) {
-        result is some(next) and next.is_as_urgent_as(station, t)
+        result is some(next)
+          and if by_failures and @failures(next.station) != @failures(name) {
+            @failures(next.station) < @failures(name)
+          } else {
+            next.is_as_urgent_as(station, t)
+          }
       }
     }
   }
@@ -368,7 +408,16 @@ fn Schedule.most_urgent(
   for name, station in stations {
     if @is_resting(name, now) != are_resting { continue }
     candidate = @next_for(name, station, now, is_lent: false) else continue
-    if best is some(leader) and not candidate.goes_before(leader) { continue }
+    if best is some(leader) {
+      is_better = if by_failures and @failures(name) != @failures(leader.station) {
+        @failures(name) < @failures(leader.station)
+      } else {
+        candidate.goes_before(leader)
+      }
+
+      if not is_better { continue }
+    }
+
     best = candidate
   }
 
@@ -403,7 +452,8 @@ pub fn Schedule.start_next(edit self, stations: Map<Name, Station>, now: Moment)
   }
 
   // If there's room and anything can be asked for, the turn goes to the station that has the most
-  // urgent of it, with resting stations last. That's what is asked for, unless the turn is lent.
+  // urgent of it, with resting stations last. That's what is asked for, unless the turn is lent or
+  // given up.
   claim if result is some(next) {
     stations.get(next.station) is some(station) and (old self).allows(next, station, now)
   }
@@ -432,6 +482,31 @@ pub fn Schedule.start_next(edit self, stations: Map<Name, Station>, now: Moment)
     }
   }
 
+  // A station that owes a turn never starts while one with fewer failures is ready for it.
+  claim if result is some(next) and (old self).owes_turn(next.station) {
+    every name, station in stations {
+      every t: Moment {
+        if (old self).can_ask(name, station, t, now) and not @is_resting(name, now) {
+          @failures(next.station) <= @failures(name)
+        }
+      }
+    }
+  }
+
+  // A turn is only given up by a station that owes it and was next, and to one that has failed
+  // less.
+  claim if result is some(next) and next.given_by is some(giver) {
+    (old self).owes_turn(giver)
+      and (old self).is_next(giver, stations, now)
+      and @failures(next.station) < @failures(giver)
+      and not @is_resting(next.station, now)
+  }
+
+  // That settles its debt, so it loses only the one turn.
+  claim every name: Name {
+    @owes_turn(name) == ((old self).owes_turn(name) and result?.given_by != name)
+  }
+
   claim if result is some(next) { next.is_lent == (old self).lends_turn(next.station) }
 
   claim if result is some(next) { (old self).ends_well(next, stations[next.station], now) }
@@ -456,13 +531,23 @@ pub fn Schedule.start_next(edit self, stations: Map<Name, Station>, now: Moment)
     best = @most_urgent(stations, now, are_resting: true)
   }
 
-  urgent = try best
-  name = urgent.station
+  var next = try best
+
+  // Rests alone leave no turns for the others if so many fail that one has always done resting.
+  due = next.station
+  if @links[due].owes_turn
+      and @most_urgent(stations, now, are_resting: false, by_failures: true) is some(other)
+      and @failures(other.station) < @failures(due) {
+    @links[due].owes_turn = false
+    next = Retrieval { ..other, given_by: due }
+  }
+
+  name = next.station
   station = stations[name]
-  next = if @links[name].retries.lends_turn {
-    @next_for(name, station, now, is_lent: true) else panic("the station has a hole to ask for")
-  } else {
-    urgent
+  if @links[name].retries.lends_turn {
+    lent =
+      @next_for(name, station, now, is_lent: true) else panic("the station has a hole to ask for")
+    next = Retrieval { ..lent, given_by: next.given_by }
   }
 
   @running[name] = Attempt {
@@ -530,6 +615,12 @@ pub fn Schedule.finish(
     }
   }
 
+  // Each failure from the second in a row costs a turn, unless there was a promotion meanwhile.
+  claim @owes_turn(name) == (@failures(name) >= 2 and (old @running)[name].excused.spans.is_empty())
+  claim every other: Name {
+    if other != name { @owes_turn(other) == (old self).owes_turn(other) }
+  }
+
   attempt = @running.swap_remove(name) else panic("only a running retrieval finishes")
   edit link = @links.get(name) else panic("a retrieval only starts on a live link")
   link.retries.forget_before(station.oldest_kept(now))
@@ -544,12 +635,15 @@ pub fn Schedule.finish(
   }
 
   link.retries.clear_each(attempt.excused)
+  @links[name].owes_turn = @failures(name) >= 2 and attempt.excused.spans.is_empty()
   has_helped
 }
 
-// Ends a span's wait, and any that a running retrieval would give it by failing.
+// Ends a span's wait and its station's rest, and cancels a turn that it owes. That includes any
+// that a running retrieval would cause by failing.
 pub fn Schedule.retry_now(edit self, name: Name, span: Span) {
   claim @has_same_retrievals(old self)
+  claim not @owes_turn(name)
   claim every other: Name {
     every t: Moment {
       @excuses(other, t)
@@ -563,7 +657,11 @@ pub fn Schedule.retry_now(edit self, name: Name, span: Span) {
     }
   }
 
-  if edit @links.get(name) is some(link) { link.retries.clear(span) }
+  if edit @links.get(name) is some(link) {
+    link.retries.clear(span)
+    link.owes_turn = false
+  }
+
   if edit @running.get(name) is some(attempt) { attempt.excused.add(span) }
 }
 

@@ -124,7 +124,7 @@ test "a station whose retrievals hang gives the others a turn" {
     turns.push(name)
   }
 
-  expect turns.join(" ") == "HUNG HUNG GOOD HUNG GOOD GOOD HUNG GOOD"
+  expect turns.join(" ") == "HUNG HUNG GOOD GOOD HUNG GOOD GOOD GOOD"
 }
 
 test "a hole that keeps failing doesn't keep a later one from being asked for" {
@@ -205,7 +205,7 @@ test "a span that fails again lends every other turn, and its station keeps its 
   network.add("A", 40h, [span(0, 1), span(50, 51), span(60, 61)])
   network.add("B", 40h, [span(10, 11)])
   var turns = List<Text>()
-  for hour in 2..12 {
+  for hour in 2..20 {
     now = 60 * hour
     for name in ["A", "B"] { network.feed(name, now) }
     for name in ["A", "B"] { network.stations[name].receive(span(100, now)) }
@@ -214,7 +214,8 @@ test "a span that fails again lends every other turn, and its station keeps its 
     turns.push("{name}{(asked.from - at(0)) / 1m}")
   }
 
-  expect turns.join(" ") == "A0 A0 A50 A0 A60 A0 A50 A0 A60 A0"
+  // B only gets the turns that A gives up.
+  expect turns.join(" ") == "A0 A0 B10 A50 B10 A0 B10 A60 B10 A0 B10 A50 B10 A0 B10 A60 B10 A0"
 }
 
 test "a span that's promoted while it's being retrieved doesn't wait out its earlier failures" {

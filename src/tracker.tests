@@ -98,6 +98,7 @@ data ModelStation {
   wasted: Int = 0,
   rests_until: Int = 0,
   lends_turn: Bool = false,
+  gives_up_turn: Bool = false,
   fruitless: List<Ending> = [],  // how each retrieval has ended since one filled anything
 }
 
@@ -142,6 +143,7 @@ fn ModelStation.forgive(edit self, from: Int, to: Int) {
   @wasted = 0
   @rests_until = 0
   @lends_turn = false
+  @gives_up_turn = false
 }
 
 fn ModelStation.note_failure(edit self, request: ModelRequest, now: Int) {
@@ -160,6 +162,7 @@ fn ModelStation.note_failure(edit self, request: ModelRequest, now: Int) {
   }
 
   @lends_turn = doubled_wait > 1 and not @lends_turn
+  @gives_up_turn = not @fruitless.is_empty()
   @rests_until = now + min(@wasted, 64)
   @wasted += now - request.asked_at
 }
@@ -187,8 +190,16 @@ fn Model.start(edit self) -> (Name, Span)? {
     (@now < station.rests_until, not urgent.is_promoted, urgent.from + station.keeps, name)
   })
 
-  (is_resting, _, _, name) = try copy ranks.min_by(rank => (rank.0, rank.1, rank.2))
+  (is_resting, _, _, due) = try copy ranks.min_by(rank => (rank.0, rank.1, rank.2))
   if free == 0 or (is_resting and free == 1 and @jobs > 1) { return none }
+  var name = due
+  if replace(edit @stations[due].gives_up_turn, false) {
+    for failures in reverse 0..@stations[due].fruitless.size {
+      equals = ranks.filter(rank => not rank.0 and @stations[rank.3].fruitless.size == failures)
+      if equals.min_by(rank => (rank.1, rank.2)) is some(first) { name = first.3 }
+    }
+  }
+
   edit chosen = @stations[name]
   request = try chosen.request(@now, chosen.lends_turn)
   chosen.running = request

@@ -73,3 +73,21 @@ test "however many stations keep failing, and however they do, a healthy one get
   scene.add("B", [span(-2h, -1h)], keeps: 1000h)
   expect tries_before_b(edit scene, failing, 5h * crowd) is some(tries) and tries <= 3 * crowd
 }
+
+test "a turn that's given up goes to the fewest failures, and then by the usual order" {
+  var scene = Scene.new(jobs: 1), turns = List<Text>()
+  scene.add("B", [span(-60h, -10h)])
+  expect scene.start() is some(("B", _))
+  scene.finish("B")
+  scene.add("A", [span(-20h, -10h)])
+  scene.promote("A", span(-20h, -10h))
+  scene.add("C", [span(-30h, -10h)])
+  scene.add("D", [span(-40h, -10h)])
+  for _ in 0..8 {
+    (name, _) = scene.start() else panic("every station has a hole that isn't waiting")
+    scene.finish(name)
+    turns.push(name)
+  }
+
+  expect turns.join(" ") == "A A D A C A B A"
+}
