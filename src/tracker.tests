@@ -74,12 +74,20 @@ type Step =
   | start
   | finish(Which, got: Length)
   | get_nothing(Which)
+  | exit_with_0(Which)               // having sent no data
   | say_none(Which, Offset, Length)  // a running retrieval's line, placed from its request's start
   | restart
 
 type Steps = List<Step> where it.size <= 40
 
-data ModelRequest { from: Int, to: Int, is_promoted: Bool, missing: Int, asked_at: Int }
+data ModelRequest {
+  from: Int,
+  to: Int,
+  is_promoted: Bool,
+  holes: List<Int>,
+  asked_at: Int,
+  has_ruled_out_hole: Bool = false,  // whether a `none` line covered one while it was pending
+}
 
 // The last time that a minute was asked for in vain.
 data ModelFailure { number: Int, doubled_wait: Int, waits_until: Moment }
@@ -99,7 +107,7 @@ data ModelStation {
   rests_until: Int = 0,
   lends_turn: Bool = false,
   gives_up_turn: Bool = false,
-  fruitless: List<Ending> = [],  // how each retrieval has ended since one filled anything
+  fruitless: List<Ending> = [],  // how each retrieval has ended since one didn't fail
 }
 
 data Model { now: Int, jobs: Int = 2, stations: Map<Name, ModelStation> = Map() }
@@ -109,8 +117,8 @@ fn ModelStation.state(self, minute: Int, now: Int) -> State {
   if minute + @keeps < now or @absent.has(minute) { :lost } else { :pending }
 }
 
-fn ModelStation.missing(self, from: Int, to: Int) -> Int {
-  to - from - @received.union(@absent).count(minute => from <= minute < to)
+fn ModelStation.pending(self, from: Int, to: Int, now: Int) -> List<Int> {
+  List.filled_by(to - from, n => from + n).filter(minute => @state(minute, now) is :pending)
 }
 
 fn ModelStation.request(self, now: Int, is_lent: Bool) -> ModelRequest? {
@@ -135,7 +143,7 @@ fn ModelStation.request(self, now: Int, is_lent: Bool) -> ModelRequest? {
     if minute - to <= 2 and minute < from + 20 { to = minute + 1 }
   }
 
-  ModelRequest { from, to, is_promoted, missing: @missing(from, to), asked_at: now }
+  ModelRequest { from, to, is_promoted, holes: @pending(from, to, now), asked_at: now }
 }
 
 fn ModelStation.forgive(edit self, from: Int, to: Int) {
@@ -167,14 +175,17 @@ fn ModelStation.note_failure(edit self, request: ModelRequest, now: Int) {
   @wasted += now - request.asked_at
 }
 
-// Returns true if anything was filled.
-fn ModelStation.finish(edit self, request: ModelRequest, now: Int) -> Bool {
+// Returns false if it failed.
+fn ModelStation.finish(edit self, request: ModelRequest, code: Int, now: Int) -> Bool {
   // A span's failure is forgotten once all of it is lost.
   var oldest = now - @keeps
   while @failed.has(oldest) and @failed.get(oldest - 1) == @failed.get(oldest) { oldest -= 1 }
   @failed.retain((minute, _) => minute >= oldest)
 
-  has_helped = @missing(request.from, request.to) < request.missing
+  has_data = request.holes.any(minute => @received.has(minute))
+  is_open = request.holes.any(minute => minute >= @since and @state(minute, now) is :pending)
+  has_broken_off = not has_data and is_open and code != 0
+  has_helped = (has_data or request.has_ruled_out_hole) and not has_broken_off
   if has_helped { @forgive(request.from, request.to) } else { @note_failure(request, now) }
   for piece in replace(edit @promoted_meanwhile, []) {
     @forgive(piece.from, piece.from + piece.length)
@@ -207,7 +218,7 @@ fn Model.start(edit self) -> (Name, Span)? {
 }
 
 // Ends a station's retrieval, if it has one, after it has sent that many minutes.
-fn Model.finish(edit self, edit tracker: Tracker, name: Name, got: Int) {
+fn Model.finish(edit self, edit tracker: Tracker, name: Name, got: Int, code: Int) {
   edit station = @stations.get(name) else return
   request = station.running.take() else return
   if got > 0 {
@@ -216,8 +227,8 @@ fn Model.finish(edit self, edit tracker: Tracker, name: Name, got: Int) {
     for minute in request.from..to { station.received.add(minute) }
   }
 
-  ending: Ending = :exit(protocol.Exit { code: @now })
-  has_helped = station.finish(request, @now)
+  ending: Ending = :exit(protocol.Exit { code })
+  has_helped = station.finish(request, code, @now)
   expect tracker.finish_retrieval(name, ending, at(@now)) == has_helped
   if has_helped { station.fruitless.clear() } else { station.fruitless.push(ending) }
 }
@@ -231,6 +242,10 @@ fn Model.say_none(edit self, edit tracker: Tracker, name: Name, offset: Int, len
   is_accepted = to <= @now + 1
   expect tracker.record_absent(name, [span(from, to)], at(@now)).is_empty() == is_accepted
   if not is_accepted { return }
+  if station.pending(from, to, @now).any(minute => request.holes.has(minute)) {
+    station.running = ModelRequest { ..request, has_ruled_out_hole: true }
+  }
+
   for minute in from..to { station.absent.add(minute) }
 }
 
@@ -288,8 +303,9 @@ fn Model.take_step(edit self, edit tracker: Tracker, step: Step) {
     }
     :pass(minutes) => @now += minutes
     :start => expect tracker.start_retrieval(now).map(next => (next.station, next.span)) == @start()
-    :finish(which, got) => @finish(edit tracker, which.name, got)
-    :get_nothing(which) => @finish(edit tracker, which.name, 0)
+    :finish(which, got) => @finish(edit tracker, which.name, got, code: @now)
+    :get_nothing(which) => @finish(edit tracker, which.name, 0, code: @now)
+    :exit_with_0(which) => @finish(edit tracker, which.name, 0, code: 0)
     :say_none(which, offset, length) => @say_none(edit tracker, which.name, offset, length)
     :restart => {
       Disk.restart(Sim.below(9))
@@ -452,8 +468,15 @@ test "any history that's full of failures matches the model" (rounds: Rounds, jo
   }
 }
 
-// A retrieval that prints a `none` line, and a step that's taken before it ends.
-data Denial { which: Which, offset: Offset, length: Length, meanwhile: Step }
+// A retrieval that prints a `none` line after some minutes, and a step that's taken before it ends.
+data Denial {
+  which: Which,
+  after: Age,
+  offset: Offset,
+  length: Length,
+  meanwhile: Step,
+  exits_with_0: Bool,
+}
 
 type Denials = List<Denial> where it.size <= 10
 
@@ -467,7 +490,10 @@ test "any history that's full of none lines matches the model" (denials: Denials
   for denial in denials {
     which = denial.which
     line = Step.say_none(which, denial.offset, denial.length)
-    steps: List<Step> = [:live(which, 0), :start, line, denial.meanwhile, :get_nothing(which)]
+    var steps: List<Step> = [:live(which, 0), :start]
+    if Length.of(denial.after) is some(minutes) { steps.push(:pass(minutes)) }
+    steps += [line, denial.meanwhile]
+    steps.push(if denial.exits_with_0 { :exit_with_0(which) } else { :get_nothing(which) })
     for step in steps {
       model.take_step(edit tracker, step)
       model.compare(edit tracker)
