@@ -1,5 +1,10 @@
 # Notes
 
+## Open questions
+- A station may keep less than its `--keeps` says. If its command then prints `none` for just the
+  part that's gone, fetches nothing and exits with 0, each try closes a sliver and doesn't fail. So
+  it's asked again at once, and enough such stations keep every job. Should that count as a failure?
+
 ## Rules that must always hold
 1. Every moment of a station's timeline is shown exactly once, as present, pending or lost.
 2. Only what was reported as received is present. A partial retrieval closes that part and no more.
@@ -32,6 +37,7 @@
 18. Silence, a timeout or an exit code never makes anything lost.
 19. However many stations keep failing, they can't take all the turns from one that isn't failing. A
     station that recovers loses only one turn by this.
+20. Time that was already lost never makes a retrieval count as having filled something by `none`.
 
 ## Other rules
 - A station's timeline runs from its `--since` to the current whole second. Data from before it is
@@ -61,8 +67,8 @@
 - A promoted request joins only promoted holes.
 - A retrieval that's running carries on if its feed falls behind, or something else is promoted.
 - A span that a retrieval reports counts even if it's outside what was asked for.
-- If any of a retrieval's holes is filled while it runs, the rest can be asked for at once.
-  Otherwise its span waits for `--retry`, doubling each time up to 64 times that.
+- If a retrieval fails, its span waits for `--retry`, doubling each time up to 64 times that.
+  Otherwise the rest can be asked for at once.
 - A wait is cut to half the time left, but never to less than `--retry`. The time left runs from the
   failure until the start of the retrieval's span is overwritten, and is zero if that has happened.
 - Shortening a station's `--keeps` ends the waits of its spans, but not its rest or a lent turn.
@@ -71,15 +77,16 @@
   that haven't failed, or else to those that failed longest ago. That request joins only those
   holes. The station keeps its place among the others, and no two turns in a row are lent.
 - After two or more failures in a row, the whole station also rests for as long as the earlier
-  ones took, up to the same limit. A retrieval that fills anything ends the rest.
+  ones took, up to the same limit. A retrieval that doesn't fail ends the rest.
 - A resting station goes last, even if its hole is promoted. The usual order holds among resting
   stations, with promotions and lent turns, and each span's own wait still holds.
 - A promotion ends the wait for its span, and its stations' rests and the turns that they owe, even
   if a retrieval that's already running then fails. A restart ends all of them.
 - A retrieval command that can't be started is logged, and counts as a failure.
-- FAILURES judges a retrieval as waits do: it filled something if any of what its own span lacked
-  was saved while it ran, as data from anyone or as `none`. What an earlier `none` closed isn't
-  lacking, so a line that only repeats it, or brings data for it, fills nothing.
+- A retrieval's holes are what was pending in its span when it started. Data for them counts if it's
+  saved while it runs, from anyone, even once they're lost. Whether a `none` line's time was already
+  overwritten is judged when the line is read.
+- A command that timed out didn't exit with 0, whatever code it gave after SIGTERM.
 - The first ten lines of a retrieval's output that are ignored are logged, and the rest are counted.
   What it writes to standard error goes straight to the daemon's, with no limit.
 - The daemon won't start on a journal with a record that it can't understand. A journal that's been

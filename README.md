@@ -75,9 +75,10 @@ WHY is the first of these that fits, with ` (promoted)` after it if the hole is 
 | `resting` | Its station goes last, after failures in a row |
 | `queued` | It needs only its turn |
 
-FAILURES counts the station's retrievals in a row that filled nothing, since the daemon started.
-LAST is how the latest ended: `exit N`, `signal N`, `timeout`, `unstarted`, or `stopped` if the
-daemon ended it for another reason, as when it needs a terminal.
+FAILURES counts the station's retrievals in a row that failed, since the daemon started. One fails
+unless data comes for its holes, or its `none` lines are enough (see below). LAST is how the latest
+one's command ended: `exit N`, `signal N`, `timeout`, `unstarted`, or `stopped` if the daemon ended
+it for another reason, as when it needs a terminal.
 
 To raise an alarm, run this every minute. It goes off for any exit code but 0, since a daemon that's
 down (1) loses data too:
@@ -102,8 +103,11 @@ When the station says that it has no data for a span, as after a power cut, prin
     none 2027-01-05T10:00:00Z 2027-01-05T22:00:00Z
 
 What's missing there is lost as soon as the line is saved, however the command ends, and causes no
-more retrievals or alarms. The span may reach outside the request, to cover a whole outage. If it
-closes any of the retrieval's own holes, that counts as filling something.
+more retrievals or alarms. The span may reach outside the request, to cover a whole outage.
+
+If no data came, `none` lines only keep a retrieval from failing if they closed some of its own holes
+that weren't yet overwritten, and it either exited with 0 or left none of its holes open. So exit
+with another code if the link fails.
 
 **Print `none` only on the station's own word, and never for a connection that failed.** It can't be
 taken back, even by a restart, a `promote` or a longer `--keeps`. Data that's reported later still

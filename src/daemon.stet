@@ -88,8 +88,8 @@ fn Daemon.handle_events(edit self) {
           + @tracker.record_absent(name, findings.absent, Clock.now())
         for refused in refusals { @fetcher.ignore_line(name, "{refused.reason}") }
       }
-      // After a retrieval that got nothing, the next waits for the tick, so that a command which
-      // fails at once isn't run in a tight loop.
+      // After a retrieval that failed, the next waits for the tick, so that a command which fails
+      // at once isn't run in a tight loop.
       :ended(name, ending) => if @tracker.finish_retrieval(name, ending, Clock.now()) {
         @next_tick = Clock.monotonic()
       }

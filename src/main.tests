@@ -635,7 +635,7 @@ test "what the station has nothing for is lost at once, and stays lost" {
   })
 }
 
-test "closing part of its own hole ends a retrieval's failures, with or without any data" {
+test "closing part of its own hole ends a retrieval's failures, with data or an exit code of 0" {
   has_data = each(true, false)
   with_daemon(_ => {
     Exec.register("fetch", Script { code: 1 })
@@ -646,7 +646,7 @@ test "closing part of its own hole ends a retrieval's failures, with or without 
     stored = if has_data { "{between(-600m, -580m)}\n" } else { "" }
     Exec.register("fetch", Script { steps: [:sleep(24h)] })
     Exec.register_once("fetch", Script {
-      code: 1,
+      code: if has_data { 1 } else { 0 },
       steps: [:stdout("{stored}none {between(-580m, -560m)}\n")],
     })
 
@@ -659,6 +659,26 @@ test "closing part of its own hole ends a retrieval's failures, with or without 
     ]
     expect printed_by("check --within 3d")[1].ends_with("live 0 -")
     expect requests()[3..] == [if has_data { "A -9h20m0s -9h0m0s" } else { "A -10h0m0s -9h40m0s" }]
+  })
+}
+
+test "a none line is enough if the command exits with 0, or leaves no hole open" {
+  with_daemon(_ => {
+    Exec.register_once("fetch", Script { steps: [:stdout("none {between(-600m, -580m)}\n")] })
+    Exec.register_once("fetch", Script {
+      code: 1,
+      steps: [:sleep(5s), :stdout("none {between(-580m, -540m)}\n")],
+    })
+
+    add_missing("A", -10h, -9h)
+    wait(2s)
+    expect requests() == ["A -10h0m0s -9h0m0s", "A -9h40m0s -9h0m0s"]
+    expect printed_by("check --within 3d")[1].ends_with("live 0 -")
+
+    // `check` lists the station again once its feed is behind.
+    wait(6m)
+    expect missing_rows("A") == ["-10h0m0s -9h0m0s 1h0m0s lost"]
+    expect printed_by("check --within 3d")[1].ends_with("behind 0 -")
   })
 }
 

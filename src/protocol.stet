@@ -97,7 +97,7 @@ pub data Risk {
   at_risk_seconds: time.Seconds,
   left_seconds: time.Seconds,
   feed: Feed,
-  failures: Int,  // how many retrievals in a row have filled nothing
+  failures: Int,  // how many retrievals in a row have failed
   last: Ending?,  // how the latest of those ended
 }
 

@@ -54,13 +54,9 @@ fn Link.is_outdated(self, now: Moment) -> Bool {
 pub data Attempt {
   span: Span,
   started: Moment,
-  missing: Duration,                 // how much of its span was missing when it started
+  holes: SpanSet,                    // what its span lacked when it started
+  has_ruled_out_hole: Bool = false,  // whether a `none` line closed any of that while it was open
   excused: SpanSet = SpanSet.new(),  // what's been promoted since, and won't wait if it fails
-}
-
-// This counts what has been overwritten, so that only a report can make it smaller.
-fn missing_in(span: Span, station: Station) -> Duration {
-  SpanSet.between(span.from, span.to).minus(station.absent).minus(station.received).length()
 }
 
 // A station's latest retrievals, which all failed.
@@ -89,7 +85,10 @@ pub type Schedule {
 
   claim every method except [finish] { @is_as_timely_as(old self) }
   claim every method except [finish] { identical(@streaks, old @streaks) }
-  claim every method except [start_next, finish, retry_now] { identical(@running, old @running) }
+  claim every method except [start_next, finish, retry_now, note_hole_ruled_out] {
+    identical(@running, old @running)
+  }
+  claim every method except [note_hole_ruled_out] { @rules_out_no_more_than(old self) }
 
   // Only the end of a retrieval makes a station owe a turn.
   claim every method except [finish] {
@@ -170,7 +169,28 @@ pub spec fn Schedule.has_same_retrievals(self, other: Schedule) -> Bool {
     @running.has(name) == other.running.has(name)
       and @running.get(name)?.span == other.running.get(name)?.span
       and @running.get(name)?.started == other.running.get(name)?.started
-      and @running.get(name)?.missing == other.running.get(name)?.missing
+      and @running.get(name)?.holes == other.running.get(name)?.holes
+      and @has_ruled_out_hole(name) == other.has_ruled_out_hole(name)
+  }
+}
+
+// Whether the moment `t` was one of the running retrieval's holes when it started.
+pub spec fn Schedule.is_sought(self, name: Name, t: Moment) -> Bool {
+  @running.get(name) is some(attempt) and attempt.holes.covers(t)
+}
+
+// Whether it's still a hole.
+pub spec fn Schedule.is_open(self, name: Name, station: Station, t: Moment, now: Moment) -> Bool {
+  @is_sought(name, t) and station.since <= t < now and station.state_at(t, now) is :pending
+}
+
+pub spec fn Schedule.has_ruled_out_hole(self, name: Name) -> Bool {
+  @running.get(name) is some(attempt) and attempt.has_ruled_out_hole
+}
+
+pub spec fn Schedule.rules_out_no_more_than(self, was: Schedule) -> Bool {
+  every name: Name {
+    if @has_ruled_out_hole(name) { was.has_ruled_out_hole(name) }
   }
 }
 
@@ -446,6 +466,13 @@ pub fn Schedule.start_next(edit self, stations: Map<Name, Station>, now: Moment)
 
   claim if result is some(next) { @running[next.station].span == next.span }
   claim if result is some(next) { @running[next.station].excused.spans.is_empty() }
+  claim every t: Moment {
+    if result is some(next) {
+      @is_sought(next.station, t)
+        == (next.span.has(t) and stations[next.station].state_at(t, now) is :pending)
+    }
+  }
+
   claim every name, attempt in old @running { @running.get(name) == attempt }
   claim every name, _ in @running {
     (old @running).has(name) or (result is some(next) and next.station == name)
@@ -553,14 +580,34 @@ pub fn Schedule.start_next(edit self, stations: Map<Name, Station>, now: Moment)
   @running[name] = Attempt {
     span: next.span,
     started: now,
-    missing: missing_in(next.span, station),
+    holes: SpanSet.between(next.span.from, next.span.to)
+      .minus(station.absent)
+      .minus(station.received),
   }
 
   next
 }
 
-// Ends a station's retrieval. Returns true if that filled anything, in which case the rest can be
-// asked for at once.
+// Returns what's still pending of the holes that a station's running retrieval is for.
+pub fn Schedule.open_holes(self, name: Name, station: Station, now: Moment) -> SpanSet {
+  claim every t: Moment { result.covers(t) == @is_open(name, station, t, now) }
+
+  attempt = @running.get(name) else return SpanSet.new()
+  attempt.holes.intersection(station.holes(now, now))
+}
+
+pub fn Schedule.note_hole_ruled_out(edit self, name: Name) {
+  claim every other: Name { @running.has(other) == (old @running).has(other) }
+  claim every other: Name {
+    @has_ruled_out_hole(other)
+      == ((old self).has_ruled_out_hole(other) or (other == name and @running.has(name)))
+  }
+
+  if edit @running.get(name) is some(attempt) { attempt.has_ruled_out_hole = true }
+}
+
+// Ends a station's retrieval. Returns true if it didn't fail, in which case the rest can be asked
+// for at once.
 pub fn Schedule.finish(
   edit self,
   name: Name,
@@ -575,8 +622,18 @@ pub fn Schedule.finish(
 
   claim @running.size == old @running.size - 1
 
-  // Only a retrieval that filled nothing makes anything wait or rest. That's at its own station,
-  // and is over within 64 times the first wait.
+  // Data for any of its holes is enough. A `none` line isn't, if the command then broke off.
+  claim if any t: Moment { (old self).is_sought(name, t) and station.received.covers(t) } {
+    result
+  } else if ending is not :exit(protocol.Exit { code: 0 })
+      and any t: Moment { (old self).is_open(name, station, t, now) } {
+    not result
+  } else {
+    result == (old self).has_ruled_out_hole(name)
+  }
+
+  // Only a retrieval that failed makes anything wait or rest. That's at its own station, and is
+  // over within 64 times the first wait.
   claim every other: Name {
     every t: Moment {
       every later: Moment {
@@ -587,8 +644,8 @@ pub fn Schedule.finish(
     }
   }
 
-  // Its span can be asked for at once if it filled anything. Otherwise it waits, apart from what
-  // was promoted meanwhile.
+  // Its span can be asked for at once if it didn't fail. Otherwise it waits, apart from what was
+  // promoted meanwhile.
   claim every t: Moment {
     every later: Moment {
       if (old @running)[name].span.has(t) and 0s <= later - now < @policy.retry {
@@ -621,10 +678,15 @@ pub fn Schedule.finish(
     if other != name { @owes_turn(other) == (old self).owes_turn(other) }
   }
 
+  still_open = @open_holes(name, station, now).spans
+  prove if still_open.first() is some(hole) { @is_open(name, station, hole.from, now) }
+  has_broken_off = ending is not :exit(protocol.Exit { code: 0 }) and not still_open.is_empty()
+
   attempt = @running.swap_remove(name) else panic("only a running retrieval finishes")
   edit link = @links.get(name) else panic("a retrieval only starts on a live link")
   link.retries.forget_before(station.oldest_kept(now))
-  has_helped = missing_in(attempt.span, station) < attempt.missing
+  has_helped =
+    attempt.holes.overlaps(station.received) or (attempt.has_ruled_out_hole and not has_broken_off)
   if has_helped {
     link.retries.clear(attempt.span)
     @streaks.swap_remove(name)

@@ -102,3 +102,9 @@ pub fn SpanSet.intersection(self, other: SpanSet) -> SpanSet {
 
   @minus(@minus(other))
 }
+
+pub fn SpanSet.overlaps(self, other: SpanSet) -> Bool {
+  claim result == any t: Moment { @covers(t) and other.covers(t) }
+
+  not @intersection(other).spans.is_empty()
+}

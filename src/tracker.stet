@@ -43,6 +43,7 @@ pub type Tracker { ledger: Ledger, schedule: Schedule }
   // Only a `none` line changes what a station is known to have nothing for. No request does, and
   // nor does the end of a retrieval.
   claim every method except [record_absent] { @has_same_absences(old self) }
+  claim every method except [record_absent] { @schedule.rules_out_no_more_than(old @schedule) }
 
   // Only an analyst changes what's promoted.
   claim every method except [answer, promote, demote] { @has_same_marks(old self) }
@@ -521,6 +522,18 @@ pub fn Tracker.record_absent(
     }
   }
 
+  // Time that was already lost never makes a retrieval count as having filled something.
+  claim every other: Name {
+    closes_hole = other == name
+      and (old @ledger.stations).get(name) is some(was)
+      and any t: Moment {
+        (old @schedule).is_open(name, was, t, now) and @is_absent(name, t)
+      }
+
+    @schedule.has_ruled_out_hole(other)
+      == ((old @schedule).has_ruled_out_hole(other) or closes_hole)
+  }
+
   var entries = List<Entry>(), refused = List<protocol.Refused>()
   for index, span in spans {
     if @refusal_of(name, span, now) is some(refusal) {
@@ -541,15 +554,17 @@ pub fn Tracker.record_absent(
   }
 
   if entries.is_empty() { return refused }
+  were_open = @schedule.open_holes(name, @ledger.stations[name], now)
   @ledger.commit(entries) catch e {
     Log.line("{name}: what was retrieved couldn't be saved: {e}")
     return []
   }
 
+  if were_open.overlaps(@ledger.stations[name].absent) { @schedule.note_hole_ruled_out(name) }
   refused
 }
 
-// Returns true if the retrieval filled anything.
+// Returns false if the retrieval failed.
 pub fn Tracker.finish_retrieval(edit self, name: Name, ending: Ending, now: Moment) -> Bool {
   claim not @schedule.running.has(name)
   claim if result {

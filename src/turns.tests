@@ -106,6 +106,7 @@ test "saying that the start of a request is gone doesn't hide a failed link" {
     var running = List<(Name, Span)>()
     while scene.start() is some(retrieval) { running.push(retrieval) }
     scene.now += 1s
+    scene.arrive(:live, "B", span(0s, scene.now))
     now = at(scene.now)
     for (name, request) in running {
       if name == "B" {

@@ -213,3 +213,15 @@ test "a none line that closes none of its retrieval's own holes is still a failu
   expect scene.holes()[0].ends_with("waiting until 1m0s")
   expect scene.check(within: 72h)[0].ends_with("live 1 timeout")
 }
+
+test "a none line only fills what wasn't yet overwritten when it came, to the microsecond" {
+  was_kept = each(0us, 1us)
+  var scene = Scene.new()
+  scene.add("A", [span(-70m, -50m)], keeps: 1h)
+  expect scene.start() == ("A", span(-1h, -50m))
+  said = span(-70m, -1h + 300ms + was_kept)
+  expect scene.tracker.record_absent("A", [said], at(300ms)).is_empty()
+  scene.now = 10s
+  scene.finish("A", :exit(protocol.Exit { code: 0 }))
+  expect scene.check()[0].ends_with(if was_kept == 0us { "live 1 exit 0" } else { "live 0 -" })
+}
