@@ -1,0 +1,87 @@
+#!/usr/bin/env python3
+"""Tests the built program, $PROGRAM, with retrievals that have several processes.
+
+Each case has a daemon and a folder of its own, and they run side by side.
+"""
+import os
+import subprocess
+import tempfile
+import time
+from concurrent.futures import ThreadPoolExecutor
+from pathlib import Path
+
+PROGRAM = os.environ["PROGRAM"]
+NOW = int(time.time())
+
+
+def ago(hours):
+    return time.strftime("%Y-%m-%dT%H:%M:%SZ", time.gmtime(NOW - hours * 3600))
+
+
+def becomes_true(test):
+    deadline = time.monotonic() + 30
+    while not test():
+        if time.monotonic() > deadline:
+            return False
+        time.sleep(0.05)
+    return True
+
+
+def write_script(path, body):
+    # If we wrote it ourselves, another thread's child could have it open, and it couldn't be run.
+    script = f"#!/bin/bash\n{body}\n"
+    subprocess.run(["sh", "-c", 'cat > "$0" && chmod +x "$0"', path], input=script, text=True, check=True)
+
+
+class Daemon:
+    def __init__(self, command, *options):
+        self.folder = Path(tempfile.mkdtemp(dir=".")).resolve()
+        self.options = options
+        write_script(self.folder / "fetch", command)
+
+    def __enter__(self):
+        serve = [PROGRAM, "serve", "--state", "state", "--fetch", "./fetch", *self.options]
+        self.process = subprocess.Popen(serve, cwd=self.folder, stderr=subprocess.DEVNULL)
+        assert becomes_true(lambda: self.run("status").returncode == 0)
+        return self
+
+    def __exit__(self, *_):
+        self.process.kill()
+        self.process.wait()
+
+    def run(self, *arguments):
+        return subprocess.run([PROGRAM, *arguments], cwd=self.folder, capture_output=True, text=True)
+
+    def add(self, name):
+        """Adds a live station that misses -71h to -70h."""
+        self.run("add", name, "--keeps", "3d", "--since", ago(71)).check_returncode()
+        self.run("live", name, ago(70), ago(0)).check_returncode()
+
+    def states(self, name):
+        return [line.split()[3] for line in self.run("show", name, "--to", ago(0)).stdout.splitlines()]
+
+    def failures(self, name):
+        """Returns FAILURES and LAST."""
+        return " ".join(self.run("check", name).stdout.splitlines()[-1].split()[4:])
+
+
+def check_logging(logger):
+    with Daemon(f'exec > >({logger})\necho "$2 $3"') as daemon:
+        names = [f"S{n}" for n in range(40)]
+        for name in names:
+            daemon.add(name)
+        assert becomes_true(lambda: daemon.run("check").stdout == "ok\n"), daemon.run("check").stdout
+        assert all(daemon.states(name) == ["present"] for name in names)
+
+
+SLOW_LOGGER = 'while read -r line; do sleep 1; echo "$line"; done'
+
+CASES = [
+    (check_logging, "tee -a fetch.log"),
+    (check_logging, SLOW_LOGGER),
+]
+
+with ThreadPoolExecutor(len(CASES)) as pool:
+    runs = [(case, pool.submit(*case)) for case in CASES]
+failed = [(check.__name__, *arguments, run.exception()) for (check, *arguments), run in runs if run.exception()]
+assert not failed, "\n".join(map(repr, failed))
