@@ -3,7 +3,9 @@
 
 Each case has a daemon and a folder of its own, and they run side by side.
 """
+import contextlib
 import os
+import signal
 import subprocess
 import tempfile
 import time
@@ -31,6 +33,17 @@ def write_script(path, body):
     # If we wrote it ourselves, another thread's child could have it open, and it couldn't be run.
     script = f"#!/bin/bash\n{body}\n"
     subprocess.run(["sh", "-c", 'cat > "$0" && chmod +x "$0"', path], input=script, text=True, check=True)
+
+
+def processes():
+    """Maps each process that's running to its parent."""
+    parents = {}
+    for pid in filter(str.isdigit, os.listdir("/proc")):
+        with contextlib.suppress(OSError):
+            state, parent = Path(f"/proc/{pid}/stat").read_bytes().rpartition(b")")[2].split()[:2]
+            if state != b"Z":
+                parents[int(pid)] = int(parent)
+    return parents
 
 
 class Daemon:
@@ -64,6 +77,16 @@ class Daemon:
         """Returns FAILURES and LAST."""
         return " ".join(self.run("check", name).stdout.splitlines()[-1].split()[4:])
 
+    def family(self):
+        """Returns the daemon's process and all of its descendants, parents first."""
+        parents, found = processes(), [self.process.pid]
+        for pid in found:
+            found += [child for child, parent in parents.items() if parent == pid]
+        return found
+
+    def wait_for_file(self, name):
+        assert becomes_true((self.folder / name).exists), name
+
 
 def check_logging(logger):
     with Daemon(f'exec > >({logger})\necho "$2 $3"') as daemon:
@@ -74,11 +97,31 @@ def check_logging(logger):
         assert all(daemon.states(name) == ["present"] for name in names)
 
 
+def check_service_stop(report):
+    """A worker behind a wrapper takes a second to report, after SIGTERM to every process."""
+    for _ in range(8):
+        with Daemon('./worker "$@"') as daemon:
+            worker = f"""trap 'trap "" TERM; until sleep 1; do :; done; {report}; exit' TERM
+                sleep 1000 & : > ready; wait"""
+            write_script(daemon.folder / "worker", worker)
+            daemon.add("A")
+            daemon.wait_for_file("ready")
+            family = daemon.family()
+            for pid in family:
+                with contextlib.suppress(ProcessLookupError):
+                    os.kill(pid, signal.SIGTERM)
+            assert daemon.process.wait(30) == 0
+            assert not processes().keys() & family
+        with daemon:
+            assert daemon.states("A") == ["present"], daemon.states("A")
+
+
 SLOW_LOGGER = 'while read -r line; do sleep 1; echo "$line"; done'
 
 CASES = [
     (check_logging, "tee -a fetch.log"),
     (check_logging, SLOW_LOGGER),
+    (check_service_stop, 'echo "$2 $3"'),
 ]
 
 with ThreadPoolExecutor(len(CASES)) as pool:
