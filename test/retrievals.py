@@ -10,6 +10,7 @@ import subprocess
 import tempfile
 import time
 from concurrent.futures import ThreadPoolExecutor
+from itertools import product
 from pathlib import Path
 
 PROGRAM = os.environ["PROGRAM"]
@@ -25,7 +26,7 @@ def becomes_true(test):
     while not test():
         if time.monotonic() > deadline:
             return False
-        time.sleep(0.05)
+        time.sleep(0.1)
     return True
 
 
@@ -84,6 +85,9 @@ class Daemon:
             found += [child for child, parent in parents.items() if parent == pid]
         return found
 
+    def is_gone(self, pid_file):
+        return int((self.folder / pid_file).read_text()) not in processes()
+
     def wait_for_file(self, name):
         assert becomes_true((self.folder / name).exists), name
 
@@ -116,12 +120,44 @@ def check_service_stop(report):
             assert daemon.states("A") == ["present"], daemon.states("A")
 
 
+def check_late_line(printer, ending, meanwhile):
+    """A line that comes three seconds after the command has ended counts, and then nothing runs on.
+
+    It's for lost time, so that the retrieval still fails, and LAST can be seen.
+    """
+    command = f"""line="{ago(80)} {ago(79)}"
+        setsid sleep 1000 & echo $! > leftover
+        {PRINTERS[printer]}
+        echo $$ > command; : > ready
+        {ENDINGS[ending]}"""
+    with Daemon(command, "--timeout", "2s" if meanwhile == "timeout" else "15m") as daemon:
+        daemon.add("A")
+        daemon.wait_for_file("ready")
+        assert becomes_true(lambda: daemon.is_gone("command"))
+        if meanwhile == "stop":
+            daemon.process.terminate()
+            assert daemon.process.wait(30) == 0
+        else:
+            assert becomes_true(lambda: daemon.failures("A") == f"1 {ending}"), daemon.failures("A")
+        assert daemon.is_gone("leftover")
+    with daemon:
+        daemon.run("add", "A", "--keeps", "3d", "--since", ago(80)).check_returncode()
+        assert daemon.states("A") == ["present", "lost", "pending", "present"], daemon.states("A")
+
+
+PRINTERS = {
+    "logger": 'exec > >(read -r held; sleep 3; echo "$held"); echo "$line"',
+    "orphan": '( (sleep 3; echo "$line") & )',
+    "own session": """setsid sh -c 'sleep 3; echo "$0"' "$line" &""",
+}
+ENDINGS = {"exit 0": "exit", "exit 7": "exit 7", "signal 15": "kill $$"}
 SLOW_LOGGER = 'while read -r line; do sleep 1; echo "$line"; done'
 
 CASES = [
     (check_logging, "tee -a fetch.log"),
     (check_logging, SLOW_LOGGER),
     (check_service_stop, 'echo "$2 $3"'),
+    *product([check_late_line], PRINTERS, ENDINGS, ["nothing", "timeout", "stop"]),
 ]
 
 with ThreadPoolExecutor(len(CASES)) as pool:
