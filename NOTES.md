@@ -38,6 +38,8 @@
 19. However many stations keep failing, they can't take all the turns from one that isn't failing. A
     station that recovers loses only one turn by this.
 20. Time that was already lost never makes a retrieval count as having filled something by `none`.
+21. Every valid, whole line that a retrieval prints within its time is recorded, whichever of its
+    processes prints it. No retrieval outlives the daemon.
 
 ## Other rules
 - A station's timeline runs from its `--since` to the current whole second. Data from before it is
@@ -87,6 +89,9 @@
   saved while it runs, from anyone, even once they're lost. Whether a `none` line's time was already
   overwritten is judged when the line is read.
 - A command that timed out didn't exit with 0, whatever code it gave after SIGTERM.
+- A timeout may come a tenth of a second late. A retrieval's five seconds begin when its command
+  exits or the daemon sends it SIGTERM, whichever is first. Once it has exited, neither a timeout
+  nor a stop sends SIGTERM to what it started.
 - The first ten lines of a retrieval's output that are ignored are logged, and the rest are counted.
   What it writes to standard error goes straight to the daemon's, with no limit.
 - The daemon won't start on a journal with a record that it can't understand. A journal that's been
@@ -94,6 +99,6 @@
 - `demote` clears its whole span, including any overlap with another promotion.
 - `intake` names each bad line and carries on. It stops if the daemon can't be reached or can't save.
 - A last line with no newline is ignored, from `intake` or a retrieval, since it may have been cut.
-- SIGTERM, SIGINT and SIGHUP stop the daemon, with exit code 0. No retrieval outlives it.
+- SIGTERM, SIGINT and SIGHUP stop the daemon, with exit code 0.
 - A request on the socket may be 4 MiB, and a caller that's silent for 10 s is dropped. Beyond 128
   callers at once, the others wait.

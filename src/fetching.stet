@@ -1,9 +1,10 @@
 // Runs the retrieval commands. Each is run as `PROGRAM STATION FROM TO`. It prints `FROM TO` for
-// each span that it has stored, and `none FROM TO` for each that the station has no data for. Those
-// lines are all that counts: its exit code is only shown.
+// each span that it has stored, and `none FROM TO` for each that the station has no data for. Only
+// those lines close a hole, and never its exit code.
 import children
 import cli
 import exec { any_argument }
+import io
 import ./lines
 import ./protocol { Ending }
 import ./report { timestamp }
@@ -11,13 +12,19 @@ import ./schedule { Retrieval }
 import ./spans { Span }
 import ./station { Name }
 
-// How long a command has to report what it got, between SIGTERM and SIGKILL.
+// How long a retrieval has to report what it got, once its command has exited or been sent SIGTERM.
 const grace = 5s
+
+const look_interval = 100ms
 
 // Beyond this many from one retrieval, ignored lines are only counted, so they can't fill the disk.
 const max_logged_lines = 10
 
-type Output { splitter: lines.Splitter = lines.Splitter.new(), ignored_lines: Int = 0 }
+type Run {
+  deadline: MonotonicTime?,  // none once it has timed out
+  splitter: lines.Splitter = lines.Splitter.new(),
+  ignored_lines: Int = 0,
+}
 
 // What some lines of a command's output said.
 pub data Findings { stored: List<Span> = [], absent: List<Span> = [] }
@@ -28,11 +35,17 @@ pub type Fetcher {
   program: cli.Setting,
   timeout: Duration,
   commands: children.Children<Name>,
-  outputs: Map<Name, Output> = Map(),
+  runs: Map<Name, Run> = Map(),
+  next_look: MonotonicTime,
 }
 
 pub fn Fetcher.new(program: cli.Setting, timeout: Duration) -> Fetcher {
-  Fetcher { program, timeout, commands: children.Children<Name>.new(0) }
+  Fetcher {
+    program,
+    timeout,
+    commands: children.Children<Name>.new(0),
+    next_look: Clock.monotonic(),
+  }
 }
 
 // A command that can't be started ends at once, like one that failed.
@@ -42,21 +55,57 @@ pub fn Fetcher.start(edit self, retrieval: Retrieval) {
   to = timestamp(retrieval.span.to)
   Log.line("{name}: asking for {retrieval.span.from} to {retrieval.span.to}")
 
-  // In a tree, whatever the command starts ends with it, even if the daemon is killed.
-  options = exec.Start { output: :pipe, error: :inherit, group: :tree(0s) }
+  // In a tree, whatever the command starts is killed when its grace is over, or the daemon is
+  // killed.
+  options = exec.Start { output: :pipe, error: :inherit, group: :tree(grace) }
   program = @program.setting()
   started =
     exec.start("{program} {any_argument(name)} {any_argument(from)} {any_argument(to)}", options)
-  if not @commands.add(name, started, @timeout, exec.StopOptions { grace }) {
+
+  // `read_after` is for a process outside the tree that has the output, such as ssh's master.
+  if not @commands.add(name, started, stop: exec.StopOptions { grace, read_after: grace }) {
     panic("a station has one retrieval at a time")
   }
 
-  @outputs[name] = Output {}
+  @runs[name] = Run { deadline: Clock.monotonic() + @timeout }
 }
 
-// Asks every command to stop. Their last lines and their ends still come as events.
+// Whether the command's own process has exited. A tree only reports that when the rest are gone
+// too, and keeps it as a zombie until then. If /proc can't tell, it's taken to be running.
+fn has_exited(command: exec.ChildId) -> Bool {
+  status = io.read("/proc/{Exec.pid(command)}/status") catch _ { return false }
+
+  // A process also shows as a zombie when just its first thread has ended.
+  status.contains("\nState:\tZ") and status.contains("\nThreads:\t1\n")
+}
+
+pub fn Fetcher.time_until_look(self) -> Duration {
+  if @is_idle() { forever } else { @next_look - Clock.monotonic() }
+}
+
+// Times out the commands that are overdue, if it's time to look. That isn't left to `commands`,
+// which would also time out one that has exited, and cut short the grace of what it started.
+pub fn Fetcher.look(edit self) {
+  now = Clock.monotonic()
+  if now < @next_look { return }
+  for name, edit run in @runs {
+    command = @commands.child(name) else continue
+    deadline = run.deadline else continue
+    if now >= deadline and not has_exited(command) {
+      @commands.set_time_limit(name, 0s)
+      run.deadline = none
+    }
+  }
+
+  @next_look = Clock.monotonic() + look_interval
+}
+
+// Asks every command to stop, unless it has exited and its grace has begun. Their last lines and
+// their ends still come as events.
 pub fn Fetcher.stop(edit self) {
-  for name, _ in @outputs { @commands.stop(name) }
+  for name, _ in @runs {
+    if @commands.child(name) is some(command) and not has_exited(command) { @commands.stop(name) }
+  }
 }
 
 pub fn Fetcher.is_idle(self) -> Bool { @commands.is_empty() }
@@ -71,9 +120,9 @@ pub fn Fetcher.next(edit self) -> Event? {
       :output(name, chunk) => return :found(name, @read_spans(name, chunk))
       :exited(name, outcome) => {
         _ = @read_spans(name, none)  // All that can be left is an unfinished line, which is logged.
-        output = @outputs.swap_remove(name) else panic("every command has an output")
-        if output.ignored_lines > max_logged_lines {
-          Log.line("{name}: ignored {output.ignored_lines} lines in all")
+        run = @runs.swap_remove(name) else panic("every command has a run")
+        if run.ignored_lines > max_logged_lines {
+          Log.line("{name}: ignored {run.ignored_lines} lines in all")
         }
 
         Log.line("{name}: the retrieval {describe(outcome.status)}")
@@ -86,14 +135,14 @@ pub fn Fetcher.next(edit self) -> Event? {
 
 // Notes that a line of a running command's output was of no use.
 pub fn Fetcher.ignore_line(edit self, name: Name, reason: LogLine) {
-  edit output = @outputs[name]
-  output.ignored_lines += 1
-  if output.ignored_lines <= max_logged_lines { Log.line("{name}: ignoring output: {reason}") }
+  edit run = @runs[name]
+  run.ignored_lines += 1
+  if run.ignored_lines <= max_logged_lines { Log.line("{name}: ignoring output: {reason}") }
 }
 
 fn Fetcher.read_spans(edit self, name: Name, take chunk: List<u8>?) -> Findings {
   var findings = Findings {}
-  for line in @outputs[name].splitter.split(chunk) {
+  for line in @runs[name].splitter.split(chunk) {
     match line {
       :whole(text) => match text.words().list() {
         [from, to] if lines.parse_span(from, to) is some(span) => findings.stored.push(span)
