@@ -89,9 +89,11 @@
   saved while it runs, from anyone, even once they're lost. Whether a `none` line's time was already
   overwritten is judged when the line is read.
 - A command that timed out didn't exit with 0, whatever code it gave after SIGTERM.
-- A timeout may come a tenth of a second late. A retrieval's five seconds begin when its command
-  exits or the daemon sends it SIGTERM, whichever is first. Once it has exited, neither a timeout
-  nor a stop sends SIGTERM to what it started.
+- A retrieval's five seconds begin when its command exits or the daemon sends it SIGTERM, whichever
+  is first. Once it has exited, neither a timeout nor a stop sends SIGTERM to what it started.
+- Closing the output doesn't end a command that's still running. Nor does it shorten the five seconds
+  after a timeout or a stop, since a worker may yet call `gapfill late`.
+- The daemon can take a fifth of a second to act on a timeout, or on output that's been closed.
 - The first ten lines of a retrieval's output that are ignored are logged, and the rest are counted.
   What it writes to standard error goes straight to the daemon's, with no limit.
 - The daemon won't start on a journal with a record that it can't understand. A journal that's been

@@ -95,6 +95,11 @@ Only that or a `none` line closes a hole, and an exit code of 0 doesn't. It may 
 that you already have. After `--timeout`, or when the daemon stops, it gets SIGTERM and five seconds
 to report what it has. It inherits `$GAPFILL_SOCKET`, but isn't told the daemon's `--socket`.
 
+When the command exits, what it started has up to five seconds to finish printing, and those lines
+count like any others. The retrieval then ends as soon as its output is closed, or when that time is
+up, and whatever is left of it is killed. SIGTERM goes to its whole process group, so a logger that's
+to pass on lines after that has to ignore it: `exec > >(trap '' TERM; tee -a fetch.log)`.
+
 **Fetch whatever is left of the span, and don't refuse all of it because part is gone.** FROM can be
 the oldest moment that the station keeps, which is overwritten by the time that you connect.
 

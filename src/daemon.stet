@@ -31,9 +31,9 @@ pub fn run(
 
   loop {
     if Clock.monotonic() >= daemon.next_tick { daemon.on_tick() }
+    daemon.fetcher.look()
     timeout = min(daemon.next_tick - Clock.monotonic(), daemon.fetcher.time_until_look())
     was_signaled = daemon.wait(signals, timeout)
-    if not was_signaled { daemon.fetcher.look() }
     daemon.handle_events()
     if was_signaled { break }
   }

@@ -5,6 +5,7 @@ import children
 import cli
 import exec { any_argument }
 import io
+import net
 import ./lines
 import ./protocol { Ending }
 import ./report { timestamp }
@@ -21,7 +22,8 @@ const look_interval = 100ms
 const max_logged_lines = 10
 
 type Run {
-  deadline: MonotonicTime?,  // none once it has timed out
+  deadline: MonotonicTime?,   // none once it has timed out
+  looked_done: Bool = false,  // whether a look has found its command exited and its output closed
   splitter: lines.Splitter = lines.Splitter.new(),
   ignored_lines: Int = 0,
 }
@@ -79,19 +81,30 @@ fn has_exited(command: exec.ChildId) -> Bool {
   status.contains("\nState:\tZ") and status.contains("\nThreads:\t1\n")
 }
 
+// std/children closes our end once it has read everything.
+fn is_output_closed(command: exec.ChildId) -> Bool {
+  not (Exec.stream(command, :output) is some(output) and Net.is_open(output))
+}
+
 pub fn Fetcher.time_until_look(self) -> Duration {
   if @is_idle() { forever } else { @next_look - Clock.monotonic() }
 }
 
-// Times out the commands that are overdue, if it's time to look. That isn't left to `commands`,
-// which would also time out one that has exited, and cut short the grace of what it started.
+// If it's time to look, kills what's left of the retrievals that can print no more, and times out
+// the commands that are overdue. That isn't left to `commands`, which would also time out one that
+// has exited, and cut short the grace of what it started.
 pub fn Fetcher.look(edit self) {
   now = Clock.monotonic()
   if now < @next_look { return }
   for name, edit run in @runs {
     command = @commands.child(name) else continue
     deadline = run.deadline else continue
-    if now >= deadline and not has_exited(command) {
+    if is_output_closed(command) and has_exited(command) {
+      // It takes two looks, in case a signal that we have yet to handle is what ended the command.
+      // At a stop, its worker keeps all of its grace to report by the socket.
+      if run.looked_done { _ = Exec.signal(command, :kill, group: true) }
+      run.looked_done = true
+    } else if now >= deadline and not has_exited(command) {
       @commands.set_time_limit(name, 0s)
       run.deadline = none
     }

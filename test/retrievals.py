@@ -101,13 +101,25 @@ def check_logging(logger):
         assert all(daemon.states(name) == ["present"] for name in names)
 
 
-def check_service_stop(report):
-    """A worker behind a wrapper takes a second to report, after SIGTERM to every process."""
+def with_worker(reports_by, *options):
+    """Returns a daemon whose command wraps a worker, which reports a second after SIGTERM."""
+    redirect, report = REPORTS[reports_by]
+    daemon = Daemon(f'./worker "$@" {redirect}', *options)
+    worker = f"""trap 'trap "" TERM; until sleep 1; do :; done; {report}; exit' TERM
+        sleep 1000 & : > ready; wait"""
+    write_script(daemon.folder / "worker", worker)
+    return daemon
+
+
+def check_timeout(reports_by):
+    with with_worker(reports_by, "--timeout", "3s") as daemon:
+        daemon.add("A")
+        assert becomes_true(lambda: daemon.states("A") == ["present"])
+
+
+def check_service_stop(reports_by):
     for _ in range(8):
-        with Daemon('./worker "$@"') as daemon:
-            worker = f"""trap 'trap "" TERM; until sleep 1; do :; done; {report}; exit' TERM
-                sleep 1000 & : > ready; wait"""
-            write_script(daemon.folder / "worker", worker)
+        with with_worker(reports_by) as daemon:
             daemon.add("A")
             daemon.wait_for_file("ready")
             family = daemon.family()
@@ -145,6 +157,27 @@ def check_late_line(printer, ending, meanwhile):
         assert daemon.states("A") == ["present", "lost", "pending", "present"], daemon.states("A")
 
 
+def check_ending(command, least_seconds, most_seconds):
+    """The retrieval ends that long after its command begins, with the command's own exit code."""
+    with Daemon(f"sleep 1000 > /dev/null & echo $! > leftover; : > ready\n{command}\nexit 7") as daemon:
+        daemon.add("A")
+        daemon.wait_for_file("ready")
+        assert becomes_true(lambda: daemon.failures("A") == "1 exit 7"), daemon.failures("A")
+        took = time.time() - (daemon.folder / "ready").stat().st_mtime
+        assert least_seconds <= took < most_seconds, took
+        assert daemon.is_gone("leftover")
+
+
+def check_kill_in_grace():
+    with Daemon("setsid sleep 1000 & echo $! > leftover; echo $$ > command; : > ready") as daemon:
+        daemon.add("A")
+        daemon.wait_for_file("ready")
+        assert becomes_true(lambda: daemon.is_gone("command"))
+    killed = time.monotonic()
+    assert becomes_true(lambda: daemon.is_gone("leftover")) and time.monotonic() - killed < 3
+
+
+REPORTS = {"line": ("", 'echo "$2 $3"'), "socket": ("> log", '"$PROGRAM" late "$@"')}
 PRINTERS = {
     "logger": 'exec > >(read -r held; sleep 3; echo "$held"); echo "$line"',
     "orphan": '( (sleep 3; echo "$line") & )',
@@ -156,7 +189,12 @@ SLOW_LOGGER = 'while read -r line; do sleep 1; echo "$line"; done'
 CASES = [
     (check_logging, "tee -a fetch.log"),
     (check_logging, SLOW_LOGGER),
-    (check_service_stop, 'echo "$2 $3"'),
+    (check_ending, "sleep 1000 & echo $! > leftover", 5, 9),
+    (check_ending, "", 0, 4),
+    (check_ending, "sleep 1 &", 1, 4.5),
+    (check_ending, "exec >&-; sleep 7", 7, 11),
+    (check_kill_in_grace,),
+    *product([check_timeout, check_service_stop], REPORTS),
     *product([check_late_line], PRINTERS, ENDINGS, ["nothing", "timeout", "stop"]),
 ]
 
