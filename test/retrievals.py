@@ -48,13 +48,16 @@ def processes():
 
 
 class Daemon:
-    def __init__(self, command, *options):
-        self.folder = Path(tempfile.mkdtemp(dir=".")).resolve()
-        self.options = options
-        write_script(self.folder / "fetch", command)
+    def __init__(self, command, *options, folder=None, name="fetch", socket=None, variable=None):
+        self.folder = folder or Path(tempfile.mkdtemp(dir=".")).resolve()
+        self.options = ["--state", f"{name}.state", "--fetch", f"./{name}", *options]
+        self.program = [PROGRAM, "--socket", socket] if socket else [PROGRAM]
+        if variable:
+            self.program = ["env", f"GAPFILL_SOCKET={variable}", *self.program]
+        write_script(self.folder / name, command)
 
     def __enter__(self):
-        serve = [PROGRAM, "serve", "--state", "state", "--fetch", "./fetch", *self.options]
+        serve = [*self.program, "serve", *self.options]
         self.process = subprocess.Popen(serve, cwd=self.folder, stderr=subprocess.DEVNULL)
         assert becomes_true(lambda: self.run("status").returncode == 0)
         return self
@@ -64,7 +67,7 @@ class Daemon:
         self.process.wait()
 
     def run(self, *arguments):
-        return subprocess.run([PROGRAM, *arguments], cwd=self.folder, capture_output=True, text=True)
+        return subprocess.run([*self.program, *arguments], cwd=self.folder, capture_output=True, text=True)
 
     def add(self, name):
         """Adds a live station that misses -71h to -70h."""
@@ -177,6 +180,17 @@ def check_kill_in_grace():
     assert becomes_true(lambda: daemon.is_gone("leftover")) and time.monotonic() - killed < 3
 
 
+def check_two_daemons(variable):
+    with Daemon("exit 1") as first:
+        first.add("A")
+        late = '"$PROGRAM" late "$@"; : > done'
+        with Daemon(late, folder=first.folder, name="two", socket="two.sock", variable=variable) as second:
+            second.add("A")
+            second.wait_for_file("done")
+            assert second.states("A") == ["present"], second.states("A")
+        assert first.run("check").returncode == 3
+
+
 REPORTS = {"line": ("", 'echo "$2 $3"'), "socket": ("> log", '"$PROGRAM" late "$@"')}
 PRINTERS = {
     "logger": 'exec > >(read -r held; sleep 3; echo "$held"); echo "$line"',
@@ -194,6 +208,7 @@ CASES = [
     (check_ending, "sleep 1 &", 1, 4.5),
     (check_ending, "exec >&-; sleep 7", 7, 11),
     (check_kill_in_grace,),
+    *product([check_two_daemons], [None, "gapfill.sock"]),
     *product([check_timeout, check_service_stop], REPORTS),
     *product([check_late_line], PRINTERS, ENDINGS, ["nothing", "timeout", "stop"]),
 ]
