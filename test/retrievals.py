@@ -191,6 +191,14 @@ def check_two_daemons(variable):
         assert first.run("check").returncode == 3
 
 
+def check_own_socket(socket, variable, move):
+    """However the socket is named, a command finds it from any folder, even if its path is long."""
+    folder = Path(tempfile.mkdtemp(dir=".", prefix="a long name " * 10)).resolve()
+    with Daemon(f'{move}; "$PROGRAM" late "$@"', folder=folder, socket=socket, variable=variable) as daemon:
+        daemon.add("A")
+        assert becomes_true(lambda: daemon.states("A") == ["present"])
+
+
 REPORTS = {"line": ("", 'echo "$2 $3"'), "socket": ("> log", '"$PROGRAM" late "$@"')}
 PRINTERS = {
     "logger": 'exec > >(read -r held; sleep 3; echo "$held"); echo "$line"',
@@ -209,6 +217,7 @@ CASES = [
     (check_ending, "exec >&-; sleep 7", 7, 11),
     (check_kill_in_grace,),
     *product([check_two_daemons], [None, "gapfill.sock"]),
+    *product([check_own_socket], [None, "option.sock"], [None, "variable.sock"], ["cd .", "cd /"]),
     *product([check_timeout, check_service_stop], REPORTS),
     *product([check_late_line], PRINTERS, ENDINGS, ["nothing", "timeout", "stop"]),
 ]
