@@ -93,7 +93,8 @@ It's run as `PROGRAM STATION FROM TO`, with times in UTC that may have fractions
 each span that it has safely stored, it prints `FROM TO` and a newline, or calls `gapfill late`.
 Only that or a `none` line closes a hole, and an exit code of 0 doesn't. It may be asked for data
 that you already have. After `--timeout`, or when the daemon stops, it gets SIGTERM and five seconds
-to report what it has. It inherits `$GAPFILL_SOCKET`, but isn't told the daemon's `--socket`.
+to report what it has. Its `$GAPFILL_SOCKET` is the whole path of the socket of the daemon that ran
+it, so `gapfill late` reaches that one from any folder.
 
 When the command exits, what it started has up to five seconds to finish printing, and those lines
 count like any others. The retrieval then ends as soon as its output is closed, or when that time is

@@ -2,7 +2,7 @@ stet 55 sha384:26ddffcae810c9e652173bd82c143449b901fbec22662ef3d37be99e9c436ea6b
 
 // All that this program may access. If its code needs more, stet check says what to add.
 limits src/main.stet
-  may read /proc/*/status
+  may read /proc/*/status, $--socket, $GAPFILL_SOCKET, ./gapfill.sock
   may edit $--state
   may listen on $--socket, $GAPFILL_SOCKET, ./gapfill.sock
   may connect to $--socket, $GAPFILL_SOCKET, ./gapfill.sock

@@ -1,6 +1,5 @@
 // The event loop, which owns all of the daemon's state.
 import children
-import net
 import sockets
 import tasks
 import ./callers { Callers }
@@ -17,17 +16,10 @@ type Daemon { tracker: Tracker, fetcher: Fetcher, callers: Callers, next_tick: M
 pub fn run(
   take tracker: Tracker,
   take fetcher: Fetcher,
-  socket: net.Host,
+  take callers: Callers,
   signals: sockets.SignalQueue,
 ) {
-  var daemon = Daemon {
-    tracker,
-    fetcher,
-    callers: Callers.listen(socket),
-    next_tick: Clock.monotonic(),
-  }
-
-  Log.line("listening at {socket}")
+  var daemon = Daemon { tracker, fetcher, callers, next_tick: Clock.monotonic() }
 
   loop {
     if Clock.monotonic() >= daemon.next_tick { daemon.on_tick() }

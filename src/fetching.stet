@@ -36,15 +36,18 @@ pub type Event = found(Name, Findings) | ended(Name, Ending)
 pub type Fetcher {
   program: cli.Setting,
   timeout: Duration,
+  socket: Text,  // the daemon's, as a whole path, since a command may change its folder
   commands: children.Children<Name>,
   runs: Map<Name, Run> = Map(),
   next_look: MonotonicTime,
 }
 
-pub fn Fetcher.new(program: cli.Setting, timeout: Duration) -> Fetcher {
+// The socket has to exist already.
+pub fn Fetcher.new(program: cli.Setting, timeout: Duration, socket: Path) -> Fetcher {
   Fetcher {
     program,
     timeout,
+    socket: io.real_path(socket),
     commands: children.Children<Name>.new(0),
     next_look: Clock.monotonic(),
   }
@@ -59,7 +62,13 @@ pub fn Fetcher.start(edit self, retrieval: Retrieval) {
 
   // In a tree, whatever the command starts is killed when its grace is over, or the daemon is
   // killed.
-  options = exec.Start { output: :pipe, error: :inherit, group: :tree(grace) }
+  options = exec.Start {
+    output: :pipe,
+    error: :inherit,
+    group: :tree(grace),
+    settings: [exec.any_env("GAPFILL_SOCKET", @socket)],
+  }
+
   program = @program.setting()
   started =
     exec.start("{program} {any_argument(name)} {any_argument(from)} {any_argument(to)}", options)

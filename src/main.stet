@@ -6,6 +6,7 @@ import net
 import settings
 import sockets
 import system
+import ./callers { Callers }
 import ./client
 import ./daemon
 import ./fetching { Fetcher }
@@ -103,7 +104,7 @@ data Around {
 Gapfill is cli.Cli { socket as "--socket PATH", command as "COMMAND" }
 Serve is cli.Cli { state as "--state FOLDER", fetch as "--fetch PROGRAM" }
 
-fn serve(socket: net.Host, options: Serve) -> u8 {
+fn serve(socket: net.Host, socket_path: Path, options: Serve) -> u8 {
   policy = Policy {
     max_running: options.jobs,
     max_lag: options.max_lag,
@@ -115,7 +116,10 @@ fn serve(socket: net.Host, options: Serve) -> u8 {
   sockets.receive_signals([:term, :int, :hup], signals => {
     // The journal's lock comes first, so that a second daemon stops before it touches the socket.
     tracker = Tracker.open(options.state.path(), policy)
-    daemon.run(tracker, Fetcher.new(options.fetch, options.timeout), socket, signals)
+    callers = Callers.listen(socket)
+    fetcher = Fetcher.new(options.fetch, options.timeout, socket_path)
+    Log.line("listening at {socket}")
+    daemon.run(tracker, fetcher, callers, signals)
   })
 
   0
@@ -152,15 +156,12 @@ fn ask(socket: net.Host, request: Request) -> u8 {
   0
 }
 
-fn choose_socket(option: Setting?) -> net.Host {
-  path = option else settings.text("GAPFILL_SOCKET") else "gapfill.sock"
-  settings.parse_socket(path) else fail cli.invalid("gapfill", "the socket's path is empty")
-}
-
 fn run(options: Gapfill) -> u8 {
-  socket = choose_socket(options.socket?.setting())
+  path = options.socket?.setting() else settings.text("GAPFILL_SOCKET") else "gapfill.sock"
+  socket =
+    settings.parse_socket(path) else fail cli.invalid("gapfill", "the socket's path is empty")
   match options.command {
-    :serve(serving) => serve(socket, serving)
+    :serve(serving) => serve(socket, "{path}", serving)
     :add(station, add) =>
       ask(socket, :add(protocol.Add { station, keeps_seconds: add.keeps, since: add.since }))
     :live(station, from, to) => ask(socket, arrival(:live, station, from, to))
