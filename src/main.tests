@@ -759,3 +759,11 @@ test "after its second failure a station gives up one turn, unless it's promoted
     expect missing_rows("A") == []
   })
 }
+
+test "a station that's named twice has one row, where it's first named" {
+  with_station(_ => {
+    succeed("add B --keeps 3h")
+    command = each("status", "promote {stamp("08:00")}")
+    expect printed_by("{command} B A B")[1..].map(row => row[..1]) == ["B", "A"]
+  })
+}
