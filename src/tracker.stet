@@ -253,6 +253,10 @@ fn Tracker.chosen(self, names: [Name]) -> List<Name> {
     }
   }
 
+  claim if succeeds {
+    every name in result { result.count(other => other == name) == 1 }
+  }
+
   for name in names { _ = @find(name) }
   if names.is_empty() { @ledger.stations.keys().sorted() } else { copy names }
 }
