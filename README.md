@@ -42,7 +42,8 @@ kill $!
 
 Times are RFC 3339, to the microsecond. A span stops just before TO, so report where the next sample
 would begin, or there will be a sliver of a hole after each packet. A command exits with 1 if it
-failed or anything was refused, and with 2 for a wrong command line.
+failed or anything was refused, and with 2 for a wrong command line. A station that's named twice
+counts once, where it's first named.
 
 **A wide promotion can cost older data,** since it goes ahead even of holes that are about to be
 overwritten. Promote only what you need, and `demote` a mistake.

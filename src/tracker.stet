@@ -244,7 +244,7 @@ fn Tracker.timeline(self, name: Name, from: Moment?, to: Moment?, now: Moment) -
   found.timeline(from else found.since, min(to else as_of, as_of), found.judged_at(now))
 }
 
-// Returns the stations that a request names, or all of them if it names none.
+// Returns the stations that a request names, each where it's first named, or all if it names none.
 fn Tracker.chosen(self, names: [Name]) -> List<Name> {
   claim succeeds == every name in names { @ledger.stations.has(name) }
   claim if succeeds {
@@ -258,7 +258,7 @@ fn Tracker.chosen(self, names: [Name]) -> List<Name> {
   }
 
   for name in names { _ = @find(name) }
-  if names.is_empty() { @ledger.stations.keys().sorted() } else { copy names }
+  if names.is_empty() { @ledger.stations.keys().sorted() } else { Set.of(names).keys() }
 }
 
 fn Tracker.status(self, status: protocol.Status, now: Moment) -> Reply {
