@@ -560,7 +560,7 @@ pub fn Schedule.start_next(edit self, stations: Map<Name, Station>, now: Moment)
 
   var next = try best
 
-  // Rests alone leave no turns for the others if so many fail that one has always done resting.
+  // Rests alone leave no turns for the others if so many fail that some rest is always over.
   due = next.station
   if @links[due].owes_turn
       and @most_urgent(stations, now, are_resting: false, by_failures: true) is some(other)
@@ -580,9 +580,7 @@ pub fn Schedule.start_next(edit self, stations: Map<Name, Station>, now: Moment)
   @running[name] = Attempt {
     span: next.span,
     started: now,
-    holes: SpanSet.between(next.span.from, next.span.to)
-      .minus(station.absent)
-      .minus(station.received),
+    holes: station.holes_among(SpanSet.between(next.span.from, next.span.to), now),
   }
 
   next
@@ -593,7 +591,7 @@ pub fn Schedule.open_holes(self, name: Name, station: Station, now: Moment) -> S
   claim every t: Moment { result.covers(t) == @is_open(name, station, t, now) }
 
   attempt = @running.get(name) else return SpanSet.new()
-  attempt.holes.intersection(station.holes(now, now))
+  station.holes_among(attempt.holes, now)
 }
 
 pub fn Schedule.note_hole_ruled_out(edit self, name: Name) {

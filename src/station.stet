@@ -127,6 +127,16 @@ pub fn Station.holes(self, end: Moment, now: Moment) -> SpanSet {
   SpanSet.between(max(@since, @oldest_kept(now)), min(end, now)).minus(@absent).minus(@received)
 }
 
+// Like `holes`, but it only visits the history that overlaps `times`.
+pub fn Station.holes_among(self, times: SpanSet, now: Moment) -> SpanSet {
+  claim every t: Moment {
+    result.covers(t) == (times.covers(t) and @since <= t < now and @state_at(t, now) is :pending)
+  }
+
+  kept = SpanSet.between(max(@since, @oldest_kept(now)), now)
+  times.intersection(kept).minus(@absent).minus(@received)
+}
+
 // Returns the part of the timeline that's between `from` and `to`. The whole of it runs from
 // `since` to `now`.
 pub fn Station.timeline(self, from: Moment, to: Moment, now: Moment) -> List<Segment> {
