@@ -88,13 +88,12 @@ pub type Schedule {
   claim every method except [start_next, finish, retry_now, note_hole_ruled_out] {
     identical(@running, old @running)
   }
+
   claim every method except [note_hole_ruled_out] { @rules_out_no_more_than(old self) }
 
-  // Only the end of a retrieval makes a station owe a turn.
-  claim every method except [finish] {
-    every name: Name {
-      if @owes_turn(name) { (old self).owes_turn(name) }
-    }
+  // Only a failure makes a station owe a turn, and only a turn or a promotion settles that.
+  claim every method except [start_next, finish, retry_now] {
+    every name: Name { @owes_turn(name) == (old self).owes_turn(name) }
   }
 
   // Only a report from a feed changes how far it's thought to have got.
@@ -596,9 +595,9 @@ pub fn Schedule.open_holes(self, name: Name, station: Station, now: Moment) -> S
 
 pub fn Schedule.note_hole_ruled_out(edit self, name: Name) {
   claim every other: Name { @running.has(other) == (old @running).has(other) }
-  claim every other: Name {
-    @has_ruled_out_hole(other)
-      == ((old self).has_ruled_out_hole(other) or (other == name and @running.has(name)))
+  claim every other, was in old @running {
+    @running[other]
+      == Attempt { ..was, has_ruled_out_hole: was.has_ruled_out_hole or other == name }
   }
 
   if edit @running.get(name) is some(attempt) { attempt.has_ruled_out_hole = true }
@@ -703,7 +702,10 @@ pub fn Schedule.finish(
 // that a running retrieval would cause by failing.
 pub fn Schedule.retry_now(edit self, name: Name, span: Span) {
   claim @has_same_retrievals(old self)
-  claim not @owes_turn(name)
+  claim every other: Name {
+    @owes_turn(other) == (other != name and (old self).owes_turn(other))
+  }
+
   claim every other: Name {
     every t: Moment {
       @excuses(other, t)
