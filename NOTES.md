@@ -4,6 +4,9 @@
 - A station may keep less than its `--keeps` says. If its command then prints `none` for just the
   part that's gone, fetches nothing and exits with 0, each try closes a sliver and doesn't fail. So
   it's asked again at once, and enough such stations keep every job. Should that count as a failure?
+- At a timeout or a stop, SIGTERM goes to the command's whole group, so that it reaches a worker
+  behind a wrapper. That also ends a plain `tee`, and what's written to it afterwards never reaches
+  the daemon. README.md shows a logger that survives. Is that enough for rule 21?
 
 ## Rules that must always hold
 1. Every moment of a station's timeline is shown exactly once, as present, pending or lost.
@@ -91,15 +94,16 @@
 - A command that timed out didn't exit with 0, whatever code it gave after SIGTERM.
 - A retrieval's five seconds begin when its command exits or the daemon sends it SIGTERM, whichever
   is first. Once it has exited, neither a timeout nor a stop sends SIGTERM to what it started.
-- Closing the output doesn't end a command that's still running. Nor does it shorten the five seconds
-  after a timeout or a stop, since a worker may yet call `gapfill late`.
+- Closing the output doesn't end a command that's still running. Nor does it shorten the five
+  seconds after a timeout or a stop, since a worker may yet call `gapfill late`.
 - The daemon can take a fifth of a second to act on a timeout, or on output that's been closed.
 - The first ten lines of a retrieval's output that are ignored are logged, and the rest are counted.
   What it writes to standard error goes straight to the daemon's, with no limit.
 - The daemon won't start on a journal with a record that it can't understand. A journal that's been
   cut short is logged and used as far as it goes, and one that's missing or empty is begun afresh.
 - `demote` clears its whole span, including any overlap with another promotion.
-- `intake` names each bad line and carries on. It stops if the daemon can't be reached or can't save.
+- `intake` names each bad line and carries on. It stops if the daemon can't be reached or can't
+  save.
 - A last line with no newline is ignored, from `intake` or a retrieval, since it may have been cut.
 - SIGTERM, SIGINT and SIGHUP stop the daemon, with exit code 0.
 - A request on the socket may be 4 MiB, and a caller that's silent for 10 s is dropped. Beyond 128

@@ -99,8 +99,12 @@ it, so `gapfill late` reaches that one from any folder.
 
 When the command exits, what it started has up to five seconds to finish printing, and those lines
 count like any others. The retrieval then ends as soon as its output is closed, or when that time is
-up, and whatever is left of it is killed. SIGTERM goes to its whole process group, so a logger that's
-to pass on lines after that has to ignore it: `exec > >(trap '' TERM; tee -a fetch.log)`.
+up, and whatever is left of it is killed. SIGTERM goes to its whole process group, so a logger
+that's to pass on lines after that has to ignore it: `exec > >(trap '' TERM; tee -a fetch.log)`.
+
+The daemon reads /proc to see that a command has exited while other processes of it run on. Without
+/proc, those hold the job for up to five seconds even with no output, and a timeout or a stop
+signals them.
 
 **Fetch whatever is left of the span, and don't refuse all of it because part is gone.** FROM can be
 the oldest moment that the station keeps, which is overwritten by the time that you connect.
@@ -112,9 +116,9 @@ When the station says that it has no data for a span, as after a power cut, prin
 What's missing there is lost as soon as the line is saved, however the command ends, and causes no
 more retrievals or alarms. The span may reach outside the request, to cover a whole outage.
 
-If no data came, `none` lines only keep a retrieval from failing if they closed some of its own holes
-that weren't yet overwritten, and it either exited with 0 or left none of its holes open. So exit
-with another code if the link fails.
+If no data came, `none` lines only keep a retrieval from failing if they closed some of its own
+holes that weren't yet overwritten, and it either exited with 0 or left none of its holes open. So
+exit with another code if the link fails.
 
 **Print `none` only on the station's own word, and never for a connection that failed.** It can't be
 taken back, even by a restart, a `promote` or a longer `--keeps`. Data that's reported later still
@@ -150,9 +154,9 @@ The proofs cover the daemon from a request that has been read to its reply, and 
 bytes that it gives the journal and the retrievals that it chooses. They're about calls that return,
 and take the wall clock at its word.
 
-For a retrieval's output, they begin where its spans are handed over to be recorded. It's only tested
-that each line gets that far, and that what's recorded as stored is what the command printed as
-stored.
+For a retrieval's output, they begin where its spans are handed over to be recorded. It's only
+tested that each line gets that far, and that what's recorded as stored is what the command printed
+as stored.
 
 Proved:
 - **Timelines.** The daemon's answer to `show` covers the timeline exactly, in order and without
@@ -179,9 +183,15 @@ Proved:
 - **Order.** A station has one retrieval at most, and no more than `--jobs` count as running. When
   there's room, the next begins at the most urgent moment that can be asked for: promoted ones
   first, and then the one closest to being overwritten. That leaves out what's waiting after a
-  failure, and puts resting stations last. A span that keeps failing can *lend* its turn, and then
-  its station is asked for the hole that has gone longest without a try. Each time that the daemon
-  looks for work, it starts retrievals until there's no room or nothing more to ask for.
+  failure, puts resting stations last, and doesn't hold for a turn that's given up. A span that
+  keeps failing can *lend* its turn, and then its station is asked for the hole that has gone
+  longest without a try. Each time that the daemon looks for work, it starts retrievals until
+  there's no room or nothing more to ask for.
+- **Turns that are given up.** A station owes a turn just after a failure that's at least its second
+  in a row, unless it had a promotion during that retrieval. While it owes one, it never starts if a
+  station with fewer FAILURES can be asked and isn't resting. Only when its own turn comes does it
+  give that up, to the one of those with the fewest, by the order above among equals. Then it owes
+  none.
 - **Rests.** A station that's resting, after failures in a row, never goes before one that isn't and
   can be asked, and never takes the last free job of several. The order above holds among resting
   stations. While a live station has no retrieval running and a hole that isn't waiting, a look
@@ -191,11 +201,11 @@ Proved:
   are within `--join` of each other, up to `--max-request` in all, and crosses no wider gap. A
   promoted one joins only promoted holes, and a lent one only those longest without a try.
 - **Waits.** When a command is seen to have ended, in whatever way, its station and its job are
-  freed. Only a retrieval that's judged to have filled nothing makes anything wait. That's at its
-  own station, and for no longer than 64 times `--retry`. A promotion ends the wait for its span,
-  and a retrieval that was already running can't begin a new one for it. A wait that's longer than
-  `--retry` takes no more than half the time left, and is over before any of its span is
-  overwritten. Shortening a station's `--keeps` ends its waits, and no other `add` ends any.
+  freed. Only a retrieval that failed makes anything wait. That's at its own station, and for no
+  longer than 64 times `--retry`. A promotion ends the wait for its span, and a retrieval that was
+  already running can't begin a new one for it. A wait that's longer than `--retry` takes no more
+  than half the time left, and is over before any of its span is overwritten. Shortening a station's
+  `--keeps` ends its waits, and no other `add` ends any.
 - **Holes.** The answer to `holes` has each moment of each hole that was asked about exactly once,
   and nothing else, in order. Each row has the right length, time left, WHY and promotion, and is as
   long as it can be. A moment is `queued` or `resting` just when it isn't being retrieved, and could
@@ -206,23 +216,26 @@ Proved:
   pending there will be overwritten within that time, apart from what a live feed has yet to report.
   `holes` and `check` change nothing, and are refused just when a station is unknown.
 - **FAILURES.** While the daemon runs, only the end of a retrieval changes this count. Its own
-  station's goes up by one, or back to 0 if it's judged to have filled anything.
+  station's goes up by one, or back to 0 if the retrieval didn't fail. It hasn't failed if data was
+  recorded for any of its holes. Otherwise it has, unless a `none` span closed one that was still
+  pending at that exact time, and the command either exited with 0 or left none of them pending.
 
 Only tested:
 - Reading command lines, reports and a retrieval's output, passing the settings on, and printing.
-- Starting a command with the right arguments, stopping it, seeing that it has ended, and looking
-  for work each second.
-- Judging whether a retrieval filled anything, which failures begin a rest, and how long each wait
-  or rest is within its limits.
+- Starting a command with the right arguments and socket, stopping it, seeing that it has ended and
+  how, giving what it started five seconds, killing what's left, and looking for work each second.
+- Which failures begin a rest, and how long each wait or rest is within its limits.
+- That `promote`, and no other request, cancels a turn that's owed, and that a healthy station gets
+  its turn in the end, among up to 30 that keep failing.
 - Which turns are lent, and remembering which hole was tried when. So it's only tested that a span
   which keeps failing doesn't shut out the others. Nothing proves that a hole is asked for before
   it's overwritten, and it may not be if its station or the jobs are kept busy.
-- `status` and its totals.
+- `status` and its totals, and that it and `promote` list each station where it's first named.
 - That no sliver of a hole shows between what's just been overwritten and a `none` span.
 - `check`'s exit code, that it has one row for each station and in order, and its other columns.
 - That the journal is given each checkpoint record, and hands every record back in order, so that
   what was acknowledged survives a kill, a power cut or a failing disk. Those are simulated, and
-  test/processes.sh uses real processes and signals.
+  test/processes.sh and test/retrievals.py use real processes and signals.
 
 Checked as it runs, by a panic that would stop the daemon: that a command isn't started for a
 station that has one, that only a running retrieval ends, and that a lent turn has a hole to go to.
@@ -231,6 +244,6 @@ src/tracker.tests also compares random histories of requests, retrievals, failur
 with a model that looks at one minute at a time.
 
 test/load.py runs 300 stations with 432,000 holes between them. At that size the daemon took about
-15 MB, and 50 ms to choose each retrieval. `check` took 30 ms. `holes` took a second to list them all,
-and 200 MB meanwhile in both the daemon and the command, so have monitors use `check`. Closing them
-all by `none` lines, in 300 retrievals, took 17 s.
+15 MB, and 50 ms to choose each retrieval. `check` took 30 ms. `holes` took a second to list them
+all, and 200 MB meanwhile in both the daemon and the command, so have monitors use `check`. Closing
+them all by `none` lines, in 300 retrievals, took 17 s.

@@ -21,7 +21,7 @@ data Failure {
 
 pub type Retries {
   failures: List<Failure> = [],  // in the order that they happened
-  wasted: Duration = 0s,  // the time that retrievals have taken since one last filled anything
+  wasted: Duration = 0s,  // the time that retrievals have taken since the last that didn't fail
   rest: Pause? = none,  // a pause for the whole station
   pub readonly lends_turn: Bool = false,  // whether the next retrieval is for `longest_untried`
 }
