@@ -1,13 +1,5 @@
 # Notes
 
-## Open questions
-- A station may keep less than its `--keeps` says. If its command then prints `none` for just the
-  part that's gone, fetches nothing and exits with 0, each try closes a sliver and doesn't fail. So
-  it's asked again at once, and enough such stations keep every job. Should that count as a failure?
-- At a timeout or a stop, SIGTERM goes to the command's whole group, so that it reaches a worker
-  behind a wrapper. That also ends a plain `tee`, and what's written to it afterwards never reaches
-  the daemon. README.md shows a logger that survives. Is that enough for rule 21?
-
 ## Rules that must always hold
 1. Every moment of a station's timeline is shown exactly once, as present, pending or lost.
 2. Only what was reported as received is present. A partial retrieval closes that part and no more.
@@ -99,8 +91,9 @@
 - The daemon can take a fifth of a second to act on a timeout, or on output that's been closed.
 - The first ten lines of a retrieval's output that are ignored are logged, and the rest are counted.
   What it writes to standard error goes straight to the daemon's, with no limit.
-- The daemon won't start on a journal with a record that it can't understand. A journal that's been
-  cut short is logged and used as far as it goes, and one that's missing or empty is begun afresh.
+- The daemon won't start on a journal that's been emptied, or has a record that it can't understand,
+  and leaves its files as they are. One that's been cut short is used as far as it goes, and the cut
+  isn't always logged. With no state folder, it makes a new journal and logs that.
 - `demote` clears its whole span, including any overlap with another promotion.
 - `intake` names each bad line and carries on. It stops if the daemon can't be reached or can't
   save.

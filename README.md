@@ -120,6 +120,10 @@ If no data came, `none` lines only keep a retrieval from failing if they closed 
 holes that weren't yet overwritten, and it either exited with 0 or left none of its holes open. So
 exit with another code if the link fails.
 
+**Don't give a `--keeps` that's longer than the truth.** If the command then prints `none` for just
+the part that's gone, and exits with 0, each try closes a sliver and is a success. The station is
+asked again at once, and enough such stations keep every job busy.
+
 **Print `none` only on the station's own word, and never for a connection that failed.** It can't be
 taken back, even by a restart, a `promote` or a longer `--keeps`. Data that's reported later still
 makes the span present, but the daemon won't go looking for it.
