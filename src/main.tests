@@ -1,6 +1,7 @@
 // These tests run the real daemon and its commands on a simulated machine, whose clock begins just
 // after 09:00 on 2027-03-01.
 import exec { Script }
+import io
 import tasks
 import time
 import unix
@@ -765,5 +766,70 @@ test "a station that's named twice has one row, where it's first named" {
     succeed("add B --keeps 3h")
     command = each("status", "promote {stamp("08:00")}")
     expect printed_by("{command} B A B")[1..].map(row => row[..1]) == ["B", "A"]
+  })
+}
+
+test "check is ok with no stations, and a timeline that begins in the future quiets one" {
+  with_daemon(_ => {
+    expect run_command("check") == CommandResult { stdout: "ok\n" }
+    succeed("add A --keeps 3d --since {at(-71h)}")
+    expect run_command("check").exit_code == 3
+    expect printed_by("check")[1..] == ["A 5h0m0s 1h0m0s unheard 0 -"]
+
+    succeed("add A --keeps 3d --since {at(24h * 365)}")
+    expect run_command("check") == CommandResult { stdout: "ok\n" }
+    expect run_command("show A") == CommandResult {}
+    expect printed_by("status")[1..] == ["A unheard 0s 0s 0s -"]
+  })
+}
+
+test "an emptied journal is refused and left alone, and a missing one is begun afresh" {
+  with_daemon(process => {
+    succeed("add A --keeps 3d")
+    process.signal(:kill)
+    expect process.wait_for_exit(10s) == 137
+    scenarios.write_file("state/journal.0", "")
+    damaged = state_files()
+    refused = run_command("serve --fetch fetch --state state")
+    expect refused.exit_code == 1 and refused.stderr.contains("the journal is damaged")
+    expect state_files() == damaged
+
+    io.remove_tree("state")
+    expect start_daemon().stderr().contains("a new empty one was created")
+    expect printed_by("status")[1..] == []
+  })
+}
+
+fn state_files() -> List<(Text, List<u8>)> {
+  io.list_names("state").map(name => (name, io.read("state/{name}")))
+}
+
+test "demoting clears its whole span, even where another promotion overlaps it" {
+  with_daemon(process => {
+    succeed("add A --keeps 3d --since {at(-2h)}")
+    for quake in [-60m, -55m] { expect run_command("promote {at(quake)}").exit_code == 0 }
+    succeed("demote {at(-55m)}")
+    rows: List<Text> = [
+      "-2h0m0s -1h2m0s 58m0s pending",
+      "-1h2m0s -57m0s 5m0s pending (promoted)",
+      "-57m0s 0s 57m0s pending",
+    ]
+    expect missing_rows("A") == rows
+
+    process.signal(:kill)
+    expect process.wait_for_exit(10s) == 137
+    _ = start_daemon()
+    expect missing_rows("A") == rows
+  })
+}
+
+test "a request that keeps failing is never split" {
+  with_daemon(options: "--retry 1s", scene: _ => {
+    Exec.register("fetch", Script { code: 1 })
+    succeed("add A --keeps 3d --since {at(-60m)}")
+    succeed("late A {between(-59m, -58m)}")
+    succeed("live A {between(-10m, 0s)}")
+    expect becomes_true(1m, () => requests().size >= 4)
+    expect requests()[..4].all(request => request == "A -1h0m0s -10m0s")
   })
 }

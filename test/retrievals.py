@@ -17,8 +17,8 @@ PROGRAM = os.environ["PROGRAM"]
 NOW = int(time.time())
 
 
-def ago(hours):
-    return time.strftime("%Y-%m-%dT%H:%M:%SZ", time.gmtime(NOW - hours * 3600))
+def ago(hours, minutes=0):
+    return time.strftime("%Y-%m-%dT%H:%M:%SZ", time.gmtime(NOW - hours * 3600 - minutes * 60))
 
 
 def becomes_true(test):
@@ -120,6 +120,30 @@ def check_timeout(reports_by):
         assert becomes_true(lambda: daemon.states("A") == ["present"])
 
 
+def check_logger_at_timeout():
+    """README.md's logger survives SIGTERM, and passes on what's printed after it."""
+    command = """exec > >(trap '' TERM; tee -a fetch.log)
+        trap 'echo "$2 $3"; exit' TERM
+        sleep 1000 & wait"""
+    with Daemon(command, "--timeout", "2s") as daemon:
+        daemon.add("A")
+        assert becomes_true(lambda: daemon.states("A") == ["present"])
+        assert becomes_true(lambda: (daemon.folder / "fetch.log").read_text() == f"{ago(71)} {ago(70)}\n")
+
+
+def check_none_before_timeout():
+    """A command that timed out didn't exit with 0, so a none line for part of its hole isn't enough."""
+    command = f"""echo "none {ago(71)} {ago(70, 40)}"
+        trap 'exit 0' TERM
+        sleep 1000 & wait"""
+    with Daemon(command, "--timeout", "2s") as daemon:
+        daemon.add("A")
+        assert becomes_true(lambda: daemon.failures("A") == "1 timeout"), daemon.failures("A")
+        assert daemon.states("A") == ["lost", "pending", "present"], daemon.states("A")
+        [hole] = daemon.run("holes").stdout.splitlines()[1:]
+        assert hole.split()[1:3] == [ago(70, 40), ago(70)] and "waiting" in hole, hole
+
+
 def check_service_stop(reports_by):
     for _ in range(8):
         with with_worker(reports_by) as daemon:
@@ -216,6 +240,8 @@ CASES = [
     (check_ending, "sleep 1 &", 1, 4.5),
     (check_ending, "exec >&-; sleep 7", 7, 11),
     (check_kill_in_grace,),
+    (check_logger_at_timeout,),
+    (check_none_before_timeout,),
     *product([check_two_daemons], [None, "gapfill.sock"]),
     *product([check_own_socket], [None, "option.sock"], [None, "variable.sock"], ["cd .", "cd /"]),
     *product([check_timeout, check_service_stop], REPORTS),
