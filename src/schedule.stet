@@ -118,99 +118,9 @@ pub fn Schedule.new(policy: Policy) -> Schedule {
 
 pub fn Schedule.failures(self, name: Name) -> Int { @streaks.get(name)?.failures else 0 }
 
-// Whether an earlier failure keeps the moment `t` from being asked for.
-pub spec fn Schedule.is_waiting(self, name: Name, t: Moment, now: Moment) -> Bool {
-  @links.get(name) is some(link) and link.retries.is_waiting(t, now)
-}
-
 // Whether earlier failures make the station go after the others.
 fn Schedule.is_resting(self, name: Name, now: Moment) -> Bool {
   @links.get(name) is some(link) and link.retries.is_resting(now)
-}
-
-pub spec fn Schedule.holds_back(self, name: Name, t: Moment, now: Moment) -> Bool {
-  @is_waiting(name, t, now) or @is_resting(name, now)
-}
-
-// Whether the moment `t` has a wait, or its station has a rest, that `was` doesn't give it.
-spec fn Schedule.newly_holds_back(self, was: Schedule, name: Name, t: Moment, now: Moment) -> Bool {
-  (@is_waiting(name, t, now) and not was.is_waiting(name, t, now))
-    or (@is_resting(name, now) and not was.is_resting(name, now))
-}
-
-pub spec fn Schedule.waits_end_in_time(self, name: Name, keeps: Period) -> Bool {
-  link = @links.get(name) else return true
-  link.retries.waits_end_in_time(keeps, @policy.retry)
-}
-
-// Whether each station's waits end in time if they did in `was`, however long it keeps its data.
-pub spec fn Schedule.is_as_timely_as(self, was: Schedule) -> Bool {
-  every name: Name {
-    every keeps: Period {
-      if was.waits_end_in_time(name, keeps) { @waits_end_in_time(name, keeps) }
-    }
-  }
-}
-
-// Whether there's a job that the station may take. A resting one leaves the last of several free.
-pub spec fn Schedule.has_room_for(self, name: Name, now: Moment) -> Bool {
-  reserved = if @is_resting(name, now) and @policy.max_running > 1 { 1 } else { 0 }
-  @running.size + reserved < @policy.max_running
-}
-
-// Whether the moment `t` has been promoted since the station's running retrieval started.
-pub spec fn Schedule.excuses(self, name: Name, t: Moment) -> Bool {
-  @running.get(name) is some(attempt) and attempt.excused.covers(t)
-}
-
-pub spec fn Schedule.has_same_retrievals(self, other: Schedule) -> Bool {
-  every name: Name {
-    @running.has(name) == other.running.has(name)
-      and @running.get(name)?.span == other.running.get(name)?.span
-      and @running.get(name)?.started == other.running.get(name)?.started
-      and @running.get(name)?.holes == other.running.get(name)?.holes
-      and @has_ruled_out_hole(name) == other.has_ruled_out_hole(name)
-  }
-}
-
-// Whether the moment `t` was one of the running retrieval's holes when it started.
-pub spec fn Schedule.is_sought(self, name: Name, t: Moment) -> Bool {
-  @running.get(name) is some(attempt) and attempt.holes.covers(t)
-}
-
-// Whether it's still a hole.
-pub spec fn Schedule.is_open(self, name: Name, station: Station, t: Moment, now: Moment) -> Bool {
-  @is_sought(name, t) and station.since <= t < now and station.state_at(t, now) is :pending
-}
-
-pub spec fn Schedule.has_ruled_out_hole(self, name: Name) -> Bool {
-  @running.get(name) is some(attempt) and attempt.has_ruled_out_hole
-}
-
-pub spec fn Schedule.rules_out_no_more_than(self, was: Schedule) -> Bool {
-  every name: Name {
-    if @has_ruled_out_hole(name) { was.has_ruled_out_hole(name) }
-  }
-}
-
-pub spec fn Schedule.lends_turn(self, name: Name) -> Bool {
-  @links.get(name) is some(link) and link.retries.lends_turn
-}
-
-spec fn Schedule.owes_turn(self, name: Name) -> Bool {
-  @links.get(name) is some(link) and link.owes_turn
-}
-
-pub spec fn Schedule.recency(self, name: Name, t: Moment) -> Int {
-  if @links.get(name) is some(link) { link.retries.recency(t) } else { -1 }
-}
-
-// How far a station's live feed has got, or none if it hasn't reported.
-pub spec fn Schedule.heard(self, name: Name) -> Moment? { @links.get(name)?.live_until }
-
-// Whether the clock has been seen to go back since the station's feed last reported.
-pub spec fn Schedule.doubts(self, name: Name) -> Bool {
-  @links.get(name) is some(link) and link.saw_clock_go_back
 }
 
 // Notes that a station's live feed has delivered data up to `until`.
@@ -244,125 +154,6 @@ pub fn Schedule.is_behind(self, name: Name, now: Moment) -> Bool {
 
   link = @links.get(name) else return true
   now - link.live_until > @policy.max_lag or link.is_outdated(now)
-}
-
-// Whether a retrieval could be started for the moment `t`, if there were room for one.
-pub spec fn Schedule.can_ask(self, name: Name, station: Station, t: Moment, now: Moment) -> Bool {
-  link = @links.get(name) else return false
-  -max_clock_skew <= now - link.live_until <= @policy.max_lag
-    and not link.saw_clock_go_back
-    and not @running.has(name)
-    and station.since <= t < link.live_until
-    and t < now
-    and station.state_at(t, now) is :pending
-    and not @is_waiting(name, t, now)
-}
-
-pub spec fn Retrieval.is_as_urgent_as(self, station: Station, t: Moment) -> Bool {
-  if station.promoted.covers(t) {
-    @is_promoted and @overwritten_at <= t + station.keeps
-  } else {
-    @is_promoted or @overwritten_at <= t + station.keeps
-  }
-}
-
-// Whether `t` is one of the moments that a retrieval is for. Any others in it only join those up.
-pub spec fn Schedule.wants(
-  self,
-  retrieval: Retrieval,
-  station: Station,
-  t: Moment,
-  now: Moment,
-) -> Bool {
-  name = retrieval.station
-  @can_ask(name, station, t, now)
-    and (not retrieval.is_promoted or station.promoted.covers(t))
-    and (not retrieval.is_lent or @recency(name, t) == @recency(name, retrieval.span.from))
-}
-
-// Whether a retrieval goes on through the holes that are near each other, and no further.
-pub spec fn Schedule.ends_well(self, retrieval: Retrieval, station: Station, now: Moment) -> Bool {
-  span = retrieval.span
-  stops_at_a_hole = @wants(retrieval, station, span.to - 1us, now)
-  joins_only_near_holes = every t: Moment {
-    if span.from <= t < span.to {
-      any next: Moment {
-        0s <= next - t <= @policy.join and @wants(retrieval, station, next, now)
-      }
-    }
-  }
-
-  joins_all_that_fit = every t: Moment {
-    if span.to <= t and @wants(retrieval, station, t, now) {
-      t - span.to > @policy.join or t - span.from >= @policy.max_request
-    }
-  }
-
-  span.to - span.from <= @policy.max_request
-    and stops_at_a_hole
-    and joins_only_near_holes
-    and joins_all_that_fit
-}
-
-// Whether a retrieval begins at a moment that can be asked for, and has that moment's urgency.
-pub spec fn Schedule.allows(self, retrieval: Retrieval, station: Station, now: Moment) -> Bool {
-  @can_ask(retrieval.station, station, retrieval.span.from, now)
-    and retrieval.is_promoted == station.promoted.covers(retrieval.span.from)
-    and retrieval.overwritten_at == retrieval.span.from + station.keeps
-}
-
-// Whether a retrieval goes before the moment `t` at its own station. In a turn that's lent, urgency
-// only breaks ties.
-pub spec fn Schedule.puts_first(self, retrieval: Retrieval, station: Station, t: Moment) -> Bool {
-  own = @recency(retrieval.station, retrieval.span.from)
-  other = @recency(retrieval.station, t)
-  if retrieval.is_lent and own != other {
-    own < other
-  } else {
-    retrieval.is_as_urgent_as(station, t)
-  }
-}
-
-// Whether a retrieval goes before the moment `t` at the station `name`. Resting stations go last.
-// One whose turn was lent ranks among the other stations by the hole that lent it. In a turn that
-// was given up, the fewest failures go first.
-pub spec fn Schedule.goes_first(
-  self,
-  retrieval: Retrieval,
-  stations: Map<Name, Station>,
-  name: Name,
-  t: Moment,
-  now: Moment,
-) -> Bool {
-  station = stations.get(name) else return false
-  own_station = stations.get(retrieval.station) else return false
-  if name == retrieval.station { return @puts_first(retrieval, station, t) }
-  is_other_resting = @is_resting(name, now)
-  if is_other_resting != @is_resting(retrieval.station, now) { return is_other_resting }
-  if retrieval.given_by is not none and @failures(retrieval.station) != @failures(name) {
-    return @failures(retrieval.station) < @failures(name)
-  }
-
-  if not retrieval.is_lent { return retrieval.is_as_urgent_as(station, t) }
-  any lender: Retrieval {
-    lender.station == retrieval.station
-      and @allows(lender, own_station, now)
-      and lender.is_as_urgent_as(station, t)
-  }
-}
-
-// Whether that station has the most urgent hole, of those that aren't resting.
-spec fn Schedule.is_next(self, name: Name, stations: Map<Name, Station>, now: Moment) -> Bool {
-  own_station = stations.get(name) else return false
-  not @is_resting(name, now) and any due: Retrieval {
-    due.station == name and @allows(due, own_station, now) and every other, station in stations {
-      every t: Moment {
-        if not @is_resting(other, now) and @can_ask(other, station, t, now) {
-          due.is_as_urgent_as(station, t)
-        }
-      }
-    }
-  }
 }
 
 fn Schedule.next_for(self, name: Name, station: Station, now: Moment, is_lent: Bool) -> Retrieval? {
@@ -731,6 +522,217 @@ pub fn Schedule.end_all_waits(edit self, name: Name) {
   claim @has_ended_waits(old self, name)
 
   if edit @links.get(name) is some(link) { link.retries.end_all_waits() }
+}
+
+// The rest of this file defines the terms that the claims use.
+
+// Whether an earlier failure keeps the moment `t` from being asked for.
+pub spec fn Schedule.is_waiting(self, name: Name, t: Moment, now: Moment) -> Bool {
+  @links.get(name) is some(link) and link.retries.is_waiting(t, now)
+}
+
+pub spec fn Schedule.holds_back(self, name: Name, t: Moment, now: Moment) -> Bool {
+  @is_waiting(name, t, now) or @is_resting(name, now)
+}
+
+// Whether the moment `t` has a wait, or its station has a rest, that `was` doesn't give it.
+spec fn Schedule.newly_holds_back(self, was: Schedule, name: Name, t: Moment, now: Moment) -> Bool {
+  (@is_waiting(name, t, now) and not was.is_waiting(name, t, now))
+    or (@is_resting(name, now) and not was.is_resting(name, now))
+}
+
+pub spec fn Schedule.waits_end_in_time(self, name: Name, keeps: Period) -> Bool {
+  link = @links.get(name) else return true
+  link.retries.waits_end_in_time(keeps, @policy.retry)
+}
+
+// Whether each station's waits end in time if they did in `was`, however long it keeps its data.
+pub spec fn Schedule.is_as_timely_as(self, was: Schedule) -> Bool {
+  every name: Name {
+    every keeps: Period {
+      if was.waits_end_in_time(name, keeps) { @waits_end_in_time(name, keeps) }
+    }
+  }
+}
+
+// Whether there's a job that the station may take. A resting one leaves the last of several free.
+pub spec fn Schedule.has_room_for(self, name: Name, now: Moment) -> Bool {
+  reserved = if @is_resting(name, now) and @policy.max_running > 1 { 1 } else { 0 }
+  @running.size + reserved < @policy.max_running
+}
+
+// Whether the moment `t` has been promoted since the station's running retrieval started.
+pub spec fn Schedule.excuses(self, name: Name, t: Moment) -> Bool {
+  @running.get(name) is some(attempt) and attempt.excused.covers(t)
+}
+
+pub spec fn Schedule.has_same_retrievals(self, other: Schedule) -> Bool {
+  every name: Name {
+    @running.has(name) == other.running.has(name)
+      and @running.get(name)?.span == other.running.get(name)?.span
+      and @running.get(name)?.started == other.running.get(name)?.started
+      and @running.get(name)?.holes == other.running.get(name)?.holes
+      and @has_ruled_out_hole(name) == other.has_ruled_out_hole(name)
+  }
+}
+
+// Whether the moment `t` was one of the running retrieval's holes when it started.
+pub spec fn Schedule.is_sought(self, name: Name, t: Moment) -> Bool {
+  @running.get(name) is some(attempt) and attempt.holes.covers(t)
+}
+
+// Whether it's still a hole.
+pub spec fn Schedule.is_open(self, name: Name, station: Station, t: Moment, now: Moment) -> Bool {
+  @is_sought(name, t) and station.since <= t < now and station.state_at(t, now) is :pending
+}
+
+pub spec fn Schedule.has_ruled_out_hole(self, name: Name) -> Bool {
+  @running.get(name) is some(attempt) and attempt.has_ruled_out_hole
+}
+
+pub spec fn Schedule.rules_out_no_more_than(self, was: Schedule) -> Bool {
+  every name: Name {
+    if @has_ruled_out_hole(name) { was.has_ruled_out_hole(name) }
+  }
+}
+
+pub spec fn Schedule.lends_turn(self, name: Name) -> Bool {
+  @links.get(name) is some(link) and link.retries.lends_turn
+}
+
+spec fn Schedule.owes_turn(self, name: Name) -> Bool {
+  @links.get(name) is some(link) and link.owes_turn
+}
+
+pub spec fn Schedule.recency(self, name: Name, t: Moment) -> Int {
+  if @links.get(name) is some(link) { link.retries.recency(t) } else { -1 }
+}
+
+// How far a station's live feed has got, or none if it hasn't reported.
+pub spec fn Schedule.heard(self, name: Name) -> Moment? { @links.get(name)?.live_until }
+
+// Whether the clock has been seen to go back since the station's feed last reported.
+pub spec fn Schedule.doubts(self, name: Name) -> Bool {
+  @links.get(name) is some(link) and link.saw_clock_go_back
+}
+
+// Whether a retrieval could be started for the moment `t`, if there were room for one.
+pub spec fn Schedule.can_ask(self, name: Name, station: Station, t: Moment, now: Moment) -> Bool {
+  link = @links.get(name) else return false
+  -max_clock_skew <= now - link.live_until <= @policy.max_lag
+    and not link.saw_clock_go_back
+    and not @running.has(name)
+    and station.since <= t < link.live_until
+    and t < now
+    and station.state_at(t, now) is :pending
+    and not @is_waiting(name, t, now)
+}
+
+pub spec fn Retrieval.is_as_urgent_as(self, station: Station, t: Moment) -> Bool {
+  if station.promoted.covers(t) {
+    @is_promoted and @overwritten_at <= t + station.keeps
+  } else {
+    @is_promoted or @overwritten_at <= t + station.keeps
+  }
+}
+
+// Whether `t` is one of the moments that a retrieval is for. Any others in it only join those up.
+pub spec fn Schedule.wants(
+  self,
+  retrieval: Retrieval,
+  station: Station,
+  t: Moment,
+  now: Moment,
+) -> Bool {
+  name = retrieval.station
+  @can_ask(name, station, t, now)
+    and (not retrieval.is_promoted or station.promoted.covers(t))
+    and (not retrieval.is_lent or @recency(name, t) == @recency(name, retrieval.span.from))
+}
+
+// Whether a retrieval goes on through the holes that are near each other, and no further.
+pub spec fn Schedule.ends_well(self, retrieval: Retrieval, station: Station, now: Moment) -> Bool {
+  span = retrieval.span
+  stops_at_a_hole = @wants(retrieval, station, span.to - 1us, now)
+  joins_only_near_holes = every t: Moment {
+    if span.from <= t < span.to {
+      any next: Moment {
+        0s <= next - t <= @policy.join and @wants(retrieval, station, next, now)
+      }
+    }
+  }
+
+  joins_all_that_fit = every t: Moment {
+    if span.to <= t and @wants(retrieval, station, t, now) {
+      t - span.to > @policy.join or t - span.from >= @policy.max_request
+    }
+  }
+
+  span.to - span.from <= @policy.max_request
+    and stops_at_a_hole
+    and joins_only_near_holes
+    and joins_all_that_fit
+}
+
+// Whether a retrieval begins at a moment that can be asked for, and has that moment's urgency.
+pub spec fn Schedule.allows(self, retrieval: Retrieval, station: Station, now: Moment) -> Bool {
+  @can_ask(retrieval.station, station, retrieval.span.from, now)
+    and retrieval.is_promoted == station.promoted.covers(retrieval.span.from)
+    and retrieval.overwritten_at == retrieval.span.from + station.keeps
+}
+
+// Whether a retrieval goes before the moment `t` at its own station. In a turn that's lent, urgency
+// only breaks ties.
+pub spec fn Schedule.puts_first(self, retrieval: Retrieval, station: Station, t: Moment) -> Bool {
+  own = @recency(retrieval.station, retrieval.span.from)
+  other = @recency(retrieval.station, t)
+  if retrieval.is_lent and own != other {
+    own < other
+  } else {
+    retrieval.is_as_urgent_as(station, t)
+  }
+}
+
+// Whether a retrieval goes before the moment `t` at the station `name`. Resting stations go last.
+// One whose turn was lent ranks among the other stations by the hole that lent it. In a turn that
+// was given up, the fewest failures go first.
+pub spec fn Schedule.goes_first(
+  self,
+  retrieval: Retrieval,
+  stations: Map<Name, Station>,
+  name: Name,
+  t: Moment,
+  now: Moment,
+) -> Bool {
+  station = stations.get(name) else return false
+  own_station = stations.get(retrieval.station) else return false
+  if name == retrieval.station { return @puts_first(retrieval, station, t) }
+  is_other_resting = @is_resting(name, now)
+  if is_other_resting != @is_resting(retrieval.station, now) { return is_other_resting }
+  if retrieval.given_by is not none and @failures(retrieval.station) != @failures(name) {
+    return @failures(retrieval.station) < @failures(name)
+  }
+
+  if not retrieval.is_lent { return retrieval.is_as_urgent_as(station, t) }
+  any lender: Retrieval {
+    lender.station == retrieval.station
+      and @allows(lender, own_station, now)
+      and lender.is_as_urgent_as(station, t)
+  }
+}
+
+// Whether that station has the most urgent hole, of those that aren't resting.
+spec fn Schedule.is_next(self, name: Name, stations: Map<Name, Station>, now: Moment) -> Bool {
+  own_station = stations.get(name) else return false
+  not @is_resting(name, now) and any due: Retrieval {
+    due.station == name and @allows(due, own_station, now) and every other, station in stations {
+      every t: Moment {
+        if not @is_resting(other, now) and @can_ask(other, station, t, now) {
+          due.is_as_urgent_as(station, t)
+        }
+      }
+    }
+  }
 }
 
 // Whether that station's waits have ended, and no other wait or rest has changed.
