@@ -13,19 +13,19 @@ fn Pause.is_on(self, now: Moment) -> Bool { 0s <= now - @began < @length }
 
 fn Pause.over_by(self) -> Moment { (@began + @length).round_up(1s) }
 
-data Failure {
+data FailedSpan {
   span: Span,
   pause: Pause,
   full_delay: Duration,  // what the pause would be with time to spare, which the next one doubles
 }
 
 pub type Retries {
-  failures: List<Failure> = [],  // in the order that they happened
+  failed_spans: List<FailedSpan> = [],  // in the order that they happened
   wasted: Duration = 0s,  // the time that retrievals have taken since the last that didn't fail
   rest: Pause? = none,  // a pause for the whole station
   pub readonly lends_turn: Bool = false,  // whether the next retrieval is for `longest_untried`
 }
-  claim are_apart(@failures)
+  claim are_apart(@failed_spans)
   claim every method except [note_failure] {
     every keeps: Period {
       every first_delay: Period {
@@ -37,9 +37,9 @@ pub type Retries {
   }
 
 // Whether no moment is in two of them, and so none has two waits.
-spec fn are_apart(failures: [Failure]) -> Bool {
-  every i in 0..failures.size {
-    every j in i + 1..failures.size { not failures[i].span.overlaps(failures[j].span) }
+spec fn are_apart(failed_spans: [FailedSpan]) -> Bool {
+  every i in 0..failed_spans.size {
+    every j in i + 1..failed_spans.size { not failed_spans[i].span.overlaps(failed_spans[j].span) }
   }
 }
 
@@ -53,20 +53,20 @@ pub fn Retries.new() -> Retries {
 
 pub fn Retries.is_resting(self, now: Moment) -> Bool { @rest is some(rest) and rest.is_on(now) }
 
-spec fn sets_aside(failures: [Failure], t: Moment, now: Moment) -> Bool {
-  any failure in failures { failure.span.has(t) and failure.pause.is_on(now) }
+spec fn sets_aside(failed_spans: [FailedSpan], t: Moment, now: Moment) -> Bool {
+  any failed in failed_spans { failed.span.has(t) and failed.pause.is_on(now) }
 }
 
 pub spec fn Retries.is_waiting(self, t: Moment, now: Moment) -> Bool {
-  sets_aside(@failures, t, now)
+  sets_aside(@failed_spans, t, now)
 }
 
 // Whether every wait is over by the time that its data begins to be overwritten, or else is no
 // longer than `first_delay`, and so began with less than that left.
 pub spec fn Retries.waits_end_in_time(self, keeps: Period, first_delay: Period) -> Bool {
-  every failure in @failures {
-    time_left = keeps - (failure.pause.began - failure.span.from)
-    failure.pause.length <= time_left or failure.pause.length <= first_delay
+  every failed in @failed_spans {
+    time_left = keeps - (failed.pause.began - failed.span.from)
+    failed.pause.length <= time_left or failed.pause.length <= first_delay
   }
 }
 
@@ -75,8 +75,8 @@ pub fn Retries.waiting(self, now: Moment) -> SpanSet {
   claim every t: Moment { result.covers(t) == @is_waiting(t, now) }
 
   var waiting = SpanSet.new()
-  for failure in @failures {
-    if failure.pause.is_on(now) { waiting.add(failure.span) }
+  for failed in @failed_spans {
+    if failed.pause.is_on(now) { waiting.add(failed.span) }
   }
 
   waiting
@@ -91,8 +91,8 @@ pub spec fn Retries.wait_end(self, t: Moment, now: Moment) -> Moment? {
     }
   }
 
-  index = try @failures.find_where(failure => failure.span.has(t) and failure.pause.is_on(now))
-  @failures[index].pause.over_by()
+  index = try @failed_spans.find_where(failed => failed.span.has(t) and failed.pause.is_on(now))
+  @failed_spans[index].pause.over_by()
 }
 
 // Returns what's waiting, grouped by when its wait is over.
@@ -104,17 +104,17 @@ pub fn Retries.waiting_by_end(self, now: Moment) -> Map<Moment, SpanSet> {
   }
 
   var groups = Map<Moment, SpanSet>()
-  for done, failure in @failures {
+  for done, failed in @failed_spans {
     invariant every until: Moment {
       every t: Moment {
-        (groups.has(until) and groups[until].covers(t)) == any other in @failures[..done] {
+        (groups.has(until) and groups[until].covers(t)) == any other in @failed_spans[..done] {
           other.span.has(t) and other.pause.is_on(now) and other.pause.over_by() == until
         }
       }
     }
 
-    if failure.pause.is_on(now) {
-      groups.get_or_insert(failure.pause.over_by(), SpanSet.new()).add(failure.span)
+    if failed.pause.is_on(now) {
+      groups.get_or_insert(failed.pause.over_by(), SpanSet.new()).add(failed.span)
     }
   }
 
@@ -123,7 +123,7 @@ pub fn Retries.waiting_by_end(self, now: Moment) -> Map<Moment, SpanSet> {
 
 // This is higher for a moment that failed more recently, and lowest for one that hasn't failed.
 pub spec fn Retries.recency(self, t: Moment) -> Int {
-  @failures.find_where(failure => failure.span.has(t)) else -1
+  @failed_spans.find_where(failed => failed.span.has(t)) else -1
 }
 
 // Returns the holes that haven't failed, or if they all have, those that failed longest ago.
@@ -145,14 +145,14 @@ pub fn Retries.longest_untried(self, holes: SpanSet) -> SpanSet {
   }
 
   var tried = SpanSet.new()
-  for failure in @failures { tried.add(failure.span) }
+  for failed in @failed_spans { tried.add(failed.span) }
   prove every t: Moment { tried.covers(t) == (@recency(t) >= 0) }
   untried = holes.minus(tried)
   if not untried.spans.is_empty() { return untried }
 
-  for failure in @failures {
-    failed = SpanSet.between(failure.span.from, failure.span.to).intersection(holes)
-    if not failed.spans.is_empty() { return failed }
+  for failed in @failed_spans {
+    its_holes = SpanSet.between(failed.span.from, failed.span.to).intersection(holes)
+    if not its_holes.spans.is_empty() { return its_holes }
   }
 
   SpanSet.new()
@@ -213,14 +213,14 @@ pub fn Retries.note_failure(
   }
 
   claim @lends_turn
-    == (not old @lends_turn and any failure in old @failures { failure.span.overlaps(span) })
+    == (not old @lends_turn and any failed in old @failed_spans { failed.span.overlaps(span) })
 
-  @lends_turn = not @lends_turn and @failures.any(failure => failure.span.overlaps(span))
+  @lends_turn = not @lends_turn and @failed_spans.any(failed => failed.span.overlaps(span))
 
   max_delay = first_delay * max_delay_factor
   var delay: Duration = first_delay
-  for failure in @failures {
-    if failure.span.overlaps(span) { delay = max(delay, failure.full_delay * 2) }
+  for failed in @failed_spans {
+    if failed.span.overlaps(span) { delay = max(delay, failed.full_delay * 2) }
   }
 
   full_delay = min(delay, max_delay)
@@ -228,13 +228,13 @@ pub fn Retries.note_failure(
   length = max(min(full_delay, time_left / 2), first_delay)
 
   @forget(span)
-  @failures.push(Failure { span, pause: Pause { began: now, length }, full_delay })
+  @failed_spans.push(FailedSpan { span, pause: Pause { began: now, length }, full_delay })
   @rest = Pause { began: now, length: min(@wasted, max_delay) }
   @wasted += max(took, 0s)  // It's negative if the clock was set back meanwhile.
 }
 
 // Lets every span be asked for at once. Their failures still count, and the station still rests.
-pub fn Retries.end_all_waits(edit self) {
+pub fn Retries.end_waits(edit self) {
   claim every t: Moment {
     every later: Moment { not @is_waiting(t, later) }
   }
@@ -243,9 +243,9 @@ pub fn Retries.end_all_waits(edit self) {
     every first_delay: Period { @waits_end_in_time(keeps, first_delay) }
   }
 
-  claim identical(self, Retries { ..old self, failures: @failures })
+  claim identical(self, Retries { ..old self, failed_spans: @failed_spans })
 
-  for edit failure in @failures { failure.pause.length = 0s }
+  for edit failed in @failed_spans { failed.pause.length = 0s }
 }
 
 // Lets a span be asked for at once, and ends the station's rest.
@@ -290,36 +290,37 @@ pub fn Retries.clear_each(edit self, set: SpanSet) {
 
 fn Retries.forget(edit self, span: Span) {
   claim @lends_turn == old @lends_turn
-  claim every failure in @failures { not failure.span.overlaps(span) }
+  claim every failed in @failed_spans { not failed.span.overlaps(span) }
   claim every t: Moment {
     every later: Moment {
       @is_waiting(t, later) == ((old self).is_waiting(t, later) and not span.has(t))
     }
   }
 
-  var kept = List<Failure>()
-  for done, failure in @failures {
+  var kept = List<FailedSpan>()
+  for done, failed in @failed_spans {
     invariant every t: Moment {
       every later: Moment {
-        sets_aside(kept, t, later) == (sets_aside(@failures[..done], t, later) and not span.has(t))
+        sets_aside(kept, t, later)
+          == (sets_aside(@failed_spans[..done], t, later) and not span.has(t))
       }
     }
 
     invariant every part in kept {
       not part.span.overlaps(span)
-        and every i in done..@failures.size { not part.span.overlaps(@failures[i].span) }
+        and every i in done..@failed_spans.size { not part.span.overlaps(@failed_spans[i].span) }
     }
 
-    if Span.between(failure.span.from, min(failure.span.to, span.from)) is some(earlier) {
-      kept.push(Failure { ..failure, span: earlier })
+    if Span.between(failed.span.from, min(failed.span.to, span.from)) is some(earlier) {
+      kept.push(FailedSpan { ..failed, span: earlier })
     }
 
-    if Span.between(max(failure.span.from, span.to), failure.span.to) is some(later) {
-      kept.push(Failure { ..failure, span: later })
+    if Span.between(max(failed.span.from, span.to), failed.span.to) is some(later) {
+      kept.push(FailedSpan { ..failed, span: later })
     }
   }
 
-  @failures = kept
+  @failed_spans = kept
 }
 
 pub fn Retries.forget_before(edit self, moment: Moment) {
@@ -331,5 +332,5 @@ pub fn Retries.forget_before(edit self, moment: Moment) {
 
   claim @rest == old @rest
 
-  @failures.retain(failure => failure.span.to > moment)
+  @failed_spans.retain(failed => failed.span.to > moment)
 }

@@ -56,7 +56,8 @@ pub data Attempt {
   started: Moment,
   holes: SpanSet,                    // what its span lacked when it started
   has_ruled_out_hole: Bool = false,  // whether a `none` line closed any of that while it was open
-  excused: SpanSet = SpanSet.new(),  // what's been promoted since, and won't wait if it fails
+  // what's been promoted at its station since it started
+  promoted_meanwhile: SpanSet = SpanSet.new(),
 }
 
 // A station's latest retrievals, which all failed.
@@ -85,14 +86,14 @@ pub type Schedule {
 
   claim every method except [finish] { @is_as_timely_as(old self) }
   claim every method except [finish] { identical(@streaks, old @streaks) }
-  claim every method except [start_next, finish, retry_now, note_hole_ruled_out] {
+  claim every method except [start_next, finish, note_promotion, note_hole_ruled_out] {
     identical(@running, old @running)
   }
 
   claim every method except [note_hole_ruled_out] { @rules_out_no_more_than(old self) }
 
   // Only a failure makes a station owe a turn, and only a turn or a promotion settles that.
-  claim every method except [start_next, finish, retry_now] {
+  claim every method except [start_next, finish, note_promotion] {
     every name: Name { @owes_turn(name) == (old self).owes_turn(name) }
   }
 
@@ -255,7 +256,7 @@ pub fn Schedule.start_next(edit self, stations: Map<Name, Station>, now: Moment)
   }
 
   claim if result is some(next) { @running[next.station].span == next.span }
-  claim if result is some(next) { @running[next.station].excused.spans.is_empty() }
+  claim if result is some(next) { @running[next.station].promoted_meanwhile.spans.is_empty() }
   claim every t: Moment {
     if result is some(next) {
       @is_sought(next.station, t)
@@ -437,7 +438,7 @@ pub fn Schedule.finish(
   claim every t: Moment {
     every later: Moment {
       if (old @running)[name].span.has(t) and 0s <= later - now < @policy.retry {
-        if result or (old self).excuses(name, t) {
+        if result or (old self).was_promoted_meanwhile(name, t) {
           not @holds_back(name, t, later)
         } else {
           @is_waiting(name, t, later)
@@ -448,7 +449,7 @@ pub fn Schedule.finish(
 
   claim every t: Moment {
     every later: Moment {
-      if (old self).excuses(name, t) { not @holds_back(name, t, later) }
+      if (old self).was_promoted_meanwhile(name, t) { not @holds_back(name, t, later) }
     }
   }
 
@@ -461,7 +462,8 @@ pub fn Schedule.finish(
   }
 
   // Each failure from the second in a row costs a turn, unless there was a promotion meanwhile.
-  claim @owes_turn(name) == (@failures(name) >= 2 and (old @running)[name].excused.spans.is_empty())
+  claim @owes_turn(name)
+    == (@failures(name) >= 2 and (old @running)[name].promoted_meanwhile.spans.is_empty())
   claim every other: Name {
     if other != name { @owes_turn(other) == (old self).owes_turn(other) }
   }
@@ -484,14 +486,14 @@ pub fn Schedule.finish(
     @streaks[name] = Streak { failures: (@streaks.get(name)?.failures else 0) + 1, last: ending }
   }
 
-  link.retries.clear_each(attempt.excused)
-  @links[name].owes_turn = @failures(name) >= 2 and attempt.excused.spans.is_empty()
+  link.retries.clear_each(attempt.promoted_meanwhile)
+  @links[name].owes_turn = @failures(name) >= 2 and attempt.promoted_meanwhile.spans.is_empty()
   has_helped
 }
 
 // Ends a span's wait and its station's rest, and cancels a turn that it owes. That includes any
 // that a running retrieval would cause by failing.
-pub fn Schedule.retry_now(edit self, name: Name, span: Span) {
+pub fn Schedule.note_promotion(edit self, name: Name, span: Span) {
   claim @has_same_retrievals(old self)
   claim every other: Name {
     @owes_turn(other) == (other != name and (old self).owes_turn(other))
@@ -499,8 +501,9 @@ pub fn Schedule.retry_now(edit self, name: Name, span: Span) {
 
   claim every other: Name {
     every t: Moment {
-      @excuses(other, t)
-        == ((old self).excuses(other, t) or (other == name and @running.has(name) and span.has(t)))
+      @was_promoted_meanwhile(other, t)
+        == ((old self).was_promoted_meanwhile(other, t)
+          or (other == name and @running.has(name) and span.has(t)))
     }
   }
 
@@ -515,13 +518,13 @@ pub fn Schedule.retry_now(edit self, name: Name, span: Span) {
     link.owes_turn = false
   }
 
-  if edit @running.get(name) is some(attempt) { attempt.excused.add(span) }
+  if edit @running.get(name) is some(attempt) { attempt.promoted_meanwhile.add(span) }
 }
 
-pub fn Schedule.end_all_waits(edit self, name: Name) {
+pub fn Schedule.end_waits(edit self, name: Name) {
   claim @has_ended_waits(old self, name)
 
-  if edit @links.get(name) is some(link) { link.retries.end_all_waits() }
+  if edit @links.get(name) is some(link) { link.retries.end_waits() }
 }
 
 // The rest of this file defines the terms that the claims use.
@@ -562,8 +565,8 @@ pub spec fn Schedule.has_room_for(self, name: Name, now: Moment) -> Bool {
 }
 
 // Whether the moment `t` has been promoted since the station's running retrieval started.
-pub spec fn Schedule.excuses(self, name: Name, t: Moment) -> Bool {
-  @running.get(name) is some(attempt) and attempt.excused.covers(t)
+pub spec fn Schedule.was_promoted_meanwhile(self, name: Name, t: Moment) -> Bool {
+  @running.get(name) is some(attempt) and attempt.promoted_meanwhile.covers(t)
 }
 
 pub spec fn Schedule.has_same_retrievals(self, other: Schedule) -> Bool {

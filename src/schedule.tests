@@ -94,7 +94,7 @@ test "a hole that the station can't fill doesn't hold up its others" {
   expect network.start(100) == ("A", span(30, 40))
   network.finish("A", [span(30, 40)], 100)
   expect network.start(100) is none
-  network.schedule.retry_now("A", span(15, 16))
+  network.schedule.note_promotion("A", span(15, 16))
   expect network.start(100) == ("A", span(15, 16))
 }
 
@@ -228,7 +228,7 @@ test "a span that's promoted while it's being retrieved doesn't wait out its ear
 
   expect network.start(163) == ("A", span(10, 20))
   network.stations["A"].promote(span(12, 15))
-  network.schedule.retry_now("A", span(12, 15))
+  network.schedule.note_promotion("A", span(12, 15))
   network.finish("A", [], 164)
   expect network.start(164) == ("A", span(12, 15))
 }

@@ -172,7 +172,7 @@ fn Tracker.add(edit self, add: protocol.Add, now: Moment) -> Reply {
   @ledger.commit([Entry { station: add.station, change: :configured(since, add.keeps_seconds) }])
 
   // Its waits were fitted to time that it turns out not to have.
-  if keeps_less { @schedule.end_all_waits(add.station) }
+  if keeps_less { @schedule.end_waits(add.station) }
   :done
 }
 
@@ -387,7 +387,7 @@ fn Tracker.promote(edit self, promotion: protocol.Promotion, now: Moment) -> Rep
           and (promotion.stations.is_empty() or promotion.stations.has(name))
           and promotion.span.has(t) {
         not @schedule.holds_back(name, t, now)
-          and (not @schedule.running.has(name) or @schedule.excuses(name, t))
+          and (not @schedule.running.has(name) or @schedule.was_promoted_meanwhile(name, t))
       }
     }
   }
@@ -395,11 +395,11 @@ fn Tracker.promote(edit self, promotion: protocol.Promotion, now: Moment) -> Rep
   stations = @chosen(promotion.stations)
   span = promotion.span
   @ledger.commit_to_each(stations, :promoted(span))
-  end_waits(edit @schedule, stations, span)
+  note_promotion_at_each(edit @schedule, stations, span)
   @status(protocol.Status { stations, from: span.from, to: span.to }, now)
 }
 
-fn end_waits(edit schedule: Schedule, names: [Name], span: Span) {
+fn note_promotion_at_each(edit schedule: Schedule, names: [Name], span: Span) {
   claim schedule.has_same_retrievals(old schedule)
   claim every name: Name { schedule.heard(name) == (old schedule).heard(name) }
   claim schedule.is_as_timely_as(old schedule)
@@ -414,11 +414,11 @@ fn end_waits(edit schedule: Schedule, names: [Name], span: Span) {
 
   claim every name in names {
     every t: Moment {
-      if span.has(t) and schedule.running.has(name) { schedule.excuses(name, t) }
+      if span.has(t) and schedule.running.has(name) { schedule.was_promoted_meanwhile(name, t) }
     }
   }
 
-  for name in names { schedule.retry_now(name, span) }
+  for name in names { schedule.note_promotion(name, span) }
 }
 
 fn Tracker.demote(edit self, promotion: protocol.Promotion) -> Reply {
