@@ -1,5 +1,12 @@
-// Sets aside the spans that a station has failed to send. It may never have recorded them, and
-// since they stay its oldest holes, they would otherwise keep all its others from being asked for.
+// All that's remembered of one station's failed retrievals.
+//
+// A span that has failed waits before it's asked for again. The station may never have recorded it,
+// and since it stays the oldest hole, it would otherwise keep all the others from being asked for.
+//
+//                         failed spans         penalties     streak
+//   a success clears      those in its span    all           yes
+//   a promotion clears    those in its span    all           no
+import ./protocol { Ending }
 import ./spans { Span, SpanSet }
 import ./station { Period }
 
@@ -19,13 +26,24 @@ data FailedSpan {
   full_delay: Duration,  // what the pause would be with time to spare, which the next one doubles
 }
 
+// A station's latest retrievals, which all failed.
+pub data Streak { failures: Int, last: Ending } where failures >= 1
+
+// How failures change the turns that a station gets.
+data Penalties {
+  wasted: Duration = 0s,     // the time that they took, which sets the length of the next rest
+  rest: Pause? = none,       // while this is on, the station goes last
+  lends_turn: Bool = false,  // whether its next retrieval is for `longest_untried`
+  owes_turn: Bool = false,   // whether its next turn goes to a station with fewer failures
+}
+
 pub type Retries {
-  failed_spans: List<FailedSpan> = [],  // in the order that they happened
-  wasted: Duration = 0s,  // the time that retrievals have taken since the last that didn't fail
-  rest: Pause? = none,  // a pause for the whole station
-  pub readonly lends_turn: Bool = false,  // whether the next retrieval is for `longest_untried`
+  failed_spans: List<FailedSpan> = [],  // in the order that they failed
+  penalties: Penalties = Penalties {},
+  pub readonly streak: Streak? = none,
 }
   claim are_apart(@failed_spans)
+  claim every method except [note_failure, note_success] { @streak == old @streak }
   claim every method except [note_failure] {
     every keeps: Period {
       every first_delay: Period {
@@ -51,7 +69,12 @@ pub fn Retries.new() -> Retries {
   Retries {}
 }
 
-pub fn Retries.is_resting(self, now: Moment) -> Bool { @rest is some(rest) and rest.is_on(now) }
+pub fn Retries.is_resting(self, now: Moment) -> Bool {
+  @penalties.rest is some(rest) and rest.is_on(now)
+}
+
+pub fn Retries.lends_turn(self) -> Bool { @penalties.lends_turn }
+pub fn Retries.owes_turn(self) -> Bool { @penalties.owes_turn }
 
 spec fn sets_aside(failed_spans: [FailedSpan], t: Moment, now: Moment) -> Bool {
   any failed in failed_spans { failed.span.has(t) and failed.pause.is_on(now) }
@@ -164,7 +187,8 @@ pub fn Retries.longest_untried(self, holes: SpanSet) -> SpanSet {
 //
 // The whole station also rests, which makes it go last, for as long as its earlier failures in a
 // row took. Otherwise a few stations whose retrievals hang would keep every job busy, since they
-// always have another hole.
+// always have another hole. If so many fail that some rest is always over, even that leaves no
+// turns for the others. So each failure from the second in a row also costs the station a turn.
 //
 // A wait doesn't ensure that the other holes get a turn, since it can run out while the jobs are
 // busy, or another span fails. So a span that fails again also lends them the station's next turn.
@@ -172,6 +196,7 @@ pub fn Retries.longest_untried(self, holes: SpanSet) -> SpanSet {
 pub fn Retries.note_failure(
   edit self,
   span: Span,
+  ending: Ending,
   took: Duration,
   keeps: Period,
   first_delay: Period,
@@ -212,11 +237,17 @@ pub fn Retries.note_failure(
     @waits_end_in_time(keeps, first_delay)
   }
 
-  claim @lends_turn
-    == (not old @lends_turn and any failed in old @failed_spans { failed.span.overlaps(span) })
+  claim @lends_turn()
+    == (not (old self).lends_turn()
+      and any failed in old @failed_spans { failed.span.overlaps(span) })
 
-  @lends_turn = not @lends_turn and @failed_spans.any(failed => failed.span.overlaps(span))
+  claim @streak is some(streak)
+    and streak.failures == ((old @streak)?.failures else 0) + 1
+    and streak.last == ending
+    and @owes_turn() == (streak.failures >= 2)
 
+  failures = (@streak?.failures else 0) + 1
+  has_failed_before = @failed_spans.any(failed => failed.span.overlaps(span))
   max_delay = first_delay * max_delay_factor
   var delay: Duration = first_delay
   for failed in @failed_spans {
@@ -229,8 +260,13 @@ pub fn Retries.note_failure(
 
   @forget(span)
   @failed_spans.push(FailedSpan { span, pause: Pause { began: now, length }, full_delay })
-  @rest = Pause { began: now, length: min(@wasted, max_delay) }
-  @wasted += max(took, 0s)  // It's negative if the clock was set back meanwhile.
+  @streak = Streak { failures, last: ending }
+  @penalties = Penalties {
+    wasted: @penalties.wasted + max(took, 0s),  // It's negative if the clock was set back.
+    rest: Pause { began: now, length: min(@penalties.wasted, max_delay) },
+    lends_turn: has_failed_before and not @penalties.lends_turn,
+    owes_turn: failures >= 2,
+  }
 }
 
 // Lets every span be asked for at once. Their failures still count, and the station still rests.
@@ -248,8 +284,15 @@ pub fn Retries.end_waits(edit self) {
   for edit failed in @failed_spans { failed.pause.length = 0s }
 }
 
-// Lets a span be asked for at once, and ends the station's rest.
-pub fn Retries.clear(edit self, span: Span) {
+pub fn Retries.give_up_turn(edit self) { @penalties.owes_turn = false }
+
+pub fn Retries.note_success(edit self, span: Span) {
+  @forgive(span)
+  @streak = none
+}
+
+// Lets a span be asked for at once, and lifts the station's penalties. Its streak still counts.
+pub fn Retries.forgive(edit self, span: Span) {
   claim every t: Moment {
     every later: Moment {
       @is_waiting(t, later) == ((old self).is_waiting(t, later) and not span.has(t))
@@ -257,14 +300,13 @@ pub fn Retries.clear(edit self, span: Span) {
   }
 
   claim every later: Moment { not @is_resting(later) }
+  claim not @lends_turn() and not @owes_turn()
 
   @forget(span)
-  @wasted = 0s
-  @rest = none
-  @lends_turn = false
+  @penalties = Penalties {}
 }
 
-pub fn Retries.clear_each(edit self, set: SpanSet) {
+pub fn Retries.forgive_each(edit self, set: SpanSet) {
   claim if set.spans.is_empty() { identical(self, old self) }
   claim every t: Moment {
     every later: Moment {
@@ -276,6 +318,8 @@ pub fn Retries.clear_each(edit self, set: SpanSet) {
     if @is_resting(later) { set.spans.is_empty() }
   }
 
+  claim @owes_turn() == ((old self).owes_turn() and set.spans.is_empty())
+
   for done, span in set.spans {
     invariant every t: Moment {
       every later: Moment {
@@ -284,12 +328,12 @@ pub fn Retries.clear_each(edit self, set: SpanSet) {
       }
     }
 
-    @clear(span)
+    @forgive(span)
   }
 }
 
 fn Retries.forget(edit self, span: Span) {
-  claim @lends_turn == old @lends_turn
+  claim @penalties == old @penalties
   claim every failed in @failed_spans { not failed.span.overlaps(span) }
   claim every t: Moment {
     every later: Moment {
@@ -330,7 +374,7 @@ pub fn Retries.forget_before(edit self, moment: Moment) {
     }
   }
 
-  claim @rest == old @rest
+  claim @penalties == old @penalties
 
   @failed_spans.retain(failed => failed.span.to > moment)
 }

@@ -2,7 +2,7 @@
 // restart nothing is running, and each feed has to show again that it's live.
 import ./joining
 import ./protocol { Ending }
-import ./retries { Retries }
+import ./retries { Retries, Streak }
 import ./spans { Span, SpanSet }
 import ./station { Margin, Name, Period, Station }
 
@@ -41,7 +41,6 @@ pub data Link {
   live_until: Moment,
   saw_clock_go_back: Bool = false,  // since its last report
   retries: Retries = Retries.new(),
-  owes_turn: Bool = false,  // whether its next turn goes to a station with fewer failures
 }
 
 // A report's age can't be told once our clock has been set back. That's also the only way for it to
@@ -60,15 +59,11 @@ pub data Attempt {
   promoted_meanwhile: SpanSet = SpanSet.new(),
 }
 
-// A station's latest retrievals, which all failed.
-pub data Streak { failures: Int, last: Ending } where failures >= 1
-
 // `running` is keyed by station, so a station's thin link carries one retrieval at most.
 pub type Schedule {
   pub readonly policy: Policy,
   pub readonly links: Map<Name, Link> = Map(),
   pub readonly running: Map<Name, Attempt> = Map(),
-  pub readonly streaks: Map<Name, Streak> = Map(),
   pub readonly last_look: Moment = Moment.epoch(),  // the time that `start_next` was last given
 }
   claim @running.size <= @policy.max_running
@@ -85,7 +80,7 @@ pub type Schedule {
   }
 
   claim every method except [finish] { @is_as_timely_as(old self) }
-  claim every method except [finish] { identical(@streaks, old @streaks) }
+  claim every method except [finish] { @has_same_streaks(old self) }
   claim every method except [start_next, finish, note_promotion, note_hole_ruled_out] {
     identical(@running, old @running)
   }
@@ -117,7 +112,9 @@ pub fn Schedule.new(policy: Policy) -> Schedule {
   Schedule { policy }
 }
 
-pub fn Schedule.failures(self, name: Name) -> Int { @streaks.get(name)?.failures else 0 }
+pub fn Schedule.streak(self, name: Name) -> Streak? { (try @links.get(name)).retries.streak }
+
+pub fn Schedule.failures(self, name: Name) -> Int { @streak(name)?.failures else 0 }
 
 // Whether earlier failures make the station go after the others.
 fn Schedule.is_resting(self, name: Name, now: Moment) -> Bool {
@@ -353,16 +350,16 @@ pub fn Schedule.start_next(edit self, stations: Map<Name, Station>, now: Moment)
 
   // Rests alone leave no turns for the others if so many fail that some rest is always over.
   due = next.station
-  if @links[due].owes_turn
+  if @links[due].retries.owes_turn()
       and @most_urgent(stations, now, are_resting: false, by_failures: true) is some(other)
       and @failures(other.station) < @failures(due) {
-    @links[due].owes_turn = false
+    @links[due].retries.give_up_turn()
     next = Retrieval { ..other, given_by: due }
   }
 
   name = next.station
   station = stations[name]
-  if @links[name].retries.lends_turn {
+  if @links[name].retries.lends_turn() {
     lent =
       @next_for(name, station, now, is_lent: true) else panic("the station has a hole to ask for")
     next = Retrieval { ..lent, given_by: next.given_by }
@@ -461,6 +458,19 @@ pub fn Schedule.finish(
     }
   }
 
+  // A failure adds to its own station's streak, and a success ends it.
+  claim if result {
+    @streak(name) is none
+  } else {
+    @streak(name) is some(streak)
+      and streak.failures == (old self).failures(name) + 1
+      and streak.last == ending
+  }
+
+  claim every other: Name {
+    if other != name { @streak(other) == (old self).streak(other) }
+  }
+
   // Each failure from the second in a row costs a turn, unless there was a promotion meanwhile.
   claim @owes_turn(name)
     == (@failures(name) >= 2 and (old @running)[name].promoted_meanwhile.spans.is_empty())
@@ -478,16 +488,14 @@ pub fn Schedule.finish(
   has_helped =
     attempt.holes.overlaps(station.received) or (attempt.has_ruled_out_hole and not has_broken_off)
   if has_helped {
-    link.retries.clear(attempt.span)
-    @streaks.swap_remove(name)
+    link.retries.note_success(attempt.span)
   } else {
     took = now - attempt.started
-    link.retries.note_failure(attempt.span, took, station.keeps, @policy.retry, now)
-    @streaks[name] = Streak { failures: (@streaks.get(name)?.failures else 0) + 1, last: ending }
+    link.retries.note_failure(attempt.span, ending, took, station.keeps, @policy.retry, now)
   }
 
-  link.retries.clear_each(attempt.promoted_meanwhile)
-  @links[name].owes_turn = @failures(name) >= 2 and attempt.promoted_meanwhile.spans.is_empty()
+  // A promotion that came while it ran counts as if it had come just afterwards.
+  link.retries.forgive_each(attempt.promoted_meanwhile)
   has_helped
 }
 
@@ -513,11 +521,7 @@ pub fn Schedule.note_promotion(edit self, name: Name, span: Span) {
     }
   }
 
-  if edit @links.get(name) is some(link) {
-    link.retries.clear(span)
-    link.owes_turn = false
-  }
-
+  if edit @links.get(name) is some(link) { link.retries.forgive(span) }
   if edit @running.get(name) is some(attempt) { attempt.promoted_meanwhile.add(span) }
 }
 
@@ -569,6 +573,10 @@ pub spec fn Schedule.was_promoted_meanwhile(self, name: Name, t: Moment) -> Bool
   @running.get(name) is some(attempt) and attempt.promoted_meanwhile.covers(t)
 }
 
+pub spec fn Schedule.has_same_streaks(self, other: Schedule) -> Bool {
+  every name: Name { @streak(name) == other.streak(name) }
+}
+
 pub spec fn Schedule.has_same_retrievals(self, other: Schedule) -> Bool {
   every name: Name {
     @running.has(name) == other.running.has(name)
@@ -600,11 +608,11 @@ pub spec fn Schedule.rules_out_no_more_than(self, was: Schedule) -> Bool {
 }
 
 pub spec fn Schedule.lends_turn(self, name: Name) -> Bool {
-  @links.get(name) is some(link) and link.retries.lends_turn
+  @links.get(name) is some(link) and link.retries.lends_turn()
 }
 
 spec fn Schedule.owes_turn(self, name: Name) -> Bool {
-  @links.get(name) is some(link) and link.owes_turn
+  @links.get(name) is some(link) and link.retries.owes_turn()
 }
 
 pub spec fn Schedule.recency(self, name: Name, t: Moment) -> Int {

@@ -52,9 +52,7 @@ pub type Tracker { ledger: Ledger, schedule: Schedule }
   claim every method except [answer, add] { @has_same_settings(old self) }
 
   // Only the end of a retrieval changes a count of failures.
-  claim every method except [finish_retrieval] {
-    identical(@schedule.streaks, old @schedule.streaks)
-  }
+  claim every method except [finish_retrieval] { @schedule.has_same_streaks(old @schedule) }
 
 pub fn Tracker.open(folder: Path, policy: Policy) -> Tracker {
   claim if succeeds {
@@ -231,7 +229,7 @@ pub fn Tracker.record(edit self, arrivals: [Arrival], now: Moment) -> protocol.R
 fn hear_feeds(edit schedule: Schedule, arrivals: [Arrival], now: Moment) {
   proved require every arrival in arrivals { arrival.span.to - now <= max_clock_skew }
   claim is_moved_by(schedule, old schedule, arrivals, now)
-  claim schedule.is_as_timely_as(old schedule)
+  claim schedule.is_as_timely_as(old schedule) and schedule.has_same_streaks(old schedule)
 
   for arrival in arrivals {
     if arrival.via is :live { schedule.hear_live(arrival.station, arrival.span.to, now) }
@@ -402,7 +400,7 @@ fn Tracker.promote(edit self, promotion: protocol.Promotion, now: Moment) -> Rep
 fn note_promotion_at_each(edit schedule: Schedule, names: [Name], span: Span) {
   claim schedule.has_same_retrievals(old schedule)
   claim every name: Name { schedule.heard(name) == (old schedule).heard(name) }
-  claim schedule.is_as_timely_as(old schedule)
+  claim schedule.is_as_timely_as(old schedule) and schedule.has_same_streaks(old schedule)
 
   claim every name in names {
     every t: Moment {
@@ -572,17 +570,15 @@ pub fn Tracker.record_absent(
 pub fn Tracker.finish_retrieval(edit self, name: Name, ending: Ending, now: Moment) -> Bool {
   claim not @schedule.running.has(name)
   claim if result {
-    not @schedule.streaks.has(name)
+    @schedule.streak(name) is none
   } else {
-    @schedule.streaks.get(name) is some(streak)
+    @schedule.streak(name) is some(streak)
       and streak.failures == (old @schedule).failures(name) + 1
       and streak.last == ending
   }
 
   claim every other: Name {
-    if other != name {
-      @schedule.streaks.get(other) == (old @schedule).streaks.get(other)
-    }
+    if other != name { @schedule.streak(other) == (old @schedule).streak(other) }
   }
 
   @schedule.finish(name, @ledger.stations[name], ending, now)

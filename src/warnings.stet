@@ -127,7 +127,7 @@ pub fn Outlook.risk(self) -> Risk? {
     left_seconds: @time_left(first.from),
     feed: @feed(),
     failures: @schedule.failures(@name),
-    last: @schedule.streaks.get(@name)?.last,
+    last: @schedule.streak(@name)?.last,
   }
 }
 
