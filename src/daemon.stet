@@ -84,7 +84,7 @@ fn Daemon.handle_events(edit self) {
       }
       // After a retrieval that failed, the next waits for the tick, so that a command which fails
       // at once isn't run in a tight loop.
-      :ended(name, ending) => if @tracker.finish_retrieval(name, ending, Clock.now()) {
+      :ended(name, ending) => if @tracker.finish_retrieval(name, ending, Clock.now()) is :success {
         @next_tick = Clock.monotonic()
       }
     }

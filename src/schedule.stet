@@ -59,6 +59,19 @@ pub data Attempt {
   promoted_meanwhile: SpanSet = SpanSet.new(),
 }
 
+pub type Outcome = success | failure
+
+// Data for any of its holes is enough. A `none` line isn't, if the command then broke off.
+fn Attempt.outcome(self, station: Station, ending: Ending, now: Moment) -> Outcome {
+  if @holes.overlaps(station.received) { return :success }
+
+  still_open = station.holes_among(@holes, now)
+  prove if still_open.spans.first() is some(hole) { still_open.covers(hole.from) }
+  has_broken_off =
+    ending is not :exit(protocol.Exit { code: 0 }) and not still_open.spans.is_empty()
+  if @has_ruled_out_hole and not has_broken_off { :success } else { :failure }
+}
+
 // `running` is keyed by station, so a station's thin link carries one retrieval at most.
 pub type Schedule {
   pub readonly policy: Policy,
@@ -392,15 +405,14 @@ pub fn Schedule.note_hole_ruled_out(edit self, name: Name) {
   if edit @running.get(name) is some(attempt) { attempt.has_ruled_out_hole = true }
 }
 
-// Ends a station's retrieval. Returns true if it didn't fail, in which case the rest can be asked
-// for at once.
+// Ends a station's retrieval. After a success, what's left of its span can be asked for at once.
 pub fn Schedule.finish(
   edit self,
   name: Name,
   station: Station,
   ending: Ending,
   now: Moment,
-) -> Bool {
+) -> Outcome {
   // That station is free again, and so is its job.
   claim every other: Name {
     @running.has(other) == (other != name and (old @running).has(other))
@@ -410,12 +422,12 @@ pub fn Schedule.finish(
 
   // Data for any of its holes is enough. A `none` line isn't, if the command then broke off.
   claim if any t: Moment { (old self).is_sought(name, t) and station.received.covers(t) } {
-    result
+    result is :success
   } else if ending is not :exit(protocol.Exit { code: 0 })
       and any t: Moment { (old self).is_open(name, station, t, now) } {
-    not result
+    result is :failure
   } else {
-    result == (old self).has_ruled_out_hole(name)
+    (result is :success) == (old self).has_ruled_out_hole(name)
   }
 
   // Only a retrieval that failed makes anything wait or rest. That's at its own station, and is
@@ -424,7 +436,7 @@ pub fn Schedule.finish(
     every t: Moment {
       every later: Moment {
         if @newly_holds_back(old self, other, t, later) {
-          other == name and not result and 0s <= later - now < @policy.retry * 64
+          other == name and result is :failure and 0s <= later - now < @policy.retry * 64
         }
       }
     }
@@ -435,7 +447,7 @@ pub fn Schedule.finish(
   claim every t: Moment {
     every later: Moment {
       if (old @running)[name].span.has(t) and 0s <= later - now < @policy.retry {
-        if result or (old self).was_promoted_meanwhile(name, t) {
+        if result is :success or (old self).was_promoted_meanwhile(name, t) {
           not @holds_back(name, t, later)
         } else {
           @is_waiting(name, t, later)
@@ -459,7 +471,7 @@ pub fn Schedule.finish(
   }
 
   // A failure adds to its own station's streak, and a success ends it.
-  claim if result {
+  claim if result is :success {
     @streak(name) is none
   } else {
     @streak(name) is some(streak)
@@ -478,25 +490,21 @@ pub fn Schedule.finish(
     if other != name { @owes_turn(other) == (old self).owes_turn(other) }
   }
 
-  still_open = @open_holes(name, station, now).spans
-  prove if still_open.first() is some(hole) { @is_open(name, station, hole.from, now) }
-  has_broken_off = ending is not :exit(protocol.Exit { code: 0 }) and not still_open.is_empty()
-
   attempt = @running.swap_remove(name) else panic("only a running retrieval finishes")
   edit link = @links.get(name) else panic("a retrieval only starts on a live link")
   link.retries.forget_before(station.oldest_kept(now))
-  has_helped =
-    attempt.holes.overlaps(station.received) or (attempt.has_ruled_out_hole and not has_broken_off)
-  if has_helped {
-    link.retries.note_success(attempt.span)
-  } else {
-    took = now - attempt.started
-    link.retries.note_failure(attempt.span, ending, took, station.keeps, @policy.retry, now)
+  outcome = attempt.outcome(station, ending, now)
+  match outcome {
+    :success => link.retries.note_success(attempt.span)
+    :failure => {
+      took = now - attempt.started
+      link.retries.note_failure(attempt.span, ending, took, station.keeps, @policy.retry, now)
+    }
   }
 
   // A promotion that came while it ran counts as if it had come just afterwards.
   link.retries.forgive_each(attempt.promoted_meanwhile)
-  has_helped
+  outcome
 }
 
 // Ends a span's wait and its station's rest, and cancels a turn that it owes. That includes any

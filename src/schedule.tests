@@ -281,7 +281,7 @@ fn Network.keep_failing(edit self, from: Int, to: Int) -> List<Moment> {
     now = at(0) + 1s * second
     if second % 60 == 0 { @feed("A", second / 60) }
     if @schedule.start_next(@stations, now) is none { continue }
-    expect not @schedule.finish("A", @stations["A"], :timeout, now)
+    expect @schedule.finish("A", @stations["A"], :timeout, now) is :failure
     tries.push(now)
   }
 

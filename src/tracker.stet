@@ -2,7 +2,7 @@
 import error
 import ./ledger { Entry, Facts, Ledger }
 import ./protocol { Arrival, Ending, Hole, Reply, Request, Risk }
-import ./schedule { Policy, Retrieval, Schedule, max_clock_skew }
+import ./schedule { Outcome, Policy, Retrieval, Schedule, max_clock_skew }
 import ./spans { Span }
 import ./station { Name, Segment, State, Station }
 import ./warnings { Outlook }
@@ -566,10 +566,9 @@ pub fn Tracker.record_absent(
   refused
 }
 
-// Returns false if the retrieval failed.
-pub fn Tracker.finish_retrieval(edit self, name: Name, ending: Ending, now: Moment) -> Bool {
+pub fn Tracker.finish_retrieval(edit self, name: Name, ending: Ending, now: Moment) -> Outcome {
   claim not @schedule.running.has(name)
-  claim if result {
+  claim if result is :success {
     @schedule.streak(name) is none
   } else {
     @schedule.streak(name) is some(streak)

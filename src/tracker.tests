@@ -185,13 +185,13 @@ fn ModelStation.finish(edit self, request: ModelRequest, code: Int, now: Int) ->
   has_data = request.holes.any(minute => @received.has(minute))
   is_open = request.holes.any(minute => minute >= @since and @state(minute, now) is :pending)
   has_broken_off = not has_data and is_open and code != 0
-  has_helped = (has_data or request.has_ruled_out_hole) and not has_broken_off
-  if has_helped { @forgive(request.from, request.to) } else { @note_failure(request, now) }
+  is_success = (has_data or request.has_ruled_out_hole) and not has_broken_off
+  if is_success { @forgive(request.from, request.to) } else { @note_failure(request, now) }
   for piece in replace(edit @promoted_meanwhile, []) {
     @forgive(piece.from, piece.from + piece.length)
   }
 
-  has_helped
+  is_success
 }
 
 fn Model.start(edit self) -> (Name, Span)? {
@@ -228,9 +228,9 @@ fn Model.finish(edit self, edit tracker: Tracker, name: Name, got: Int, code: In
   }
 
   ending: Ending = :exit(protocol.Exit { code })
-  has_helped = station.finish(request, code, @now)
-  expect tracker.finish_retrieval(name, ending, at(@now)) == has_helped
-  if has_helped { station.fruitless.clear() } else { station.fruitless.push(ending) }
+  is_success = station.finish(request, code, @now)
+  expect (tracker.finish_retrieval(name, ending, at(@now)) is :success) == is_success
+  if is_success { station.fruitless.clear() } else { station.fruitless.push(ending) }
 }
 
 // Has a station's retrieval print a `none` line, if it has one running.
@@ -533,7 +533,7 @@ fn Tracker.fail_for_a_minute(edit self, edit now: Int, edit busy_until: Int?, ta
   now += 1
   _ = @record([Arrival { via: :live, station: "A", span: span(60, now) }], at(now))
   if busy_until == now {
-    expect not @finish_retrieval("A", :timeout, at(now))
+    expect @finish_retrieval("A", :timeout, at(now)) is :failure
     busy_until = none
   }
 
@@ -572,7 +572,7 @@ test "however the clock is set back, only a feed with recent data is live" (
     if happening is :packet(lag) and lag <= 5 { expect started is not none }
     if started is some(retrieval) {
       expect tracker.record_retrieved("A", [retrieval.span], at(now)).is_empty()
-      expect tracker.finish_retrieval("A", :timeout, at(now))
+      expect tracker.finish_retrieval("A", :timeout, at(now)) is :success
     }
   }
 }
