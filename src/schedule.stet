@@ -1,5 +1,9 @@
 // Decides which retrieval starts next. It runs no processes, and none of it is saved: after a
 // restart nothing is running, and each feed has to show again that it's live.
+//
+// Each station that can be asked bids its most urgent retrieval. `next_turn` picks a station by
+// those bids, and `retrieval_for` says what it's asked for. Nothing changes until `start_next`
+// begins that retrieval. When it ends, `finish` tells the station's `Retries` how it went.
 import ./joining
 import ./protocol { Ending }
 import ./retries { Retries, Streak }
@@ -28,13 +32,17 @@ pub data Retrieval {
   given_by: Name? = none,  // the failing station whose turn this was
 }
 
-fn Retrieval.goes_before(self, other: Retrieval) -> Bool {
-  if @is_promoted != other.is_promoted {
-    @is_promoted
-  } else {
-    @overwritten_at < other.overwritten_at
-  }
+// The lowest is the most urgent: promoted holes, and then those closest to being overwritten.
+fn Retrieval.rank(self) -> (Bool, Moment) { (not @is_promoted, @overwritten_at) }
+
+// A station's chance to start a retrieval.
+data Turn {
+  bid: Retrieval,          // its most urgent one, which won it the turn
+  given_by: Name? = none,  // the failing station whose turn this was
 }
+
+// A station is resting after failures in a row, and otherwise ready.
+type Standing = ready | resting
 
 // What's known of a station whose live feed has reported.
 pub data Link {
@@ -94,14 +102,14 @@ pub type Schedule {
 
   claim every method except [finish] { @is_as_timely_as(old self) }
   claim every method except [finish] { @has_same_streaks(old self) }
-  claim every method except [start_next, finish, note_promotion, note_hole_ruled_out] {
+  claim every method except [start_next, begin, finish, note_promotion, note_hole_ruled_out] {
     identical(@running, old @running)
   }
 
   claim every method except [note_hole_ruled_out] { @rules_out_no_more_than(old self) }
 
   // Only a failure makes a station owe a turn, and only a turn or a promotion settles that.
-  claim every method except [start_next, finish, note_promotion] {
+  claim every method except [start_next, begin, finish, note_promotion] {
     every name: Name { @owes_turn(name) == (old self).owes_turn(name) }
   }
 
@@ -117,7 +125,7 @@ pub type Schedule {
     }
   }
 
-  claim every method except [start_next] { @last_look == old @last_look }
+  claim every method except [start_next, notice_clock_set_back] { @last_look == old @last_look }
 
 pub fn Schedule.new(policy: Policy) -> Schedule {
   claim result.policy == policy and result.links.is_empty() and result.running.is_empty()
@@ -132,6 +140,10 @@ pub fn Schedule.failures(self, name: Name) -> Int { @streak(name)?.failures else
 // Whether earlier failures make the station go after the others.
 fn Schedule.is_resting(self, name: Name, now: Moment) -> Bool {
   @links.get(name) is some(link) and link.retries.is_resting(now)
+}
+
+fn Schedule.standing(self, name: Name, now: Moment) -> Standing {
+  if @is_resting(name, now) { :resting } else { :ready }
 }
 
 // Notes that a station's live feed has delivered data up to `until`.
@@ -167,6 +179,7 @@ pub fn Schedule.is_behind(self, name: Name, now: Moment) -> Bool {
   now - link.live_until > @policy.max_lag or link.is_outdated(now)
 }
 
+// Returns a station's most urgent retrieval, or if `is_lent`, that of its longest untried holes.
 fn Schedule.next_for(self, name: Name, station: Station, now: Moment, is_lent: Bool) -> Retrieval? {
   claim if result is some(next) { next.station == name and next.is_lent == is_lent }
   claim result?.given_by is none
@@ -194,60 +207,215 @@ fn Schedule.next_for(self, name: Name, station: Station, now: Moment, is_lent: B
   }
 }
 
-// Looks at either the stations that are resting, or those that aren't. With `by_failures`, urgency
-// only decides among those that have the fewest failures.
-fn Schedule.most_urgent(
+// Returns the most urgent retrieval of each station that has this standing and can be asked.
+fn Schedule.bids(
   self,
+  standing: Standing,
   stations: Map<Name, Station>,
   now: Moment,
-  are_resting: Bool,
-  by_failures: Bool = false,
-) -> Retrieval? {
-  claim if result is some(next) { @is_resting(next.station, now) == are_resting }
-  claim if result is some(next) {
-    stations.get(next.station) is some(station) and @allows(next, station, now)
-  }
-
-  claim if result is some(next) {
-    not next.is_lent and next.given_by is none and @ends_well(next, stations[next.station], now)
+) -> List<Retrieval> {
+  claim every bid in result {
+    @is_bid(bid, stations, now) and @standing(bid.station, now) == standing
   }
 
   claim every name, station in stations {
     every t: Moment {
-      if @is_resting(name, now) == are_resting and @can_ask(name, station, t, now) {
-        result is some(next)
-          and if by_failures and @failures(next.station) != @failures(name) {
-            @failures(next.station) < @failures(name)
-          } else {
-            next.is_as_urgent_as(station, t)
-          }
+      if @standing(name, now) == standing and @can_ask(name, station, t, now) {
+        any bid in result { bid.station == name and bid.is_as_urgent_as(station, t) }
       }
     }
   }
 
-  var best: Retrieval? = none
+  var bids = List<Retrieval>()
   for name, station in stations {
-    if @is_resting(name, now) != are_resting { continue }
-    candidate = @next_for(name, station, now, is_lent: false) else continue
-    if best is some(leader) {
-      is_better = if by_failures and @failures(name) != @failures(leader.station) {
-        @failures(name) < @failures(leader.station)
-      } else {
-        candidate.goes_before(leader)
-      }
-
-      if not is_better { continue }
-    }
-
-    best = candidate
+    if @standing(name, now) != standing { continue }
+    bids.push(@next_for(name, station, now, is_lent: false) else continue)
   }
 
-  best
+  bids
+}
+
+// The most urgent goes next, unless it owes a turn and another has fewer failures.
+fn Schedule.turn_among_ready(self, stations: Map<Name, Station>, now: Moment) -> Turn? {
+  claim if result is some(turn) {
+    @is_bid(turn.bid, stations, now) and not @is_resting(turn.bid.station, now)
+  }
+
+  claim every name, station in stations {
+    every t: Moment {
+      if not @is_resting(name, now) and @can_ask(name, station, t, now) {
+        result is some(turn) and @outranks(turn, name, station, t, now)
+      }
+    }
+  }
+
+  claim if result is some(turn) and turn.given_by is some(giver) {
+    @owes_turn(giver)
+      and @is_next(giver, stations, now)
+      and @failures(turn.bid.station) < @failures(giver)
+  }
+
+  bids = @bids(:ready, stations, now)
+  due = try bids.min_by(bid => bid.rank())
+  if not @links[due.station].retries.owes_turn() { return Turn { bid: due } }
+
+  least_failed = try bids.min_by(bid => (@failures(bid.station), bid.rank()))
+  if @failures(least_failed.station) < @failures(due.station) {
+    Turn { bid: least_failed, given_by: due.station }
+  } else {
+    Turn { bid: due }
+  }
+}
+
+fn Schedule.turn_among_resting(self, stations: Map<Name, Station>, now: Moment) -> Turn? {
+  claim if result is some(turn) {
+    @is_bid(turn.bid, stations, now)
+      and @is_resting(turn.bid.station, now)
+      and turn.given_by is none
+  }
+
+  claim every name, station in stations {
+    every t: Moment {
+      if @is_resting(name, now) and @can_ask(name, station, t, now) {
+        result is some(turn) and turn.bid.is_as_urgent_as(station, t)
+      }
+    }
+  }
+
+  bids = @bids(:resting, stations, now)
+  Turn { bid: try bids.min_by(bid => bid.rank()) }
+}
+
+// Returns none if no station can be asked, or there's no job that it may take.
+fn Schedule.next_turn(self, stations: Map<Name, Station>, now: Moment) -> Turn? {
+  claim if result is some(turn) {
+    @is_bid(turn.bid, stations, now) and @has_room_for(turn.bid.station, now)
+  }
+
+  claim every name, station in stations {
+    every t: Moment {
+      if @has_room_for(name, now) and @can_ask(name, station, t, now) {
+        result is some(turn) and @outranks(turn, name, station, t, now)
+      }
+    }
+  }
+
+  free_jobs = @policy.max_running - @running.size
+  if free_jobs == 0 { return none }
+  if @turn_among_ready(stations, now) is some(turn) { return turn }
+
+  // A resting station's retrieval may well hang, so it has to leave a job for the others.
+  if free_jobs == 1 and @policy.max_running > 1 { return none }
+  @turn_among_resting(stations, now)
+}
+
+// A station is asked for its bid, unless a span that keeps failing has lent the turn.
+fn Schedule.retrieval_for(self, turn: Turn, station: Station, now: Moment) -> Retrieval {
+  proved require not turn.bid.is_lent and @is_first_at(turn.bid, station, now)
+  claim result.station == turn.bid.station and result.given_by == turn.given_by
+  claim result.is_lent == @lends_turn(result.station)
+  claim result.is_lent or result == Retrieval { ..turn.bid, given_by: turn.given_by }
+  claim @is_first_at(result, station, now)
+
+  name = turn.bid.station
+  asked = if @links[name].retries.lends_turn() {
+    @next_for(name, station, now, is_lent: true) else panic("the station has a hole to ask for")
+  } else {
+    turn.bid
+  }
+
+  Retrieval { ..asked, given_by: turn.given_by }
+}
+
+// Returns the retrieval that should start next, if there is one.
+fn Schedule.choose(self, stations: Map<Name, Station>, now: Moment) -> Retrieval? {
+  claim if result is some(next) { @has_room_for(next.station, now) }
+
+  // If there's room and anything can be asked for, the turn goes to the station that has the most
+  // urgent of it, with resting stations last. That's what is asked for, unless the turn is lent or
+  // given up.
+  claim if result is some(next) {
+    stations.get(next.station) is some(station) and @allows(next, station, now)
+  }
+
+  claim every name, station in stations {
+    every t: Moment {
+      if @has_room_for(name, now) and @can_ask(name, station, t, now) {
+        result is some(next) and @goes_first(next, stations, name, t, now)
+      }
+    }
+  }
+
+  // A resting station never takes the last free job of several, or goes before one that isn't
+  // resting and can be asked.
+  claim if result is some(next) and @is_resting(next.station, now) {
+    @running.size + 1 < @policy.max_running or @policy.max_running == 1
+  }
+
+  claim if result is some(next) and @is_resting(next.station, now) {
+    every name, station in stations {
+      every t: Moment {
+        if @can_ask(name, station, t, now) { @is_resting(name, now) }
+      }
+    }
+  }
+
+  // A station that owes a turn never starts while one with fewer failures is ready for it.
+  claim if result is some(next) and @owes_turn(next.station) {
+    every name, station in stations {
+      every t: Moment {
+        if @can_ask(name, station, t, now) and not @is_resting(name, now) {
+          @failures(next.station) <= @failures(name)
+        }
+      }
+    }
+  }
+
+  // A turn is only given up by a station that owes it and was next, and to one that has failed
+  // less.
+  claim if result is some(next) and next.given_by is some(giver) {
+    @owes_turn(giver)
+      and @is_next(giver, stations, now)
+      and @failures(next.station) < @failures(giver)
+      and not @is_resting(next.station, now)
+  }
+
+  claim if result is some(next) { next.is_lent == @lends_turn(next.station) }
+  claim if result is some(next) { @ends_well(next, stations[next.station], now) }
+
+  turn = try @next_turn(stations, now)
+  @retrieval_for(turn, stations[turn.bid.station], now)
+}
+
+// Returns true if the clock has gone back since the last look, which puts every feed in doubt.
+fn Schedule.notice_clock_set_back(edit self, now: Moment) -> Bool {
+  claim result == (now < old @last_look)
+  claim if not result { identical(self, Schedule { ..old self, last_look: now }) }
+
+  if now >= replace(edit @last_look, now) { return false }
+  for _, edit link in @links { link.saw_clock_go_back = true }
+  true
+}
+
+// Counts a retrieval as running, which settles the debt of any station that gave up its turn.
+fn Schedule.begin(edit self, retrieval: Retrieval, station: Station, now: Moment) {
+  proved require @links.has(retrieval.station) and @running.size < @policy.max_running
+  claim every name: Name {
+    @owes_turn(name) == ((old self).owes_turn(name) and retrieval.given_by != name)
+  }
+
+  if retrieval.given_by is some(giver) { @links[giver].retries.give_up_turn() }
+  span = retrieval.span
+  holes = station.holes_among(SpanSet.between(span.from, span.to), now)
+  @running[retrieval.station] = Attempt { span, started: now, holes }
 }
 
 // Returns the retrieval to start now, if there is one, and counts it as running. Call this often,
 // since it's also where a clock that's been set back is noticed.
 pub fn Schedule.start_next(edit self, stations: Map<Name, Station>, now: Moment) -> Retrieval? {
+  // It starts just what `choose` gives, so the rules of order that are claimed there hold here.
+  claim result == if now < old @last_look { none } else { (old self).choose(stations, now) }
+
   // A retrieval never competes with a live feed that's behind, or with another retrieval.
   claim if result is some(next) {
     @links.get(next.station) is some(link) and now - link.live_until <= @policy.max_lag
@@ -279,65 +447,10 @@ pub fn Schedule.start_next(edit self, stations: Map<Name, Station>, now: Moment)
     (old @running).has(name) or (result is some(next) and next.station == name)
   }
 
-  // If there's room and anything can be asked for, the turn goes to the station that has the most
-  // urgent of it, with resting stations last. That's what is asked for, unless the turn is lent or
-  // given up.
-  claim if result is some(next) {
-    stations.get(next.station) is some(station) and (old self).allows(next, station, now)
-  }
-
-  claim every name, station in stations {
-    every t: Moment {
-      if (old self).has_room_for(name, now)
-          and now >= old @last_look
-          and (old self).can_ask(name, station, t, now) {
-        result is some(next) and (old self).goes_first(next, stations, name, t, now)
-      }
-    }
-  }
-
-  // A resting station never takes the last free job of several, or goes before one that isn't
-  // resting and can be asked.
-  claim if result is some(next) and @is_resting(next.station, now) {
-    @running.size < @policy.max_running or @policy.max_running == 1
-  }
-
-  claim if result is some(next) and @is_resting(next.station, now) {
-    every name, station in stations {
-      every t: Moment {
-        if (old self).can_ask(name, station, t, now) { @is_resting(name, now) }
-      }
-    }
-  }
-
-  // A station that owes a turn never starts while one with fewer failures is ready for it.
-  claim if result is some(next) and (old self).owes_turn(next.station) {
-    every name, station in stations {
-      every t: Moment {
-        if (old self).can_ask(name, station, t, now) and not @is_resting(name, now) {
-          @failures(next.station) <= @failures(name)
-        }
-      }
-    }
-  }
-
-  // A turn is only given up by a station that owes it and was next, and to one that has failed
-  // less.
-  claim if result is some(next) and next.given_by is some(giver) {
-    (old self).owes_turn(giver)
-      and (old self).is_next(giver, stations, now)
-      and @failures(next.station) < @failures(giver)
-      and not @is_resting(next.station, now)
-  }
-
-  // That settles its debt, so it loses only the one turn.
+  // Giving up a turn settles a station's debt, so it loses only the one.
   claim every name: Name {
     @owes_turn(name) == ((old self).owes_turn(name) and result?.given_by != name)
   }
-
-  claim if result is some(next) { next.is_lent == (old self).lends_turn(next.station) }
-
-  claim if result is some(next) { (old self).ends_well(next, stations[next.station], now) }
 
   // A link is never spent on asking for what's been overwritten, or is still on its way.
   claim if result is some(next) {
@@ -345,45 +458,9 @@ pub fn Schedule.start_next(edit self, stations: Map<Name, Station>, now: Moment)
       and next.span.to <= min(now, @links[next.station].live_until)
   }
 
-  if now < replace(edit @last_look, now) {
-    for _, edit link in @links { link.saw_clock_go_back = true }
-    return none
-  }
-
-  free_jobs = @policy.max_running - @running.size
-  if free_jobs == 0 { return none }
-  var best = @most_urgent(stations, now, are_resting: false)
-
-  // A resting station's retrieval may well hang, so it has to leave a job for the others.
-  if best is none and (free_jobs > 1 or @policy.max_running == 1) {
-    best = @most_urgent(stations, now, are_resting: true)
-  }
-
-  var next = try best
-
-  // Rests alone leave no turns for the others if so many fail that some rest is always over.
-  due = next.station
-  if @links[due].retries.owes_turn()
-      and @most_urgent(stations, now, are_resting: false, by_failures: true) is some(other)
-      and @failures(other.station) < @failures(due) {
-    @links[due].retries.give_up_turn()
-    next = Retrieval { ..other, given_by: due }
-  }
-
-  name = next.station
-  station = stations[name]
-  if @links[name].retries.lends_turn() {
-    lent =
-      @next_for(name, station, now, is_lent: true) else panic("the station has a hole to ask for")
-    next = Retrieval { ..lent, given_by: next.given_by }
-  }
-
-  @running[name] = Attempt {
-    span: next.span,
-    started: now,
-    holes: station.holes_among(SpanSet.between(next.span.from, next.span.to), now),
-  }
-
+  if @notice_clock_set_back(now) { return none }
+  next = try @choose(stations, now)
+  @begin(next, stations[next.station], now)
   next
 }
 
@@ -698,6 +775,42 @@ pub spec fn Schedule.allows(self, retrieval: Retrieval, station: Station, now: M
   @can_ask(retrieval.station, station, retrieval.span.from, now)
     and retrieval.is_promoted == station.promoted.covers(retrieval.span.from)
     and retrieval.overwritten_at == retrieval.span.from + station.keeps
+}
+
+// Whether a retrieval is allowed, and goes before all else that its station could be asked for.
+spec fn Schedule.is_first_at(self, retrieval: Retrieval, station: Station, now: Moment) -> Bool {
+  @allows(retrieval, station, now) and @ends_well(retrieval, station, now) and every t: Moment {
+    if @can_ask(retrieval.station, station, t, now) { @puts_first(retrieval, station, t) }
+  }
+}
+
+// Whether a retrieval is the most urgent that its station could be asked for.
+spec fn Schedule.is_bid(self, bid: Retrieval, stations: Map<Name, Station>, now: Moment) -> Bool {
+  station = stations.get(bid.station) else return false
+  not bid.is_lent and bid.given_by is none and @is_first_at(bid, station, now)
+}
+
+// Whether a turn goes before the moment `t` at the station `name`.
+spec fn Schedule.outranks(
+  self,
+  turn: Turn,
+  name: Name,
+  station: Station,
+  t: Moment,
+  now: Moment,
+) -> Bool {
+  own = turn.bid.station
+  if @is_resting(name, now) != @is_resting(own, now) { return @is_resting(name, now) }
+  if @is_resting(own, now) {
+    return turn.given_by is none and turn.bid.is_as_urgent_as(station, t)
+  }
+
+  if turn.given_by is not none and @failures(own) != @failures(name) {
+    return @failures(own) < @failures(name)
+  }
+
+  turn.bid.is_as_urgent_as(station, t)
+    and not (@owes_turn(own) and @failures(name) < @failures(own))
 }
 
 // Whether a retrieval goes before the moment `t` at its own station. In a turn that's lent, urgency
