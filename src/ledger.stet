@@ -87,7 +87,7 @@ pub spec fn effect(entries: [Entry], was: Facts?, name: Name, t: Moment) -> Fact
 
   claim if entries.all(entry => entry.change is :absent(_)) {
     if was is some(earlier) {
-      result == Facts { ..earlier, is_absent: earlier.is_absent or rules_out(entries, name, t) }
+      result == Facts { ..earlier, is_absent: earlier.is_absent or marks_absent(entries, name, t) }
     } else {
       result is none
     }
@@ -106,7 +106,7 @@ pub spec fn receives(entries: [Entry], name: Name, t: Moment) -> Bool {
   }
 }
 
-pub spec fn rules_out(entries: [Entry], name: Name, t: Moment) -> Bool {
+pub spec fn marks_absent(entries: [Entry], name: Name, t: Moment) -> Bool {
   any entry in entries {
     entry.station == name and entry.change is :absent(span) and span.has(t)
   }

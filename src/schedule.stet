@@ -61,10 +61,9 @@ fn Link.is_outdated(self, now: Moment) -> Bool {
 pub data Attempt {
   span: Span,
   started: Moment,
-  holes: SpanSet,                    // what its span lacked when it started
-  has_ruled_out_hole: Bool = false,  // whether a `none` line closed any of that while it was open
-  // what's been promoted at its station since it started
-  promoted_meanwhile: SpanSet = SpanSet.new(),
+  holes: SpanSet,  // what its span lacked when it started
+  has_absent_hole: Bool = false,  // whether any of that was reported absent while still pending
+  promoted_meanwhile: SpanSet = SpanSet.new(),  // at its station, whether or not in its span
 }
 
 pub type Outcome = success | failure
@@ -77,7 +76,7 @@ fn Attempt.outcome(self, station: Station, ending: Ending, now: Moment) -> Outco
   prove if still_open.spans.first() is some(hole) { still_open.covers(hole.from) }
   has_broken_off =
     ending is not :exit(protocol.Exit { code: 0 }) and not still_open.spans.is_empty()
-  if @has_ruled_out_hole and not has_broken_off { :success } else { :failure }
+  if @has_absent_hole and not has_broken_off { :success } else { :failure }
 }
 
 // `running` is keyed by station, so a station's thin link carries one retrieval at most.
@@ -102,11 +101,11 @@ pub type Schedule {
 
   claim every method except [finish] { @is_as_timely_as(old self) }
   claim every method except [finish] { @has_same_streaks(old self) }
-  claim every method except [start_next, begin, finish, note_promotion, note_hole_ruled_out] {
+  claim every method except [start_next, begin, finish, note_promotion, note_absent_hole] {
     identical(@running, old @running)
   }
 
-  claim every method except [note_hole_ruled_out] { @rules_out_no_more_than(old self) }
+  claim every method except [note_absent_hole] { @has_no_more_absent_holes_than(old self) }
 
   // Only a failure makes a station owe a turn, and only a turn or a promotion settles that.
   claim every method except [start_next, begin, finish, note_promotion] {
@@ -472,14 +471,13 @@ pub fn Schedule.open_holes(self, name: Name, station: Station, now: Moment) -> S
   station.holes_among(attempt.holes, now)
 }
 
-pub fn Schedule.note_hole_ruled_out(edit self, name: Name) {
+pub fn Schedule.note_absent_hole(edit self, name: Name) {
   claim every other: Name { @running.has(other) == (old @running).has(other) }
   claim every other, was in old @running {
-    @running[other]
-      == Attempt { ..was, has_ruled_out_hole: was.has_ruled_out_hole or other == name }
+    @running[other] == Attempt { ..was, has_absent_hole: was.has_absent_hole or other == name }
   }
 
-  if edit @running.get(name) is some(attempt) { attempt.has_ruled_out_hole = true }
+  if edit @running.get(name) is some(attempt) { attempt.has_absent_hole = true }
 }
 
 // Ends a station's retrieval. After a success, what's left of its span can be asked for at once.
@@ -504,7 +502,7 @@ pub fn Schedule.finish(
       and any t: Moment { (old self).is_open(name, station, t, now) } {
     result is :failure
   } else {
-    (result is :success) == (old self).has_ruled_out_hole(name)
+    (result is :success) == (old self).has_absent_hole(name)
   }
 
   // Only a retrieval that failed makes anything wait or rest. That's at its own station, and is
@@ -668,7 +666,7 @@ pub spec fn Schedule.has_same_retrievals(self, other: Schedule) -> Bool {
       and @running.get(name)?.span == other.running.get(name)?.span
       and @running.get(name)?.started == other.running.get(name)?.started
       and @running.get(name)?.holes == other.running.get(name)?.holes
-      and @has_ruled_out_hole(name) == other.has_ruled_out_hole(name)
+      and @has_absent_hole(name) == other.has_absent_hole(name)
   }
 }
 
@@ -682,13 +680,13 @@ pub spec fn Schedule.is_open(self, name: Name, station: Station, t: Moment, now:
   @is_sought(name, t) and station.since <= t < now and station.state_at(t, now) is :pending
 }
 
-pub spec fn Schedule.has_ruled_out_hole(self, name: Name) -> Bool {
-  @running.get(name) is some(attempt) and attempt.has_ruled_out_hole
+pub spec fn Schedule.has_absent_hole(self, name: Name) -> Bool {
+  @running.get(name) is some(attempt) and attempt.has_absent_hole
 }
 
-pub spec fn Schedule.rules_out_no_more_than(self, was: Schedule) -> Bool {
+pub spec fn Schedule.has_no_more_absent_holes_than(self, was: Schedule) -> Bool {
   every name: Name {
-    if @has_ruled_out_hole(name) { was.has_ruled_out_hole(name) }
+    if @has_absent_hole(name) { was.has_absent_hole(name) }
   }
 }
 

@@ -3,6 +3,9 @@
 // Only reports are recorded: what has arrived, and what the station has nothing for. Pending and
 // lost are worked out from those and the time, so there's nothing to keep in step, and late data
 // needs no special case.
+//
+// A span that the station has nothing for is called absent. A retrieval reports one by a `none`
+// line.
 import ./spans { Span, SpanSet }
 
 const name_punctuation = ascii_set("._-")

@@ -43,7 +43,9 @@ pub type Tracker { ledger: Ledger, schedule: Schedule }
   // Only a `none` line changes what a station is known to have nothing for. No request does, and
   // nor does the end of a retrieval.
   claim every method except [record_absent] { @has_same_absences(old self) }
-  claim every method except [record_absent] { @schedule.rules_out_no_more_than(old @schedule) }
+  claim every method except [record_absent] {
+    @schedule.has_no_more_absent_holes_than(old @schedule)
+  }
 
   // Only an analyst changes what's promoted.
   claim every method except [answer, promote, demote] { @has_same_marks(old self) }
@@ -532,8 +534,7 @@ pub fn Tracker.record_absent(
         (old @schedule).is_open(name, was, t, now) and @is_absent(name, t)
       }
 
-    @schedule.has_ruled_out_hole(other)
-      == ((old @schedule).has_ruled_out_hole(other) or closes_hole)
+    @schedule.has_absent_hole(other) == ((old @schedule).has_absent_hole(other) or closes_hole)
   }
 
   var entries = List<Entry>(), refused = List<protocol.Refused>()
@@ -548,7 +549,7 @@ pub fn Tracker.record_absent(
   prove entries.all(entry => entry.change is :absent(_))
   prove every other: Name {
     every t: Moment {
-      ledger.rules_out(entries, other, t)
+      ledger.marks_absent(entries, other, t)
         == (other == name
           and @ledger.stations.has(name)
           and any span in spans { span.has(t) and span.to - now <= 1m })
@@ -562,7 +563,7 @@ pub fn Tracker.record_absent(
     return []
   }
 
-  if were_open.overlaps(@ledger.stations[name].absent) { @schedule.note_hole_ruled_out(name) }
+  if were_open.overlaps(@ledger.stations[name].absent) { @schedule.note_absent_hole(name) }
   refused
 }
 

@@ -74,8 +74,9 @@ type Step =
   | start
   | finish(Which, got: Length)
   | get_nothing(Which)
-  | exit_with_0(Which)               // having sent no data
-  | say_none(Which, Offset, Length)  // a running retrieval's line, placed from its request's start
+  | exit_with_0(Which)  // having sent no data
+  // a running retrieval's line, placed from its request's start
+  | report_absent(Which, Offset, Length)
   | restart
 
 type Steps = List<Step> where it.size <= 40
@@ -86,7 +87,7 @@ data ModelRequest {
   is_promoted: Bool,
   holes: List<Int>,
   asked_at: Int,
-  has_ruled_out_hole: Bool = false,  // whether a `none` line covered one while it was pending
+  has_absent_hole: Bool = false,  // whether a `none` line covered one while it was pending
 }
 
 // The last time that a minute was asked for in vain.
@@ -185,7 +186,7 @@ fn ModelStation.finish(edit self, request: ModelRequest, code: Int, now: Int) ->
   has_data = request.holes.any(minute => @received.has(minute))
   is_open = request.holes.any(minute => minute >= @since and @state(minute, now) is :pending)
   has_broken_off = not has_data and is_open and code != 0
-  is_success = (has_data or request.has_ruled_out_hole) and not has_broken_off
+  is_success = (has_data or request.has_absent_hole) and not has_broken_off
   if is_success { @forgive(request.from, request.to) } else { @note_failure(request, now) }
   for piece in replace(edit @promoted_meanwhile, []) {
     @forgive(piece.from, piece.from + piece.length)
@@ -234,7 +235,7 @@ fn Model.finish(edit self, edit tracker: Tracker, name: Name, got: Int, code: In
 }
 
 // Has a station's retrieval print a `none` line, if it has one running.
-fn Model.say_none(edit self, edit tracker: Tracker, name: Name, offset: Int, length: Int) {
+fn Model.report_absent(edit self, edit tracker: Tracker, name: Name, offset: Int, length: Int) {
   edit station = @stations.get(name) else return
   request = station.running else return
   from = request.from + offset
@@ -243,7 +244,7 @@ fn Model.say_none(edit self, edit tracker: Tracker, name: Name, offset: Int, len
   expect tracker.record_absent(name, [span(from, to)], at(@now)).is_empty() == is_accepted
   if not is_accepted { return }
   if station.pending(from, to, @now).any(minute => request.holes.has(minute)) {
-    station.running = ModelRequest { ..request, has_ruled_out_hole: true }
+    station.running = ModelRequest { ..request, has_absent_hole: true }
   }
 
   for minute in from..to { station.absent.add(minute) }
@@ -306,7 +307,8 @@ fn Model.take_step(edit self, edit tracker: Tracker, step: Step) {
     :finish(which, got) => @finish(edit tracker, which.name, got, code: @now)
     :get_nothing(which) => @finish(edit tracker, which.name, 0, code: @now)
     :exit_with_0(which) => @finish(edit tracker, which.name, 0, code: 0)
-    :say_none(which, offset, length) => @say_none(edit tracker, which.name, offset, length)
+    :report_absent(which, offset, length) =>
+      @report_absent(edit tracker, which.name, offset, length)
     :restart => {
       Disk.restart(Sim.below(9))
       tracker = Tracker.open("state", tracker.schedule.policy)
@@ -469,7 +471,7 @@ test "any history that's full of failures matches the model" (rounds: Rounds, jo
 }
 
 // A retrieval that prints a `none` line after some minutes, and a step that's taken before it ends.
-data Denial {
+data Absence {
   which: Which,
   after: Age,
   offset: Offset,
@@ -478,22 +480,22 @@ data Denial {
   exits_with_0: Bool,
 }
 
-type Denials = List<Denial> where it.size <= 10
+type Absences = List<Absence> where it.size <= 10
 
 // The histories above seldom have a retrieval running when it's time for a `none` line.
-test "any history that's full of none lines matches the model" (denials: Denials) {
+test "any history that's full of none lines matches the model" (absences: Absences) {
   var tracker = Tracker.open("state", policy), model = Model { now: 40 }
   for which in Which.all {
     model.take_step(edit tracker, :add(which, 10, 20 + 15 * Int(which)))
   }
 
-  for denial in denials {
-    which = denial.which
-    line = Step.say_none(which, denial.offset, denial.length)
+  for absence in absences {
+    which = absence.which
+    line = Step.report_absent(which, absence.offset, absence.length)
     var steps: List<Step> = [:live(which, 0), :start]
-    if Length.of(denial.after) is some(minutes) { steps.push(:pass(minutes)) }
-    steps += [line, denial.meanwhile]
-    steps.push(if denial.exits_with_0 { :exit_with_0(which) } else { :get_nothing(which) })
+    if Length.of(absence.after) is some(minutes) { steps.push(:pass(minutes)) }
+    steps += [line, absence.meanwhile]
+    steps.push(if absence.exits_with_0 { :exit_with_0(which) } else { :get_nothing(which) })
     for step in steps {
       model.take_step(edit tracker, step)
       model.compare(edit tracker)

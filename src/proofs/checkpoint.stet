@@ -16,12 +16,12 @@ spec fn only_adds(changes: [Change]) -> Bool {
 
 spec fn Facts.plus(self, changes: [Change], t: Moment) -> Facts {
   receives = any change in changes { change is :received(span) and span.has(t) }
-  rules_out = any change in changes { change is :absent(span) and span.has(t) }
+  marks_absent = any change in changes { change is :absent(span) and span.has(t) }
   promotes = any change in changes { change is :promoted(span) and span.has(t) }
   Facts {
     ..self,
     is_received: @is_received or receives,
-    is_absent: @is_absent or rules_out,
+    is_absent: @is_absent or marks_absent,
     is_promoted: @is_promoted or promotes,
   }
 }
