@@ -178,6 +178,17 @@ pub fn Schedule.is_behind(self, name: Name, now: Moment) -> Bool {
   now - link.live_until > @policy.max_lag or link.is_outdated(now)
 }
 
+// Returns all that a station could be asked for, if there were room.
+fn Schedule.askable(self, name: Name, station: Station, now: Moment) -> SpanSet {
+  claim every t: Moment { result.covers(t) == @can_ask(name, station, t, now) }
+
+  link = @links.get(name) else return SpanSet.new()
+  if @is_behind(name, now) or @running.has(name) { return SpanSet.new() }
+
+  // What's newer than the feed's last report is still on its way, and isn't a hole yet.
+  station.holes(link.live_until, now).minus(link.retries.waiting(now))
+}
+
 // Returns a station's most urgent retrieval, or if `is_lent`, that of its longest untried holes.
 fn Schedule.next_for(self, name: Name, station: Station, now: Moment, is_lent: Bool) -> Retrieval? {
   claim if result is some(next) { next.station == name and next.is_lent == is_lent }
@@ -188,12 +199,9 @@ fn Schedule.next_for(self, name: Name, station: Station, now: Moment, is_lent: B
     if @can_ask(name, station, t, now) { result is some(next) and @puts_first(next, station, t) }
   }
 
-  link = try @links.get(name)
-  if @is_behind(name, now) or @running.has(name) { return none }
-
-  // What's newer than the feed's last report is still on its way, and isn't a hole yet.
-  var holes = station.holes(link.live_until, now).minus(link.retries.waiting(now))
-  if is_lent { holes = link.retries.longest_untried(holes) }
+  var holes = @askable(name, station, now)
+  if holes.spans.is_empty() { return none }
+  if is_lent { holes = @links[name].retries.longest_untried(holes) }
   promoted = holes.intersection(station.promoted)
   urgent = joining.first_request(promoted, @policy.join, @policy.max_request)
   span = try (urgent else joining.first_request(holes, @policy.join, @policy.max_request))

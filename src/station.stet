@@ -127,10 +127,10 @@ pub fn Station.holes(self, end: Moment, now: Moment) -> SpanSet {
     result.covers(t) == (@since <= t < end and t < now and @state_at(t, now) is :pending)
   }
 
-  SpanSet.between(max(@since, @oldest_kept(now)), min(end, now)).minus(@absent).minus(@received)
+  @holes_among(SpanSet.between(@since, end), now)
 }
 
-// Like `holes`, but it only visits the history that overlaps `times`.
+// Returns what's pending of `times`. It only visits the history that overlaps them.
 pub fn Station.holes_among(self, times: SpanSet, now: Moment) -> SpanSet {
   claim every t: Moment {
     result.covers(t) == (times.covers(t) and @since <= t < now and @state_at(t, now) is :pending)

@@ -182,6 +182,28 @@ fn Tracker.refusal_of(self, name: Name, span: Span, now: Moment) -> Refusal? {
   if span.to - now > max_clock_skew { :in_future } else { none }
 }
 
+// Returns the reports that are accepted, and the position and reason of each that's refused.
+fn sift<T: Equal + Copy>(
+  reports: [T],
+  refusal_of: fn(T) -> Refusal?,
+) -> (List<T>, List<protocol.Refused>) {
+  claim result.0 == reports.filter(report => refusal_of(report) is none)
+  claim every index, report in reports {
+    (refusal_of(report) is none) == not any refused in result.1 { refused.index == index }
+  }
+
+  var accepted = List<T>(), refused = List<protocol.Refused>()
+  for index, report in reports {
+    if refusal_of(report) is some(refusal) {
+      refused.push(protocol.Refused { index, reason: "{refusal}" })
+    } else {
+      accepted.push(report)
+    }
+  }
+
+  (accepted, refused)
+}
+
 // Saves the arrivals with one write. One that's refused doesn't keep the others out.
 pub fn Tracker.record(edit self, arrivals: [Arrival], now: Moment) -> protocol.Recorded {
   claim if succeeds { @has_recorded(old self, arrivals, now) }
@@ -199,15 +221,7 @@ pub fn Tracker.record(edit self, arrivals: [Arrival], now: Moment) -> protocol.R
     identical(@ledger.stations, old @ledger.stations) and identical(@schedule, old @schedule)
   }
 
-  var accepted = List<Arrival>(), refused = List<protocol.Refused>()
-  for index, arrival in arrivals {
-    if @refusal_of(arrival.station, arrival.span, now) is some(refusal) {
-      refused.push(protocol.Refused { index, reason: "{refusal}" })
-    } else {
-      accepted.push(arrival)
-    }
-  }
-
+  (accepted, refused) = sift(arrivals, arrival => @refusal_of(arrival.station, arrival.span, now))
   prove accepted == arrivals.filter(arrival => @accepts(arrival, now))
   prove every arrival in accepted { arrivals.has(arrival) and @accepts(arrival, now) }
   prove every arrival in arrivals {
@@ -502,7 +516,7 @@ pub fn Tracker.record_retrieved(
   }
 
   recorded = @record(spans.map(span => Arrival { via: :late, station: name, span }), now) catch e {
-    Log.line("{name}: what was retrieved couldn't be saved: {e}")
+    log_unsaved(name, e)
     return []
   }
 
@@ -537,15 +551,8 @@ pub fn Tracker.record_absent(
     @schedule.has_absent_hole(other) == ((old @schedule).has_absent_hole(other) or closes_hole)
   }
 
-  var entries = List<Entry>(), refused = List<protocol.Refused>()
-  for index, span in spans {
-    if @refusal_of(name, span, now) is some(refusal) {
-      refused.push(protocol.Refused { index, reason: "{refusal}" })
-    } else {
-      entries.push(Entry { station: name, change: :absent(span) })
-    }
-  }
-
+  (accepted, refused) = sift(spans, span => @refusal_of(name, span, now))
+  entries = accepted.map(span => Entry { station: name, change: :absent(span) })
   prove entries.all(entry => entry.change is :absent(_))
   prove every other: Name {
     every t: Moment {
@@ -559,12 +566,16 @@ pub fn Tracker.record_absent(
   if entries.is_empty() { return refused }
   were_open = @schedule.open_holes(name, @ledger.stations[name], now)
   @ledger.commit(entries) catch e {
-    Log.line("{name}: what was retrieved couldn't be saved: {e}")
+    log_unsaved(name, e)
     return []
   }
 
   if were_open.overlaps(@ledger.stations[name].absent) { @schedule.note_absent_hole(name) }
   refused
+}
+
+fn log_unsaved(name: Name, cause: error.Error) {
+  Log.line("{name}: what was retrieved couldn't be saved: {cause}")
 }
 
 pub fn Tracker.finish_retrieval(edit self, name: Name, ending: Ending, now: Moment) -> Outcome {
