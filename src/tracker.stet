@@ -312,14 +312,13 @@ fn Tracker.holes(self, asked: protocol.Holes, now: Moment) -> List<Hole> {
   claim succeeds == @knows_all(asked.stations)
   claim if succeeds { @lists_holes(result, asked, now) }
 
-  names = Set.of(@chosen(asked.stations))
+  names = @chosen(asked.stations)
   var rows = List<Hole>()
-  for name in names {
+  for done, name in names {
     invariant every other: Name {
       every t: Moment {
-        is_done = @is_chosen(other, asked.stations) and not _rest.has(other)
         warnings.times_listed(rows, other, t)
-          == Int(is_done and @outlook(other, asked.within_seconds, now).is_hole(t))
+          == Int(names[..done].has(other) and @outlook(other, asked.within_seconds, now).is_hole(t))
       }
     }
 
@@ -367,13 +366,11 @@ fn Tracker.risks(self, asked: protocol.Check, now: Moment) -> List<Risk> {
     }
   }
 
-  names = Set.of(@chosen(asked.stations))
+  names = @chosen(asked.stations)
   var rows = List<Risk>()
-  for name in names {
-    invariant every other: Name {
-      if @is_chosen(other, asked.stations) and not _rest.has(other) {
-        @outlook(other, asked.within_seconds, now).is_warned_of(rows)
-      }
+  for done, name in names {
+    invariant every other in names[..done] {
+      @outlook(other, asked.within_seconds, now).is_warned_of(rows)
     }
 
     invariant every row in rows {
