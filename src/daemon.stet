@@ -23,8 +23,8 @@ pub fn run(
 
   loop {
     if Clock.monotonic() >= daemon.next_tick { daemon.on_tick() }
-    daemon.fetcher.look()
-    timeout = min(daemon.next_tick - Clock.monotonic(), daemon.fetcher.time_until_look())
+    daemon.fetcher.poll()
+    timeout = min(daemon.next_tick - Clock.monotonic(), daemon.fetcher.time_until_poll())
     was_signaled = daemon.wait(signals, timeout)
     daemon.handle_events()
     if was_signaled { break }

@@ -16,17 +16,25 @@ import ./station { Name }
 // How long a retrieval has to report what it got, once its command has exited or been sent SIGTERM.
 const grace = 5s
 
-const look_interval = 100ms
+// How often to see whether a command is overdue or has finished. No event tells of either.
+const poll_interval = 100ms
 
 // Beyond this many from one retrieval, ignored lines are only counted, so they can't fill the disk.
 const max_logged_lines = 10
 
-type Run {
-  deadline: MonotonicTime?,   // none once it has timed out
-  looked_done: Bool = false,  // whether a look has found its command exited and its output closed
-  splitter: lines.Splitter = lines.Splitter.new(),
-  ignored_lines: Int = 0,
-}
+// A retrieval begins as `running`, and may go on to one of the other two. `commands` counts its
+// five seconds of grace, and then kills what's left. At any stage, it ends once all of its
+// processes are gone and its output has been read.
+type Stage =
+  // More lines may come. If the command has exited, they're from what it started, whose grace began
+  // then. Otherwise the command is timed out at the deadline.
+  | running(deadline: MonotonicTime)
+  // The command has exited and its output is closed, so the rest of the grace isn't needed.
+  | finished
+  // It was sent SIGTERM at a timeout or a stop, and keeps all of its grace, to report in any way.
+  | stopping
+
+type Run { stage: Stage, splitter: lines.Splitter = lines.Splitter.new(), ignored_lines: Int = 0 }
 
 // What some lines of a command's output said.
 pub data Findings { stored: List<Span> = [], absent: List<Span> = [] }
@@ -39,7 +47,7 @@ pub type Fetcher {
   socket: Text,  // the daemon's, as a whole path, since a command may change its folder
   commands: children.Children<Name>,
   runs: Map<Name, Run> = Map(),
-  next_look: MonotonicTime,
+  next_poll: MonotonicTime,
 }
 
 // The socket has to exist already.
@@ -49,7 +57,7 @@ pub fn Fetcher.new(program: cli.Setting, timeout: Duration, socket: Path) -> Fet
     timeout,
     socket: io.real_path(socket),
     commands: children.Children<Name>.new(0),
-    next_look: Clock.monotonic(),
+    next_poll: Clock.monotonic(),
   }
 }
 
@@ -78,7 +86,58 @@ pub fn Fetcher.start(edit self, retrieval: Retrieval) {
     panic("a station has one retrieval at a time")
   }
 
-  @runs[name] = Run { deadline: Clock.monotonic() + @timeout }
+  @runs[name] = Run { stage: :running(Clock.monotonic() + @timeout) }
+}
+
+pub fn Fetcher.time_until_poll(self) -> Duration {
+  if @is_idle() { forever } else { @next_poll - Clock.monotonic() }
+}
+
+// Moves each retrieval on to its next stage, if it's time for a poll.
+pub fn Fetcher.poll(edit self) {
+  now = Clock.monotonic()
+  if now < @next_poll { return }
+  @kill_leftovers()
+  @time_out_overdue(now)
+  @next_poll = Clock.monotonic() + poll_interval
+}
+
+// Kills what a finished command has left running. That waits for the poll after it's found, in case
+// a signal that we have yet to handle is what ended the command. There are no polls after a stop,
+// so its worker then keeps all of its grace to report by the socket.
+fn Fetcher.kill_leftovers(edit self) {
+  for name, edit run in @runs {
+    command = @commands.child(name) else continue
+    match run.stage {
+      :running(_) => if is_output_closed(command) and has_exited(command) { run.stage = :finished }
+      // It stays a zombie just as long as there's something left to kill.
+      :finished => if has_exited(command) { _ = Exec.signal(command, :kill, group: true) }
+      :stopping => {}
+    }
+  }
+}
+
+// This isn't left to `commands`, which would also time out a command that has exited, and cut short
+// the grace of what it started.
+fn Fetcher.time_out_overdue(edit self, now: MonotonicTime) {
+  for name, edit run in @runs {
+    :running(deadline) = run.stage else continue
+    if now >= deadline and @commands.child(name) is some(command) and not has_exited(command) {
+      @commands.set_time_limit(name, 0s)
+      run.stage = :stopping
+    }
+  }
+}
+
+// Asks every command to stop, unless it has exited and its grace has begun. Their last lines and
+// their ends still come as events.
+pub fn Fetcher.stop(edit self) {
+  for name, edit run in @runs {
+    if @commands.child(name) is some(command) and not has_exited(command) {
+      @commands.stop(name)
+      run.stage = :stopping
+    }
+  }
 }
 
 // Whether the command's own process has exited. A tree only reports that when the rest are gone
@@ -95,41 +154,6 @@ fn is_output_closed(command: exec.ChildId) -> Bool {
   not (Exec.stream(command, :output) is some(output) and Net.is_open(output))
 }
 
-pub fn Fetcher.time_until_look(self) -> Duration {
-  if @is_idle() { forever } else { @next_look - Clock.monotonic() }
-}
-
-// If it's time to look, kills what's left of the retrievals that can print no more, and times out
-// the commands that are overdue. That isn't left to `commands`, which would also time out one that
-// has exited, and cut short the grace of what it started.
-pub fn Fetcher.look(edit self) {
-  now = Clock.monotonic()
-  if now < @next_look { return }
-  for name, edit run in @runs {
-    command = @commands.child(name) else continue
-    deadline = run.deadline else continue
-    if is_output_closed(command) and has_exited(command) {
-      // It takes two looks, in case a signal that we have yet to handle is what ended the command.
-      // At a stop, its worker keeps all of its grace to report by the socket.
-      if run.looked_done { _ = Exec.signal(command, :kill, group: true) }
-      run.looked_done = true
-    } else if now >= deadline and not has_exited(command) {
-      @commands.set_time_limit(name, 0s)
-      run.deadline = none
-    }
-  }
-
-  @next_look = Clock.monotonic() + look_interval
-}
-
-// Asks every command to stop, unless it has exited and its grace has begun. Their last lines and
-// their ends still come as events.
-pub fn Fetcher.stop(edit self) {
-  for name, _ in @runs {
-    if @commands.child(name) is some(command) and not has_exited(command) { @commands.stop(name) }
-  }
-}
-
 pub fn Fetcher.is_idle(self) -> Bool { @commands.is_empty() }
 
 // Waits until there are events to handle. Canceling it loses nothing.
@@ -140,19 +164,21 @@ pub fn Fetcher.next(edit self) -> Event? {
   loop {
     match take try @commands.next() {
       :output(name, chunk) => return :found(name, @read_spans(name, chunk))
-      :exited(name, outcome) => {
-        _ = @read_spans(name, none)  // All that can be left is an unfinished line, which is logged.
-        run = @runs.swap_remove(name) else panic("every command has a run")
-        if run.ignored_lines > max_logged_lines {
-          Log.line("{name}: ignored {run.ignored_lines} lines in all")
-        }
-
-        Log.line("{name}: the retrieval {describe(outcome.status)}")
-        return :ended(name, ending(outcome.status))
-      }
+      :exited(name, outcome) => return :ended(name, @end_run(name, outcome.status))
       :error(_, _) | :writable(_) => {}
     }
   }
+}
+
+fn Fetcher.end_run(edit self, name: Name, status: exec.ExitStatus) -> Ending {
+  _ = @read_spans(name, none)  // All that can be left is an unfinished line, which is logged.
+  run = @runs.swap_remove(name) else panic("every command has a run")
+  if run.ignored_lines > max_logged_lines {
+    Log.line("{name}: ignored {run.ignored_lines} lines in all")
+  }
+
+  Log.line("{name}: the retrieval {describe(status)}")
+  ending(status)
 }
 
 // Notes that a line of a running command's output was of no use.
