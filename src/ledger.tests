@@ -2,7 +2,7 @@ import codec
 import error
 import sim
 import system { FakeDisk, FakeLog }
-import ./minutes { Length, Minute, Piece, at }
+import ./minutes { Length, Minute, Piece, at_minute }
 
 with Fs, Disk, FileInfo, FileControl = FakeDisk.new(), Log = FakeLog.new()
 
@@ -15,7 +15,7 @@ type Step =
 
 fn Step.change(self) -> Change {
   match self {
-    :configure(since, keeps) => :configured(at(since), 1m * keeps)
+    :configure(since, keeps) => :configured(at_minute(since), 1m * keeps)
     :receive(piece) => :received(piece.as_span())
     :promote(piece) => :promoted(piece.as_span())
     :demote(piece) => :demoted(piece.as_span())
@@ -29,7 +29,7 @@ test "a power cut loses no change, with or without checkpoints" (
 ) {
   var ledger = Ledger.open("state")
   if has_checkpoints { ledger.journal.set_checkpoint_size(1) }
-  added = Change.configured(at(0), 1h)
+  added = Change.configured(at_minute(0), 1h)
   ledger.commit([Entry { station: "A", change: added }, Entry { station: "B", change: added }])
   for (is_a, step) in steps {
     ledger.commit([Entry { station: if is_a { "A" } else { "B" }, change: step.change() }])
@@ -46,7 +46,10 @@ test "a crash or a disk fault in the middle of a checkpoint loses nothing" {
     ledger.journal.set_checkpoint_size(1)
     for index, part in parts {
       name = "S{index}"
-      ledger.commit([Entry { station: name, change: :configured(at(0), 1h) }]) catch _ { continue }
+      ledger.commit([Entry { station: name, change: :configured(at_minute(0), 1h) }]) catch _ {
+        continue
+      }
+
       ledger.commit([Entry { station: name, change: :received(part) }]) catch _ { continue }
       Log.line("saved {index}")
     }
@@ -64,7 +67,7 @@ test "a crash or a disk fault in the middle of a checkpoint loses nothing" {
 test "a checkpoint holds a history that's longer than one record" {
   var ledger = Ledger.open("state")
   ledger.journal.set_checkpoint_size(1)
-  ledger.commit([Entry { station: "A", change: :configured(at(0), 1h) }])
+  ledger.commit([Entry { station: "A", change: :configured(at_minute(0), 1h) }])
   ledger.commit(List.filled_by(2500, i => Entry {
     station: "A",
     change: :received(minutes.span(2 * i, 2 * i + 1)),
@@ -77,7 +80,7 @@ test "a checkpoint holds a history that's longer than one record" {
 test "a journal with a record that makes no sense isn't opened without it" {
   orphan = Entry { station: "B", change: :received(minutes.span(0, 1)) }
   var ledger = Ledger.open("state")
-  ledger.commit([Entry { station: "A", change: :configured(at(0), 1h) }])
+  ledger.commit([Entry { station: "A", change: :configured(at_minute(0), 1h) }])
   ledger.journal.append(each(bytes.encode(Record { entries: [orphan] }), copy "junk".bytes))
   ledger.commit([Entry { station: "A", change: :received(minutes.span(0, 1)) }])
   Disk.restart(0)
@@ -88,8 +91,8 @@ test "a record that was saved before there were absent spans means what it did" 
   hex = "81abeda4022073c482c2aa11001b00a493d64141c11e3682610ab8151b0046c323004141c1a4bb"
     + "82610ab8151b00180d8f1b008c86474141c1a53482610ab8151b00180d8f1b00d2496b4141"
   var stations = Map<Name, Station>()
-  stations["A"] = Station.new(at(5), 2h)
-  var expected = Station.new(at(0), 1h)
+  stations["A"] = Station.new(at_minute(5), 2h)
+  var expected = Station.new(at_minute(0), 1h)
   expected.receive(minutes.span(0, 10))
   expected.promote(minutes.span(20, 30))
   expect replay(edit stations, codec.from_hex(hex) else panic("expected hex"))

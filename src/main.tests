@@ -9,6 +9,7 @@ import server/scenarios {
   CommandResult, HostProcess, becomes_true, power_loss, run_command, start_command, set_disk_fault,
   wait,
 }
+import ./offsets { at, plain_lines }
 
 with scenarios
 
@@ -554,32 +555,16 @@ test "check says how the latest failure ended" {
   })
 }
 
-// In the rest, times count from 09:01, when each scene begins.
-
-fn at(offset: Duration) -> Moment {
-  (time.parse(stamp("09:01")) else panic("expected a time")) + offset
-}
-
 fn between(from: Duration, to: Duration) -> Text { "{at(from)} {at(to)}" }
 
-// Gives a line single spaces, and its times as offsets.
-fn relative(line: Str) -> Text {
-  line.words()
-    .map(word => {
-      moment = time.parse(word) else return "{word}"
-      time.format_duration(moment - at(0s))
-    })
-    .join(" ")
-}
-
-fn printed_by(command: Str) -> List<Text> { run_command(command).stdout.lines().map(relative) }
+fn printed_by(command: Str) -> List<Text> { plain_lines(run_command(command).stdout) }
 
 fn missing_rows(name: Str) -> List<Text> {
   printed_by("show {name} --to {at(0s)}").filter(row => not row.ends_with("present"))
 }
 
 fn requests() -> List<Text> {
-  Exec.calls.filter(call => call[0] == "fetch").map(call => relative(call[1..].join(" ")))
+  Exec.calls.filter(call => call[0] == "fetch").flat_map(call => plain_lines(call[1..].join(" ")))
 }
 
 // Runs a scene in which a retrieval hangs unless it's told otherwise.
@@ -587,7 +572,6 @@ fn with_daemon(scene: fn(HostProcess), options: Str = "") {
   scenarios.run(main, autostart: false, () => {
     Exec.register("fetch", Script { steps: [:sleep(24h)] })
     process = start_daemon(options)
-    wait_until("09:01")
     scene(process)
   })
 }

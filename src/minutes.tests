@@ -1,8 +1,8 @@
 // Helpers that let tests write times as minutes since 1970.
 import ./spans { Span, SpanSet }
 
-pub fn at(minute: Int) -> Moment { Moment.epoch() + 1m * minute }
-pub fn span(from: Int, to: Int) -> Span { Span { from: at(from), to: at(to) } }
+pub fn at_minute(minute: Int) -> Moment { Moment.epoch() + 1m * minute }
+pub fn span(from: Int, to: Int) -> Span { Span { from: at_minute(from), to: at_minute(to) } }
 
 pub fn set_of(parts: [Span]) -> SpanSet {
   var set = SpanSet.new()

@@ -1,15 +1,11 @@
-// Helpers that let tests drive a Tracker. A time counts from the start of the case, so -71h is 71
-// hours before it.
-import time
+// Helpers that let tests drive a Tracker, with no daemon around it.
+import ./offsets { at, plain_lines }
 import ./protocol { Arrival, Ending, Request, Via }
 import ./report
 import ./schedule { Jobs, Policy }
 import ./spans { Span }
 import ./station { Name, Segment }
 import ./tracker { Tracker }
-
-pub fn at(offset: Duration) -> Moment { Moment.epoch() + 1000h + offset }
-pub fn span(from: Duration, to: Duration) -> Span { Span { from: at(from), to: at(to) } }
 
 // A tracker with the default settings, and its clock.
 pub data Scene { tracker: Tracker, now: Duration = 0s }
@@ -58,27 +54,17 @@ pub fn Scene.finish(edit self, name: Name, ending: Ending = :timeout) {
   _ = @tracker.finish_retrieval(name, ending, at(@now))
 }
 
-// Returns a table's rows, with single spaces, and with times counted from the start of the case.
-fn plain_rows(table: Str) -> List<Text> {
-  table.lines()[1..].map(line => line.words().map(word => relative(word)).join(" "))
-}
-
-fn relative(word: Str) -> Text {
-  moment = time.parse(word) else return word
-  time.format_duration(moment - at(0s))
-}
-
 pub fn Scene.holes(edit self, stations: [Name] = [], within: Duration? = none) -> List<Text> {
   reply = @tracker.answer(:holes(protocol.Holes { stations, within_seconds: within }), at(@now))
   :holes(listed) = reply else panic("expected holes")
-  plain_rows(report.holes(listed))
+  plain_lines(report.holes(listed))[1..]
 }
 
 pub fn Scene.check(edit self, stations: [Name] = [], within: Duration = 6h) -> List<Text> {
   reply = @tracker.answer(:check(protocol.Check { stations, within_seconds: within }), at(@now))
   :risks(risks) = reply else panic("expected risks")
   printed = report.risks(risks)
-  if printed == "ok\n" { ["ok"] } else { plain_rows(printed) }
+  if printed == "ok\n" { ["ok"] } else { plain_lines(printed)[1..] }
 }
 
 pub fn Scene.show(edit self, name: Name) -> List<Segment> {

@@ -1,4 +1,4 @@
-import ./minutes { at, span }
+import ./minutes { at_minute, span }
 
 const policy = Policy { max_running: 2, max_lag: 5m, join: 2m, max_request: 20m, retry: 1m }
 
@@ -6,28 +6,30 @@ data Network { stations: Map<Name, Station> = Map(), schedule: Schedule = Schedu
 
 // Adds a station whose feed has delivered all of the first 100 minutes, apart from these holes.
 fn Network.add(edit self, name: Name, keeps: Period, holes: [Span]) {
-  var station = Station.new(at(0), keeps)
+  var station = Station.new(at_minute(0), keeps)
   for minute in 0..100 {
-    if not holes.any(hole => hole.has(at(minute))) { station.receive(span(minute, minute + 1)) }
+    if not holes.any(hole => hole.has(at_minute(minute))) {
+      station.receive(span(minute, minute + 1))
+    }
   }
 
   @stations[name] = station
-  @schedule.hear_live(name, at(100), at(100))
+  @schedule.hear_live(name, at_minute(100), at_minute(100))
 }
 
 fn Network.feed(edit self, name: Name, now: Int) {
   @stations[name].receive(span(now - 1, now))
-  @schedule.hear_live(name, at(now), at(now))
+  @schedule.hear_live(name, at_minute(now), at_minute(now))
 }
 
 fn Network.start(edit self, now: Int) -> (Name, Span)? {
-  next = try @schedule.start_next(@stations, at(now))
+  next = try @schedule.start_next(@stations, at_minute(now))
   (next.station, next.span)
 }
 
 fn Network.finish(edit self, name: Name, received: [Span], now: Int) {
   for part in received { @stations[name].receive(part) }
-  _ = @schedule.finish(name, @stations[name], :timeout, at(now))
+  _ = @schedule.finish(name, @stations[name], :timeout, at_minute(now))
 }
 
 test "the hole that will be overwritten first goes first, even if it isn't the oldest" {
@@ -53,12 +55,16 @@ test "just the promoted part of a hole jumps the queue" {
 test "nothing starts while the feed is behind" {
   var network = Network {}
   network.add("A", 10h, [span(10, 20)])
-  expect not network.schedule.is_behind("A", at(105))
+  expect not network.schedule.is_behind("A", at_minute(105))
   expect network.start(106) is none
-  network.schedule.hear_live("A", at(150), at(200))  // It's back, but still catching up.
+
+  // It's back, but still catching up.
+  network.schedule.hear_live("A", at_minute(150), at_minute(200))
   expect network.start(200) is none
-  network.schedule.hear_live("A", at(199), at(200))
-  network.schedule.hear_live("A", at(160), at(200))  // A packet may come out of order.
+  network.schedule.hear_live("A", at_minute(199), at_minute(200))
+
+  // A packet may come out of order.
+  network.schedule.hear_live("A", at_minute(160), at_minute(200))
   expect network.start(200) == ("A", span(10, 20))
 }
 
@@ -66,7 +72,7 @@ test "a dead feed doesn't look live after the clock is set back" {
   var network = Network {}
   network.add("A", 10h, [span(10, 20)])
   expect network.start(50) is none
-  network.schedule.hear_live("A", at(50), at(50))
+  network.schedule.hear_live("A", at_minute(50), at_minute(50))
   expect network.start(50) == ("A", span(10, 20))
 }
 
@@ -146,7 +152,7 @@ test "a hole that keeps failing doesn't keep a later one from being asked for" {
     now += 1
   }
 
-  expect network.stations["A"].holes(at(now - 1), at(now)).spans == [span(10, 20)]
+  expect network.stations["A"].holes(at_minute(now - 1), at_minute(now)).spans == [span(10, 20)]
 }
 
 type Failures = Int where 0 <= it <= 3
@@ -211,7 +217,7 @@ test "a span that fails again lends every other turn, and its station keeps its 
     for name in ["A", "B"] { network.stations[name].receive(span(100, now)) }
     (name, asked) = network.start(now) else panic("every wait is over within the hour")
     network.finish(name, [], now)
-    turns.push("{name}{(asked.from - at(0)) / 1m}")
+    turns.push("{name}{(asked.from - at_minute(0)) / 1m}")
   }
 
   // B only gets the turns that A gives up.
@@ -248,7 +254,7 @@ fn Network.add_resting(edit self, stations: [(Name, Period)]) {
 
   for (name, time_left) in stations {
     @add_due(name, time_left)
-    expect @schedule.is_resting(name, at(102))
+    expect @schedule.is_resting(name, at_minute(102))
   }
 }
 
@@ -259,8 +265,11 @@ test "a resting station goes last, and then takes the only job if its feed is st
   network.add_due("B", 48h)
   expect network.start(102) == ("B", span(2, 3))
   network.finish("B", [span(2, 3)], 103)
-  if is_live { network.schedule.hear_live("A", at(103), at(103)) }
-  expect network.schedule.is_resting("A", at(103))
+  if is_live {
+    network.schedule.hear_live("A", at_minute(103), at_minute(103))
+  }
+
+  expect network.schedule.is_resting("A", at_minute(103))
   expect network.start(103) == if is_live { ("A", span(2, 3)) } else { none }
 }
 
@@ -278,7 +287,7 @@ test "resting stations go in the usual order, and leave the last job for one tha
 fn Network.keep_failing(edit self, from: Int, to: Int) -> List<Moment> {
   var tries = List<Moment>()
   for second in 60 * from..60 * to {
-    now = at(0) + 1s * second
+    now = at_minute(0) + 1s * second
     if second % 60 == 0 { @feed("A", second / 60) }
     if @schedule.start_next(@stations, now) is none { continue }
     expect @schedule.finish("A", @stations["A"], :timeout, now) is :failure
@@ -295,7 +304,7 @@ test "waits halve as the end nears, down to the first wait, until all of the hol
   expect network.keep_failing(100, 163).size == 6
   tries = network.keep_failing(163, 280)
   waits = List.filled_by(tries.size - 1, n => tries[n + 1] - tries[n])
-  expect tries[0] == at(163)
+  expect tries[0] == at_minute(163)
   if time_left == 48h {
     expect waits == [64m]
   } else {
@@ -306,6 +315,6 @@ test "waits halve as the end nears, down to the first wait, until all of the hol
 test "a span that's nearly out of time still waits, and then what's left of it is asked for" {
   var network = Network {}
   network.add("A", 90m + 30s, [span(10, 20)])
-  expect network.keep_failing(100, 101) == [at(100)]
-  expect network.start(101) == ("A", Span { from: at(10) + 30s, to: at(20) })
+  expect network.keep_failing(100, 101) == [at_minute(100)]
+  expect network.start(101) == ("A", Span { from: at_minute(10) + 30s, to: at_minute(20) })
 }

@@ -1,4 +1,4 @@
-import ./minutes { Piece, at, has_minute, last_minute, set_of, span }
+import ./minutes { Piece, at_minute, has_minute, last_minute, set_of, span }
 
 test "spans that touch or overlap become one" {
   expect set_of([span(5, 7), span(0, 2), span(2, 3)]).spans == [span(0, 3), span(5, 7)]
@@ -6,8 +6,9 @@ test "spans that touch or overlap become one" {
 }
 
 test "a hole of one microsecond is kept" {
-  set = set_of([span(0, 1), Span { from: at(1) + 1us, to: at(2) }])
-  expect set_of([span(0, 2)]).minus(set).spans == [Span { from: at(1), to: at(1) + 1us }]
+  set = set_of([span(0, 1), Span { from: at_minute(1) + 1us, to: at_minute(2) }])
+  expect set_of([span(0, 2)]).minus(set).spans
+    == [Span { from: at_minute(1), to: at_minute(1) + 1us }]
 }
 
 // Works out a set's spans a minute at a time.

@@ -1,7 +1,7 @@
 import sim
 import system { FakeDisk, FakeLog }
 import ./protocol { Feed, Hole, Risk, Via, Why }
-import ./minutes { Length, Minute, Piece, at, span }
+import ./minutes { Length, Minute, Piece, at_minute, span }
 
 with Fs, Disk, FileInfo, FileControl = FakeDisk.new(), Log = FakeLog.new()
 
@@ -10,13 +10,15 @@ const policy = Policy { max_running: 2, max_lag: 5m, join: 2m, max_request: 20m,
 // Returns a tracker with stations A and B, which begin at minute 0 and keep an hour.
 fn two_stations() -> Tracker {
   var tracker = Tracker.open("state", policy)
-  expect tracker.answer(:add(protocol.Add { station: "A", keeps_seconds: 1h }), at(0)) is :done
-  expect tracker.answer(:add(protocol.Add { station: "B", keeps_seconds: 1h }), at(0)) is :done
+  expect tracker.answer(:add(protocol.Add { station: "A", keeps_seconds: 1h }), at_minute(0))
+    is :done
+  expect tracker.answer(:add(protocol.Add { station: "B", keeps_seconds: 1h }), at_minute(0))
+    is :done
   tracker
 }
 
 fn Tracker.states(edit self, name: Name, now: Int) -> List<State> {
-  reply = @answer(:show(protocol.Show { station: name }), at(now))
+  reply = @answer(:show(protocol.Show { station: name }), at_minute(now))
   :timeline(timeline) = reply else panic("expected a timeline")
   timeline.segments.map(segment => segment.state)
 }
@@ -28,33 +30,35 @@ test "a bad arrival is refused, and the others are kept" {
     Arrival { via: :live, station: "A", span: span(0, 11) },
     Arrival { via: :live, station: "B", span: span(0, 12) },
   ]
-  expect tracker.record(arrivals, at(10)).refused == [
+  expect tracker.record(arrivals, at_minute(10)).refused == [
     protocol.Refused { index: 0, reason: "there's no station X" },
     protocol.Refused { index: 2, reason: "the span ends in the future" },
   ]
   expect tracker.states("A", 10) == [:present] and tracker.states("B", 10) == [:pending]
-  expect not tracker.schedule.is_behind("A", at(10)) and tracker.schedule.is_behind("B", at(10))
+  expect not tracker.schedule.is_behind("A", at_minute(10))
+    and tracker.schedule.is_behind("B", at_minute(10))
 }
 
 test "late data doesn't make a feed look live, however recent it is" {
   var tracker = two_stations()
-  _ = tracker.record([Arrival { via: :late, station: "A", span: span(5, 10) }], at(10))
+  _ = tracker.record([Arrival { via: :late, station: "A", span: span(5, 10) }], at_minute(10))
   expect tracker.states("A", 10) == [:pending, :present]
-  expect tracker.schedule.is_behind("A", at(10))
+  expect tracker.schedule.is_behind("A", at_minute(10))
 }
 
 test "adding a station again changes how long it keeps data, and nothing else" {
   var tracker = two_stations()
-  _ = tracker.record([Arrival { via: :live, station: "A", span: span(10, 100) }], at(100))
+  _ = tracker.record([Arrival { via: :live, station: "A", span: span(10, 100) }], at_minute(100))
   expect tracker.states("A", 100) == [:lost, :present]
-  expect tracker.answer(:add(protocol.Add { station: "A", keeps_seconds: 2h }), at(100)) is :done
+  expect tracker.answer(:add(protocol.Add { station: "A", keeps_seconds: 2h }), at_minute(100))
+    is :done
   expect tracker.states("A", 100) == [:pending, :present]
 }
 
 test "the clock puts no fractions of a second in a timeline" {
   var tracker = Tracker.open("state", policy)
-  _ = tracker.answer(:add(protocol.Add { station: "A", keeps_seconds: 1h }), at(0) + 300ms)
-  expect tracker.timeline("A", none, none, at(70) + 900ms).map(segment => segment.span)
+  _ = tracker.answer(:add(protocol.Add { station: "A", keeps_seconds: 1h }), at_minute(0) + 300ms)
+  expect tracker.timeline("A", none, none, at_minute(70) + 900ms).map(segment => segment.span)
     == [span(0, 10), span(10, 70)]
 }
 
@@ -127,7 +131,7 @@ fn ModelStation.request(self, now: Int, is_lent: Bool) -> ModelRequest? {
   if now - live_until > 5 or @running is not none { return none }
   var holes = List<Int>()
   for minute in @since..min(live_until, now) {
-    is_waiting = @failed.get(minute) is some(failure) and at(now) < failure.waits_until
+    is_waiting = @failed.get(minute) is some(failure) and at_minute(now) < failure.waits_until
     if @state(minute, now) is :pending and not is_waiting { holes.push(minute) }
   }
 
@@ -164,7 +168,7 @@ fn ModelStation.note_failure(edit self, request: ModelRequest, now: Int) {
   }
 
   time_left = max(request.from + @keeps - now, 0)
-  waits_until = at(now) + (30s * time_left).clamp(1m, 1m * doubled_wait)
+  waits_until = at_minute(now) + (30s * time_left).clamp(1m, 1m * doubled_wait)
   @failure_count += 1
   for minute in request.from..request.to {
     @failed[minute] = ModelFailure { number: @failure_count, doubled_wait, waits_until }
@@ -224,13 +228,13 @@ fn Model.finish(edit self, edit tracker: Tracker, name: Name, got: Int, code: In
   request = station.running.take() else return
   if got > 0 {
     to = min(request.from + got, @now)
-    expect tracker.record_retrieved(name, [span(request.from, to)], at(@now)).is_empty()
+    expect tracker.record_retrieved(name, [span(request.from, to)], at_minute(@now)).is_empty()
     for minute in request.from..to { station.received.add(minute) }
   }
 
   ending: Ending = :exit(protocol.Exit { code })
   is_success = station.finish(request, code, @now)
-  expect (tracker.finish_retrieval(name, ending, at(@now)) is :success) == is_success
+  expect (tracker.finish_retrieval(name, ending, at_minute(@now)) is :success) == is_success
   if is_success { station.fruitless.clear() } else { station.fruitless.push(ending) }
 }
 
@@ -241,7 +245,7 @@ fn Model.report_absent(edit self, edit tracker: Tracker, name: Name, offset: Int
   from = request.from + offset
   to = from + length
   is_accepted = to <= @now + 1
-  expect tracker.record_absent(name, [span(from, to)], at(@now)).is_empty() == is_accepted
+  expect tracker.record_absent(name, [span(from, to)], at_minute(@now)).is_empty() == is_accepted
   if not is_accepted { return }
   if station.pending(from, to, @now).any(minute => request.holes.has(minute)) {
     station.running = ModelRequest { ..request, has_absent_hole: true }
@@ -252,7 +256,7 @@ fn Model.report_absent(edit self, edit tracker: Tracker, name: Name, offset: Int
 
 fn Model.report(edit self, edit tracker: Tracker, via: Via, name: Name, from: Int, to: Int) {
   arrivals = [Arrival { via, station: name, span: span(from, to) }]
-  reply = tracker.answer(:arrived(protocol.Arrived { arrivals }), at(@now))
+  reply = tracker.answer(:arrived(protocol.Arrived { arrivals }), at_minute(@now))
   is_accepted = @stations.has(name) and to <= @now + 1
   expect reply is :recorded(recorded) and recorded.refused.is_empty() == is_accepted
   if not is_accepted { return }
@@ -264,10 +268,15 @@ fn Model.report(edit self, edit tracker: Tracker, via: Via, name: Name, from: In
 
 // Takes a step in both the model and the tracker.
 fn Model.take_step(edit self, edit tracker: Tracker, step: Step) {
-  now = at(@now)
+  now = at_minute(@now)
   match step {
     :add(which, since, keeps) => {
-      add = protocol.Add { station: which.name, keeps_seconds: 1m * keeps, since: since.map(at) }
+      add = protocol.Add {
+        station: which.name,
+        keeps_seconds: 1m * keeps,
+        since: since.map(at_minute),
+      }
+
       expect tracker.answer(:add(add), now) is :done
       edit station = @stations.get_or_insert(which.name, ModelStation { since: @now, keeps })
       station.since = since else station.since
@@ -337,7 +346,7 @@ fn ModelStation.why(self, minute: Int, now: Int) -> Why? {
   if @running is some(request) and request.from <= minute < request.to { return :retrieving }
   if @feed(now) is :unheard { return :unheard }
   if @feed(now) is :behind { return :behind }
-  if @failed.get(minute) is some(failure) and at(now) < failure.waits_until {
+  if @failed.get(minute) is some(failure) and at_minute(now) < failure.waits_until {
     return :waiting(protocol.Waiting { until: failure.waits_until })
   }
 
@@ -352,8 +361,8 @@ fn ModelStation.holes(self, name: Name, within: Int, now: Int) -> List<Hole> {
     why = @why(minute, now) else continue
     is_promoted = @promoted.has(minute)
     if edit rows.last() is some(row)
-        and (row.span.to, row.why, row.is_promoted) == (at(minute), why, is_promoted) {
-      row.span = Span { from: row.span.from, to: at(minute + 1) }
+        and (row.span.to, row.why, row.is_promoted) == (at_minute(minute), why, is_promoted) {
+      row.span = Span { from: row.span.from, to: at_minute(minute + 1) }
       row.length_seconds += 1m
     } else {
       rows.push(Hole {
@@ -389,9 +398,9 @@ fn Model.compare_warnings(self, edit tracker: Tracker, within: Int) {
 
   holes.sort_by(row => row.left_seconds)
   risks.sort_by(row => row.left_seconds)
-  expect tracker.answer(:holes(protocol.Holes { within_seconds: 1m * within }), at(@now))
+  expect tracker.answer(:holes(protocol.Holes { within_seconds: 1m * within }), at_minute(@now))
     == :holes(protocol.HoleList { holes })
-  expect tracker.answer(:check(protocol.Check { within_seconds: 1m * within }), at(@now))
+  expect tracker.answer(:check(protocol.Check { within_seconds: 1m * within }), at_minute(@now))
     == :risks(protocol.Risks { stations: risks })
 }
 
@@ -401,10 +410,10 @@ fn Model.compare(self, edit tracker: Tracker) {
     var expected = List<(Moment, State, Bool)>(), shown = List<(Moment, State, Bool)>()
     for minute in station.since..@now {
       state = station.state(minute, @now)
-      expected.push((at(minute), state, state is :pending and station.promoted.has(minute)))
+      expected.push((at_minute(minute), state, state is :pending and station.promoted.has(minute)))
     }
 
-    reply = tracker.answer(:show(protocol.Show { station: name }), at(@now))
+    reply = tracker.answer(:show(protocol.Show { station: name }), at_minute(@now))
     :timeline(timeline) = reply else panic("expected a timeline")
     for segment in timeline.segments {
       for offset in 0..segment.span.length() / 1m {
@@ -414,11 +423,11 @@ fn Model.compare(self, edit tracker: Tracker) {
 
     expect shown == expected
 
-    status = tracker.answer(:status(protocol.Status { stations: [name] }), at(@now))
+    status = tracker.answer(:status(protocol.Status { stations: [name] }), at_minute(@now))
     :summaries(summaries) = status else panic("expected a summary")
     summary = summaries.stations[0]
     expect summary.is_behind == not (station.live_until is some(until) and @now - until <= 5)
-    expect summary.retrieving?.from == station.running.map(request => at(request.from))
+    expect summary.retrieving?.from == station.running.map(request => at_minute(request.from))
     expect [summary.present_seconds, summary.pending_seconds, summary.lost_seconds]
       == State.all.map(state => 1m * expected.count(minute => minute.1 == state))
   }
@@ -510,8 +519,8 @@ test "whenever it's promoted, a hole is asked for as soon as its station is free
   takes: Length,
 ) {
   var tracker = Tracker.open("state", policy), now = 100, busy_until: Int? = none
-  add = protocol.Add { station: "A", keeps_seconds: 1000h, since: at(0) }
-  expect tracker.answer(:add(add), at(now)) is :done
+  add = protocol.Add { station: "A", keeps_seconds: 1000h, since: at_minute(0) }
+  expect tracker.answer(:add(add), at_minute(now)) is :done
 
   for (delay, piece) in quakes.first_items(4) {
     for _ in 0..delay {
@@ -519,13 +528,13 @@ test "whenever it's promoted, a hole is asked for as soon as its station is free
     }
 
     promotion = protocol.Promotion { span: piece.as_span() }
-    expect tracker.answer(:promote(promotion), at(now)) is :summaries(_)
+    expect tracker.answer(:promote(promotion), at_minute(now)) is :summaries(_)
     for _ in now + 1..(busy_until else now) {
       expect tracker.fail_for_a_minute(edit now, edit busy_until, takes) is none
     }
 
     expect tracker.fail_for_a_minute(edit now, edit busy_until, takes) == piece.as_span()
-    expect tracker.answer(:demote(promotion), at(now)) is :done
+    expect tracker.answer(:demote(promotion), at_minute(now)) is :done
   }
 }
 
@@ -533,13 +542,13 @@ test "whenever it's promoted, a hole is asked for as soon as its station is free
 // Returns the span that it's asked for, if a retrieval starts.
 fn Tracker.fail_for_a_minute(edit self, edit now: Int, edit busy_until: Int?, takes: Int) -> Span? {
   now += 1
-  _ = @record([Arrival { via: :live, station: "A", span: span(60, now) }], at(now))
+  _ = @record([Arrival { via: :live, station: "A", span: span(60, now) }], at_minute(now))
   if busy_until == now {
-    expect @finish_retrieval("A", :timeout, at(now)) is :failure
+    expect @finish_retrieval("A", :timeout, at_minute(now)) is :failure
     busy_until = none
   }
 
-  started = try @start_retrieval(at(now))
+  started = try @start_retrieval(at_minute(now))
   busy_until = now + takes
   started.span
 }
@@ -552,8 +561,8 @@ test "however the clock is set back, only a feed with recent data is live" (
 ) {
   // `age` is how old the feed's newest data really is, whatever the clock says.
   var tracker = Tracker.open("state", policy), now = 100_000, age = 1000
-  add = protocol.Add { station: "A", keeps_seconds: 10000h, since: at(0) }
-  expect tracker.answer(:add(add), at(now)) is :done
+  add = protocol.Add { station: "A", keeps_seconds: 10000h, since: at_minute(0) }
+  expect tracker.answer(:add(add), at_minute(now)) is :done
   for happening in happenings {
     match happening {
       :pass(minutes) => {
@@ -563,26 +572,26 @@ test "however the clock is set back, only a feed with recent data is live" (
       :set_back(minutes) => now -= minutes
       :packet(lag) => {
         arrival = Arrival { via: :live, station: "A", span: span(now - lag - 1, now - lag) }
-        expect tracker.record([arrival], at(now)).refused.is_empty()
+        expect tracker.record([arrival], at_minute(now)).refused.is_empty()
         age = min(age, lag)
       }
     }
 
-    started = tracker.start_retrieval(at(now))
-    expect tracker.schedule.is_behind("A", at(now)) == (started is none)
+    started = tracker.start_retrieval(at_minute(now))
+    expect tracker.schedule.is_behind("A", at_minute(now)) == (started is none)
     if age > 5 { expect started is none }
     if happening is :packet(lag) and lag <= 5 { expect started is not none }
     if started is some(retrieval) {
-      expect tracker.record_retrieved("A", [retrieval.span], at(now)).is_empty()
-      expect tracker.finish_retrieval("A", :timeout, at(now)) is :success
+      expect tracker.record_retrieved("A", [retrieval.span], at_minute(now)).is_empty()
+      expect tracker.finish_retrieval("A", :timeout, at_minute(now)) is :success
     }
   }
 }
 
 test "only shortening how long a station keeps its data ends its waits" {
   var tracker = Tracker.open("state", policy), now = 24 * 60 - 21, busy_until: Int? = none
-  add = protocol.Add { station: "A", keeps_seconds: 72h, since: at(50) }
-  expect tracker.answer(:add(add), at(now)) is :done
+  add = protocol.Add { station: "A", keeps_seconds: 72h, since: at_minute(50) }
+  expect tracker.answer(:add(add), at_minute(now)) is :done
 
   // The hole is a day old when its seventh failure begins a wait of 64 minutes.
   for _ in 0..7 {
@@ -590,10 +599,12 @@ test "only shortening how long a station keeps its data ends its waits" {
   }
 
   expect tracker.fail_for_a_minute(edit now, edit busy_until, 1) is none
-  expect at(now) == at(50) + 24h
+  expect at_minute(now) == at_minute(50) + 24h
 
   for keeps in [72h, 96h, 25h] {
-    expect tracker.answer(:add(protocol.Add { ..add, keeps_seconds: keeps }), at(now)) is :done
-    expect tracker.start_retrieval(at(now))?.span == if keeps == 25h { span(50, 60) } else { none }
+    expect tracker.answer(:add(protocol.Add { ..add, keeps_seconds: keeps }), at_minute(now))
+      is :done
+    expect tracker.start_retrieval(at_minute(now))?.span
+      == if keeps == 25h { span(50, 60) } else { none }
   }
 }

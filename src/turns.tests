@@ -1,7 +1,8 @@
 // Tests that stations which keep failing leave turns for the others.
 import system { FakeDisk, FakeLog }
+import ./offsets { at, span }
 import ./protocol { Ending }
-import ./scenes { Scene, at, span }
+import ./scenes { Scene }
 import ./spans { Span }
 import ./station { Name }
 

@@ -1,7 +1,8 @@
 // In these tests, a time counts from the moment of asking, so -71h is 71 hours before it.
 import system { FakeDisk, FakeLog }
+import ./offsets { at, span }
 import ./report
-import ./scenes { Scene, at, span }
+import ./scenes { Scene }
 import ./spans { Span }
 import ./station { Segment }
 
