@@ -1,51 +1,24 @@
-// These tests run the real daemon and its commands on a simulated machine, whose clock begins just
-// after 09:00 on 2027-03-01.
+// These tests run the real daemon and its commands on a simulated machine.
 import exec { Script }
 import io
 import tasks
-import time
 import unix
 import server/scenarios {
-  CommandResult, HostProcess, becomes_true, power_loss, run_command, start_command, set_disk_fault,
-  wait,
+  CommandResult, becomes_true, power_loss, run_command, start_command, set_disk_fault, wait,
 }
-import ./offsets { at, plain_lines }
+import ./machine {
+  add_missing, between, feed_for, missing_rows, outline, printed_by, requests, start_daemon,
+  succeed, wait_until, with_daemon, with_station,
+}
+import ./offsets { at, span }
 
 with scenarios
 
-fn stamp(clock: Str) -> Text { "2027-03-01T{clock}:00Z" }
-fn times(from: Str, to: Str) -> Text { "{stamp(from)} {stamp(to)}" }
-
-fn start_daemon(options: Str = "") -> HostProcess {
-  process = start_command("serve --fetch fetch --state state {options}")
-  expect becomes_true(10s, () => process.stderr().contains("listening"))
-  process
-}
-
-fn succeed(arguments: Str) { expect run_command(arguments) == CommandResult {} }
-
-// Runs a scene in which the daemon tracks station A, from 05:00. It keeps three hours.
-fn with_station(scene: fn(HostProcess)) {
-  scenarios.run(main, autostart: false, () => {
-    Exec.register("fetch", Script {})
-    process = start_daemon()
-    succeed("add A --keeps 3h --since {stamp("05:00")}")
-    scene(process)
-  })
-}
-
-// Returns a station's timeline from 07:00 to 09:00, as in "07:00 present, 08:10 pending".
-fn outline(name: Str) -> Text {
-  shown = run_command("show {name} --from {stamp("07:00")} --to {stamp("09:00")}")
-  expect shown.exit_code == 0
-  shown.stdout.lines().map(line => "{line[11..16]} {line.words().list()[3..].join(" ")}").join(", ")
-}
-
 test "what has arrived is shown" {
   with_station(_ => {
-    succeed("live A {times("05:30", "07:00")}")
-    succeed("late A 2027-03-01T03:00:00.25-05:00 {stamp("09:00")}")
-    expect run_command("show A --to {stamp("09:00")}").stdout == """
+    succeed("live A {between(-210m, -2h)}")
+    succeed("late A 2027-03-01T03:00:00.25-05:00 {at(0s)}")
+    expect run_command("show A --to {at(0s)}").stdout == """
       2027-03-01T05:00:00Z     2027-03-01T05:30:00Z         30m0s  lost
       2027-03-01T05:30:00Z     2027-03-01T07:00:00Z       1h30m0s  present
       2027-03-01T07:00:00Z     2027-03-01T08:00:00.25Z  1h0m0.25s  pending
@@ -59,137 +32,113 @@ test "mistakes are explained" {
   with_station(_ => {
     expect run_command("show B")
       == CommandResult { exit_code: 1, stderr: "gapfill: there's no station B\n" }
-    expect run_command("live A {times("08:00", "10:00")}")
+    expect run_command("live A {between(-1h, 1h)}")
       == CommandResult { exit_code: 1, stderr: "gapfill: the span ends in the future\n" }
-    expect run_command("live A {times("08:00", "08:00")}").exit_code == 2
-    expect run_command("show A --from {stamp("08:00")} --to {stamp("07:00")}").exit_code == 2
+    expect run_command("live A {between(-1h, -1h)}").exit_code == 2
+    expect run_command("show A --from {at(-1h)} --to {at(-2h)}").exit_code == 2
     expect run_command("add a/b --keeps 1h").exit_code == 2
     expect run_command("add B --keeps 0s").exit_code == 2
     expect run_command("--socket elsewhere show A").stderr.contains("no answer from the daemon")
-    expect outline("A") == "07:00 pending"
+    expect outline("A") == [(-2h, "pending")]
   })
 }
 
 test "a second daemon leaves the first alone" {
   with_station(_ => {
     expect run_command("serve --fetch fetch --state {each("state", "other")}").exit_code == 1
-    expect outline("A") == "07:00 pending"
+    expect outline("A") == [(-2h, "pending")]
   })
 }
 
 test "a report that can't be saved fails, and works once there's room" {
   with_station(_ => {
     set_disk_fault(:full)
-    refused = run_command("live A {times("08:00", "09:00")}")
+    refused = run_command("live A {between(-1h, 0s)}")
     expect refused.exit_code == 1 and refused.stderr.contains("couldn't be saved")
-    expect outline("A") == "07:00 pending"
+    expect outline("A") == [(-2h, "pending")]
     set_disk_fault(:ok)
-    succeed("live A {times("08:00", "09:00")}")
-    expect outline("A") == "07:00 pending, 08:00 present"
+    succeed("live A {between(-1h, 0s)}")
+    expect outline("A") == [(-2h, "pending"), (-1h, "present")]
   })
 }
 
 test "reports that are made at once and acknowledged survive any failure" {
   with_station(_ => {
-    reports = [("07:10", "07:20"), ("07:30", "07:40"), ("07:50", "08:00")]
+    reports = [(-110m, -100m), (-90m, -80m), (-70m, -1h)]
     results =
-      simulate(() => tasks.map(reports, ((from, to)) => run_command("late A {times(from, to)}")))
+      simulate(() => tasks.map(reports, ((from, to)) => run_command("late A {between(from, to)}")))
     power_loss()
     _ = start_daemon()
     shown = outline("A")
     for index, (from, to) in reports {
-      if results[index].exit_code == 0 { expect shown.contains("{from} present, {to} pending") }
+      if results[index].exit_code == 0 {
+        expect shown.find((from, "present")) is some(row) and shown[row + 1] == (to, "pending")
+      }
     }
   })
 }
 
-// Returns the retrievals so far, as in "A 07:00-08:00".
-fn retrievals() -> List<Text> {
-  Exec.calls
-    .filter(call => call[0] == "fetch")
-    .map(call => "{call[1]} {call[2][11..16]}-{call[3][11..16]}")
-}
-
-// Leaves station A live, with one hole.
-fn outage(from: Str, to: Str) {
-  succeed("live A {times("05:00", from)}")
-  succeed("live A {times(to, "09:00")}")
-}
-
-// Adds a live station that has all of its data from 05:00 to 09:00, apart from these holes.
-fn add_with_outages(name: Str, keeps: Str, holes: [(Str, Str)]) {
-  succeed("add {name} --keeps {keeps} --since {stamp("05:00")}")
-  var reached = "05:00", input = ""
-  for (from, to) in holes {
-    input.add("live {name} {times(reached, from)}\n")
-    reached = to
-  }
-
-  input.add("live {name} {times(reached, "09:00")}\n")
-  expect run_command("intake", input: input) == CommandResult {}
-}
-
 test "a retrieval closes what it reports and no more, whatever its exit code" {
   code = each(0, 1)
-  with_station(_ => {
-    line = times("07:10", "07:25")
+  with_daemon(_ => {
+    Exec.register("fetch", Script {})
+    line = between(-110m, -95m)
     Exec.register_once("fetch", Script {
       code,
       steps: [
         :stdout("hello\n{"x".repeat(5000)}\n{line[..30]}"),
         :sleep(1s),
-        :stdout("{line[30..]}\n{stamp("07:30")} 2027-03-01T12:45:00+05"),
+        :stdout("{line[30..]}\n{at(-90m)} 2027-03-01T12:45:00+05"),
       ],
     })
 
-    outage("07:10", "07:50")
+    add_missing("A", [span(-110m, -70m)], keeps: 3h)
     wait(10s)
-    expect retrievals() == ["A 07:10-07:50", "A 07:25-07:50"]
-    expect outline("A") == "07:00 present, 07:25 pending, 07:50 present"
+    expect requests() == [("A", span(-110m, -70m)), ("A", span(-95m, -70m))]
+    expect outline("A") == [(-2h, "present"), (-95m, "pending"), (-70m, "present")]
   })
 }
 
 test "no retrieval starts until the feed has caught up, or after it falls behind" {
   with_station(_ => {
-    succeed("live A {times("05:00", "07:10")}")
-    succeed("live A {times("07:50", "08:50")}")
-    succeed("late A {times("08:50", "09:00")}")
+    Exec.register("fetch", Script {})
+    succeed("live A {between(-4h, -110m)}")
+    succeed("live A {between(-70m, -10m)}")
+    succeed("late A {between(-10m, 0s)}")
     wait(10s)
-    expect retrievals() == []
-    succeed("live A {times("08:50", "08:56")}")
+    expect requests() == []
+    succeed("live A {between(-10m, -4m)}")
     wait(2m)
-    expect retrievals() == ["A 07:10-07:50"]
+    expect requests() == [("A", span(-110m, -70m))]
   })
 }
 
 test "after a restart, an interrupted retrieval waits for the feed" {
   signal: unix.SignalKind = each(:term, :kill)
-  with_station(process => {
-    Exec.register("fetch", Script { steps: [:stdout("{times("07:10", "07:20")}\n"), :sleep(1h)] })
-    outage("07:10", "07:50")
+  with_daemon(process => {
+    Exec.register("fetch", Script { steps: [:stdout("{between(-110m, -100m)}\n"), :sleep(1h)] })
+    add_missing("A", [span(-110m, -70m)], keeps: 3h)
     wait(3s)
     process.signal(signal)
     expect process.wait_for_exit(10s) == if signal is :term { 0 } else { 137 }
     _ = start_daemon()
     wait(3s)
-    expect retrievals() == ["A 07:10-07:50"]
-    succeed("live A {times("08:59", "09:00")}")
+    expect requests() == [("A", span(-110m, -70m))]
+    succeed("live A {between(-1m, 0s)}")
     wait(3s)
-    expect retrievals() == ["A 07:10-07:50", "A 07:20-07:50"]
+    expect requests() == [("A", span(-110m, -70m)), ("A", span(-100m, -70m))]
   })
 }
 
 test "a retrieval that hangs is killed, and one that can't start is tried again" {
-  scenarios.run(main, autostart: false, () => {
+  with_daemon(options: "--timeout 10s --retry 5s", scene: process => {
     Exec.register("fetch", Script { steps: [:sleep(24h)], ignores_signals: true })
-    process = start_daemon("--timeout 10s --retry 5s")
-    succeed("add A --keeps 3h --since {stamp("05:00")}")
-    outage("07:10", "07:50")
+    add_missing("A", [span(-110m, -70m)], keeps: 3h)
     expect becomes_true(20s, () => process.stderr().contains("took too long"))
     Exec.register("fetch", Script { runnable: false })
     expect becomes_true(20s, () => process.stderr().contains("couldn't start"))
-    Exec.register("fetch", Script { steps: [:stdout("{times("07:10", "07:50")}\n")] })
-    expect becomes_true(20s, () => outline("A") == "07:00 present")
+    Exec.register("fetch", Script { steps: [:stdout("{between(-110m, -70m)}\n")] })
+    expect becomes_true(20s, () => outline("A") == [(-2h, "present")])
   })
 }
 
@@ -201,38 +150,41 @@ test "however a retrieval ends, its job goes to the next station" {
     Script { steps: [:sleep(24h)] },
     Script { steps: [:stdout("junk"), :sleep(24h)], ignores_signals: true },
   )
-  scenarios.run(main, autostart: false, () => {
-    Exec.register("fetch", Script { steps: [:stdout("{times("07:10", "07:50")}\n")] })
+  with_daemon(options: "--jobs 1 --timeout 10s", scene: _ => {
+    Exec.register("fetch", Script { steps: [:stdout("{between(-110m, -70m)}\n")] })
     Exec.register_once("fetch", ending)
-    _ = start_daemon("--jobs 1 --timeout 10s")
-    add_with_outages("A", "3h", [("07:10", "07:50")])
-    add_with_outages("B", "4h", [("07:10", "07:50")])
+    add_missing("A", [span(-110m, -70m)], keeps: 3h)
+    add_missing("B", [span(-110m, -70m)], keeps: 4h)
     wait(20s)
-    expect outline("A") == "07:00 present, 07:10 pending, 07:50 present"
-    expect outline("B") == "07:00 present"
+    expect outline("A") == [(-2h, "present"), (-110m, "pending"), (-70m, "present")]
+    expect outline("B") == [(-2h, "present")]
     wait(1m)
-    expect outline("A") == "07:00 present"
+    expect outline("A") == [(-2h, "present")]
   })
 }
 
 test "the daemon's settings each have their effect" {
-  scenarios.run(main, autostart: false, () => {
-    Exec.register("fetch", Script { steps: [:sleep(1m)] })
-    _ = start_daemon("--jobs 2 --join 7m --max-request 30m --max-lag 20m --retry 10m")
-    add_with_outages("A", "3h", [("07:00", "07:05"), ("07:12", "07:15"), ("07:23", "07:25")])
-    add_with_outages("B", "4h", [("07:00", "07:40")])
-    add_with_outages("C", "5h", [("07:00", "07:01")])
-    wait(30s)
-    expect retrievals() == ["A 07:00-07:15", "B 07:00-07:30"]
-    wait(10m)
-    expect retrievals()[2..].sorted() == ["A 07:23-07:25", "B 07:30-07:40", "C 07:00-07:01"]
-    wait(1m)
-    expect retrievals()[5..].sorted() == ["A 07:00-07:15", "B 07:00-07:30"]
-    wait(8m)
-    expect not run_command("status").stdout.contains("behind")
-    wait(1m)
-    expect run_command("status").stdout.count("behind") == 3
-  })
+  with_daemon(
+    options: "--jobs 2 --join 7m --max-request 30m --max-lag 20m --retry 10m",
+    scene: _ => {
+      Exec.register("fetch", Script { steps: [:sleep(1m)] })
+      add_missing("A", [span(-2h, -115m), span(-108m, -105m), span(-97m, -95m)], keeps: 3h)
+      add_missing("B", [span(-2h, -80m)], keeps: 4h)
+      add_missing("C", [span(-2h, -119m)], keeps: 5h)
+      wait(30s)
+      expect requests() == [("A", span(-2h, -105m)), ("B", span(-2h, -90m))]
+      wait(10m)
+      expect requests()[2..].sorted_by(request => request.0)
+        == [("A", span(-97m, -95m)), ("B", span(-90m, -80m)), ("C", span(-2h, -119m))]
+      wait(1m)
+      expect requests()[5..].sorted_by(request => request.0)
+        == [("A", span(-2h, -105m)), ("B", span(-2h, -90m))]
+      wait(8m)
+      expect not run_command("status").stdout.contains("behind")
+      wait(1m)
+      expect run_command("status").stdout.count("behind") == 3
+    },
+  )
 }
 
 test "a retrieval is asked for a hole to the microsecond" {
@@ -240,74 +192,75 @@ test "a retrieval is asked for a hole to the microsecond" {
     from = "2027-03-01T07:10:00.000001Z"
     to = "2027-03-01T07:10:00.000002Z"
     Exec.register("fetch", Script { steps: [:stdout("{from} {to}\n")] })
-    succeed("live A {stamp("05:00")} {from}")
-    succeed("live A {to} {stamp("09:00")}")
+    succeed("live A {at(-4h)} {from}")
+    succeed("live A {to} {at(0s)}")
     wait(3s)
     expect Exec.calls.filter(call => call[0] == "fetch") == [["fetch", "A", from, to]]
-    expect outline("A") == "07:00 present"
+    expect outline("A") == [(-2h, "present")]
   })
 }
 
 test "what's retrieved but can't be saved is asked for again" {
-  with_station(process => {
-    Exec.register("fetch", Script { steps: [:sleep(5s), :stdout("{times("07:10", "07:50")}\n")] })
-    outage("07:10", "07:50")
+  with_daemon(process => {
+    Exec.register("fetch", Script { steps: [:sleep(5s), :stdout("{between(-110m, -70m)}\n")] })
+    add_missing("A", [span(-110m, -70m)], keeps: 3h)
     set_disk_fault(:full)
     expect becomes_true(10s, () => process.stderr().contains("couldn't be saved"))
-    expect outline("A") == "07:00 present, 07:10 pending, 07:50 present"
+    expect outline("A") == [(-2h, "present"), (-110m, "pending"), (-70m, "present")]
     set_disk_fault(:ok)
     wait(70s)
-    expect retrievals() == ["A 07:10-07:50", "A 07:10-07:50"] and outline("A") == "07:00 present"
+    expect requests() == [("A", span(-110m, -70m)), ("A", span(-110m, -70m))]
+      and outline("A") == [(-2h, "present")]
   })
 }
 
 test "retrievals that overlap each fill just their own station, even where it was lost" {
-  with_station(_ => {
-    reported = "{times("07:10", "07:20")}\n{times("08:00", "10:00")}\n"
+  with_daemon(_ => {
+    Exec.register("fetch", Script {})
+    reported = "{between(-110m, -100m)}\n{between(-1h, 1h)}\n"
     Exec.register_once("fetch", Script {
       steps: [:stdout(reported[..9]), :sleep(5s), :stdout(reported[9..])],
     })
 
-    Exec.register_once("fetch", Script {
-      steps: [:stdout("{times("07:00", "07:05")}\n"), :sleep(5s)],
-    })
+    Exec.register_once("fetch", Script { steps: [:stdout("{between(-2h, -115m)}\n"), :sleep(5s)] })
 
-    outage("07:10", "08:10")
+    add_missing("A", [span(-110m, -50m)], keeps: 3h)
     wait(2s)
-    add_with_outages("B", "1h", [("07:00", "08:30")])
+    add_missing("B", [span(-2h, -30m)], keeps: 1h)
     wait(10s)
-    expect outline("A") == "07:00 present, 07:20 pending, 08:10 present"
-    expect outline("B") == "07:00 present, 07:05 lost, 08:00 pending, 08:30 present"
+    expect outline("A") == [(-2h, "present"), (-100m, "pending"), (-50m, "present")]
+    expect outline("B")
+      == [(-2h, "present"), (-115m, "lost"), (-1h + 12s, "pending"), (-30m, "present")]
   })
 }
 
 test "each signal that stops the daemon gives exit code 0" {
   signal: unix.SignalKind = each(:term, :int, :hup)
-  with_station(process => {
+  with_daemon(process => {
     Exec.register("fetch", Script {
-      steps: [:sleep(5s), :stdout("{times("07:10", "07:20")}\n"), :sleep(1h)],
+      steps: [:sleep(5s), :stdout("{between(-110m, -100m)}\n"), :sleep(1h)],
       ignores_signals: true,
     })
 
-    outage("07:10", "07:50")
+    add_missing("A", [span(-110m, -70m)], keeps: 3h)
     wait(3s)
     process.signal(signal)
     expect process.wait_for_exit(6s) == 0
     _ = start_daemon()
-    expect outline("A") == "07:00 present, 07:20 pending, 07:50 present"
-    expect retrievals() == ["A 07:10-07:50"]
+    expect outline("A") == [(-2h, "present"), (-100m, "pending"), (-70m, "present")]
+    expect requests() == [("A", span(-110m, -70m))]
   })
 }
 
 test "status sums up each station" {
-  with_station(_ => {
+  with_daemon(_ => {
     Exec.register("fetch", Script { steps: [:sleep(1h)] })
-    outage("07:10", "07:50")
-    succeed("add C --keeps 1m --since {stamp("08:00")}")
-    succeed("add B --keeps 3d --since {stamp("08:00")}")
-    succeed("live B {times("08:00", "08:10")}")
+    add_missing("A", [span(-110m, -70m)], keeps: 3h, since: -4h)
+    succeed("add C --keeps 1m --since {at(-1h)}")
+    succeed("add B --keeps 3d --since {at(-1h)}")
+    succeed("live B {between(-1h, -50m)}")
     wait(2s)
-    expect run_command("status --to {stamp("08:30")}").stdout == """
+    expect run_command("status --to {at(-30m)}").stdout == """
       STATION  FEED     PRESENT  PENDING   LOST  RETRIEVING
       A        live     2h50m0s    40m0s     0s  2027-03-01T07:10:00Z 2027-03-01T07:50:00Z
       B        behind     10m0s    20m0s     0s  -
@@ -322,36 +275,42 @@ test "status sums up each station" {
 test "the minutes around an earthquake go first, unless they're demoted again" {
   is_demoted = each(false, true)
   with_station(_ => {
-    expect run_command("promote {stamp("08:00")}").stdout.contains("12m0s")
-    expect outline("A") == "07:00 pending, 07:58 pending (promoted), 08:10 pending"
-    if is_demoted { succeed("demote {stamp("08:00")} A") }
-    outage("07:10", "08:05")
+    Exec.register("fetch", Script {})
+    expect run_command("promote {at(-1h)}").stdout.contains("12m0s")
+    expect outline("A") == [(-2h, "pending"), (-62m, "pending (promoted)"), (-50m, "pending")]
+    if is_demoted { succeed("demote {at(-1h)} A") }
+    add_missing("A", [span(-110m, -55m)], keeps: 3h)
     wait(5s)
-    expect retrievals().join(", ")
-      == if is_demoted { "A 07:10-08:05" } else { "A 07:58-08:05, A 07:10-07:58" }
+    expect requests()
+      == if is_demoted {
+        [("A", span(-110m, -55m))]
+      } else {
+        [("A", span(-62m, -55m)), ("A", span(-110m, -62m))]
+      }
   })
 }
 
 test "a promotion doesn't wait out an earlier failure" {
-  with_station(_ => {
-    outage("07:10", "07:50")
+  with_daemon(_ => {
+    Exec.register("fetch", Script {})
+    add_missing("A", [span(-110m, -70m)], keeps: 3h)
     wait(3s)
-    expect run_command("promote {stamp("07:20")} A X").exit_code == 1
-    expect run_command("promote {stamp("07:30")} A --before 0s --after 1m").exit_code == 0
+    expect run_command("promote {at(-100m)} A X").exit_code == 1
+    expect run_command("promote {at(-90m)} A --before 0s --after 1m").exit_code == 0
     wait(3s)
-    expect retrievals() == ["A 07:10-07:50", "A 07:30-07:31"]
+    expect requests() == [("A", span(-110m, -70m)), ("A", span(-90m, -89m))]
   })
 }
 
 test "intake names each bad line, and records the others" {
   with_station(_ => {
     input = """
-      live A {times("07:00", "07:10")}
+      live A {between(-2h, -110m)}
 
-      live X {times("07:10", "07:20")}
-      live A {times("07:30", "07:20")}
-      late A {times("08:00", "09:00")}
-      late A {times("07:10", "08:00")}
+      live X {between(-110m, -100m)}
+      live A {between(-90m, -100m)}
+      late A {between(-1h, 0s)}
+      late A {between(-110m, -1h)}
       """
     stderr = """
       gapfill: line 3: there's no station X
@@ -360,37 +319,38 @@ test "intake names each bad line, and records the others" {
 
       """
     expect run_command("intake", input: input) == CommandResult { exit_code: 1, stderr }
-    expect outline("A") == "07:00 present, 07:10 pending, 08:00 present"
+    expect outline("A") == [(-2h, "present"), (-110m, "pending"), (-1h, "present")]
   })
 }
 
 test "intake passes lines on as they come, and says where it lost the daemon" {
   with_station(process => {
     feed = start_command("intake")
-    feed.type_text("live A {times("07:00", "08:00")}\n")
-    expect becomes_true(1s, () => outline("A") == "07:00 present, 08:00 pending")
+    feed.type_text("live A {between(-2h, -1h)}\n")
+    expect becomes_true(1s, () => outline("A") == [(-2h, "present"), (-1h, "pending")])
     process.signal(:kill)
-    feed.type_text("live A {times("08:00", "09:00")}\n")
+    feed.type_text("live A {between(-1h, 0s)}\n")
     expect feed.wait_for_exit(5s) == 1 and feed.stderr().contains("the lines from 2 on")
   })
 }
 
 test "a dead feed stays behind when the clock is set back to near its last report" {
-  with_station(_ => {
-    outage("07:10", "07:50")
+  with_daemon(_ => {
+    Exec.register("fetch", Script {})
+    add_missing("A", [span(-110m, -70m)], keeps: 3h)
     wait(20m)
-    earlier = retrievals()
+    earlier = requests()
     scenarios.move_clock(-18m)
     wait(1m)
-    expect retrievals() == earlier
+    expect requests() == earlier
     expect run_command("status").stdout.contains("behind")
   })
 }
 
 test "a command that prints its data by mistake doesn't flood the log" {
-  with_station(process => {
+  with_daemon(process => {
     Exec.register("fetch", Script { steps: [:stdout("-1042\n".repeat(2000))] })
-    outage("07:10", "07:50")
+    add_missing("A", [span(-110m, -70m)], keeps: 3h)
     wait(3s)
     expect process.stderr().count("-1042") == 10
     expect process.stderr().contains("ignored 2000 lines")
@@ -409,90 +369,69 @@ type Printed =
 
 fn Printed.line(self) -> Text {
   match self {
-    :span => times("07:10", "07:20")
+    :span => between(-110m, -100m)
     :junk => "junk"
     :blank => ""
-    :backwards => times("07:30", "07:20")
-    :in_future => times("07:20", "23:00")
+    :backwards => between(-90m, -100m)
+    :in_future => between(-100m, 14h)
     :too_long => "x".repeat(5000)
-    :none_backwards => "none {times("07:30", "07:20")}"
-    :none_in_future => "none {times("07:20", "23:00")}"
+    :none_backwards => "none {between(-90m, -100m)}"
+    :none_in_future => "none {between(-100m, 14h)}"
   }
 }
 
 type Bursts = List<Printed> where it.size <= 4
 
 test "whatever a command prints, its log is short and its spans still count" (bursts: Bursts) {
-  with_station(process => {
+  with_daemon(process => {
     output = bursts.map(printed => "{printed.line()}\n".repeat(20))
     Exec.register("fetch", Script { steps: [:sleep(1h)] })
     Exec.register_once("fetch", Script {
-      steps: output.map(burst => :stdout(burst)) + [:stdout("{times("07:40", "07:50")}\n")],
+      steps: output.map(burst => :stdout(burst)) + [:stdout("{between(-80m, -70m)}\n")],
     })
 
     earlier = process.stderr().lines().size
-    outage("07:10", "07:50")
+    add_missing("A", [span(-110m, -70m)], keeps: 3h)
     wait(3s)
     expect process.stderr().lines().size - earlier <= 14
     expect process.stderr().contains("ignoring") == bursts.any(printed => printed is not :span)
-    reached = if bursts.has(:span) { "07:20" } else { "07:10" }
-    expect outline("A") == "07:00 present, {reached} pending, 07:40 present"
+    reached = if bursts.has(:span) { -100m } else { -110m }
+    expect outline("A") == [(-2h, "present"), (reached, "pending"), (-80m, "present")]
   })
 }
 
-// Adds station A, which is live and keeps an hour. It lacks just `hole`, where its timeline begins.
-fn add_lacking(hole: Span) {
-  succeed("add A --keeps 1h --since {hole.from}")
-  succeed("live A {hole.to} {Clock.now()}")
-}
-
-fn is_present(span: Span) -> Bool {
-  shown = run_command("show A --from {span.from} --to {span.to}")
-  shown.stdout.lines() is [line] and line.ends_with("present")
-}
-
 test "a hole behind a stretch that keeps failing is retrieved before it's overwritten" {
-  scenarios.run(main, autostart: false, () => {
-    _ = start_daemon("--max-request 1s")
-    since = Clock.now().round_down(1s) - 3552s
-    seconds = List.filled_by(14, n => report.timestamp(since + 1s * n))
+  with_daemon(options: "--max-request 1s", scene: _ => {
+    hole = span(-3552s, -3539s)
+    seconds = List.filled_by(14, n => report.timestamp(hole.from + 1s * n))
     Exec.register("fetch", Script { steps: [:sleep(2s)] })
     sends = Script { steps: [:stdout("{seconds[12]} {seconds[13]}\n")] }
     Exec.register("fetch", sends, ["A", seconds[12], seconds[13]])
-    add_lacking(Span { from: since, to: since + 13s })
+    add_missing("A", [hole], keeps: 1h)
     wait(50s)
-    expect is_present(Span { from: since + 12s, to: since + 13s })
+    expect outline("A").last() == (-3540s, "present")
     expect Exec.calls.filter(call => call[0] == "fetch").map(call => call[2]) == seconds[..13]
   })
 }
 
 test "a hole that keeps failing is tried again before it's overwritten" {
-  scenarios.run(main, autostart: false, () => {
-    _ = start_daemon("--retry 1s")
-    began = Clock.now().round_down(1s)
-    hole = Span { from: began - 3570s, to: began - 3567s }
+  with_daemon(options: "--retry 1s", scene: _ => {
+    hole = span(-3570s, -3567s)
     Exec.register("fetch", Script { code: 1 })
-    add_lacking(hole)
+    add_missing("A", [hole], keeps: 1h)
     wait(22s)
     Exec.register("fetch", Script { steps: [:stdout("{hole.from} {hole.to}\n")] })
     wait(7s)
-    expect is_present(hole) and Clock.now() < began + 30s
+    expect outline("A") == [(-2h, "present")] and Clock.now() < at(30s)
   })
 }
 
-// Waits until the clock is just past that minute.
-fn wait_until(clock: Str) {
-  moment = time.parse(stamp(clock)) else panic("expected a time of day")
-  wait(moment + 100ms - Clock.now())
-  expect Clock.now().round_down(1s) == moment
-}
-
 test "holes prints a table, or just its heading" {
-  with_station(_ => {
+  with_daemon(_ => {
     Exec.register("fetch", Script { steps: [:sleep(1h)] })
-    outage("07:10", "08:30")
-    succeed("add B --keeps 2h --since {stamp("08:30")}")
-    wait_until("09:01")
+    add_missing("A", [span(-110m, -30m)], keeps: 3h)
+    succeed("add B --keeps 2h --since {at(-30m)}")
+    wait_until(1m)
     stdout = """
       STATION  FROM                  TO                    LENGTH     LEFT  WHY
       A        2027-03-01T07:10:00Z  2027-03-01T08:10:00Z  1h0m0s   1h9m0s  retrieving
@@ -521,11 +460,11 @@ test "a question about holes that can't be answered prints nothing" {
 test "check exits with 3 once a hole has less than six hours left" {
   with_station(_ => {
     Exec.register("fetch", Script { steps: [:sleep(1h)] })
-    succeed("live A {times("05:00", "09:00")}")
-    add_with_outages("B", "8h", [("07:01", "07:30")])
-    wait_until("09:01")
+    succeed("live A {between(-4h, 0s)}")
+    add_missing("B", [span(-119m, -90m)], keeps: 8h)
+    wait_until(1m)
     expect run_command("check") == CommandResult { stdout: "ok\n" }
-    wait_until("09:02")
+    wait_until(2m)
     stdout = """
       STATION  AT-RISK     LEFT  FEED  FAILURES  LAST
       B           1m0s  5h59m0s  live         0  -
@@ -545,49 +484,13 @@ test "check says how the latest failure ended" {
     (Script { steps: [:sleep(1h)] }, "timeout"),
     (Script { steps: [:sleep(1h)], ignores_signals: true }, "timeout"),
   )
-  scenarios.run(main, autostart: false, () => {
+  with_daemon(options: "--timeout 10s", scene: _ => {
     Exec.register("fetch", script)
     Exec.register_once("fetch", Script { code: 1 })
-    _ = start_daemon("--timeout 10s")
-    add_with_outages("A", "3h", [("07:10", "07:20"), ("07:40", "07:50")])
+    add_missing("A", [span(-110m, -100m), span(-80m, -70m)], keeps: 3h)
     wait(20s)
     expect run_command("check").stdout.ends_with(" 2  {last}\n")
   })
-}
-
-fn between(from: Duration, to: Duration) -> Text { "{at(from)} {at(to)}" }
-
-fn printed_by(command: Str) -> List<Text> { plain_lines(run_command(command).stdout) }
-
-fn missing_rows(name: Str) -> List<Text> {
-  printed_by("show {name} --to {at(0s)}").filter(row => not row.ends_with("present"))
-}
-
-fn requests() -> List<Text> {
-  Exec.calls.filter(call => call[0] == "fetch").flat_map(call => plain_lines(call[1..].join(" ")))
-}
-
-// Runs a scene in which a retrieval hangs unless it's told otherwise.
-fn with_daemon(scene: fn(HostProcess), options: Str = "") {
-  scenarios.run(main, autostart: false, () => {
-    Exec.register("fetch", Script { steps: [:sleep(24h)] })
-    process = start_daemon(options)
-    scene(process)
-  })
-}
-
-// Adds a live station that misses just that span.
-fn add_missing(name: Str, from: Duration, to: Duration, keeps: Str = "3d") {
-  succeed("add {name} --keeps {keeps} --since {at(-100h)}")
-  succeed("late {name} {between(-100h, from)}")
-  succeed("live {name} {between(to, 0s)}")
-}
-
-fn feed_for(minutes: Int, names: [Str] = ["A"]) {
-  for _ in 0..minutes {
-    for name in names { succeed("live {name} {at(0s)} {Clock.now()}") }
-    wait(1m)
-  }
 }
 
 test "what the station has nothing for is lost at once, and stays lost" {
@@ -596,7 +499,7 @@ test "what the station has nothing for is lost at once, and stays lost" {
       steps: [:sleep(5s), :stdout("none {between(-71h, -70h)}\n"), :sleep(24h)],
     })
 
-    add_missing("A", -71h, -70h)
+    add_missing("A", [span(-71h, -70h)])
     expect run_command("check").exit_code == 3
     wait(10s)
     hour = "-71h0m0s -70h0m0s"
@@ -605,7 +508,7 @@ test "what the station has nothing for is lost at once, and stays lost" {
     expect printed_by("holes") == ["STATION FROM TO LENGTH LEFT WHY"]
     expect run_command("check") == CommandResult { stdout: "ok\n" }
     feed_for(20)
-    expect process.stderr().contains("took too long") and requests() == ["A {hour}"]
+    expect process.stderr().contains("took too long") and requests() == [("A", span(-71h, -70h))]
 
     process.signal(:kill)
     expect process.wait_for_exit(10s) == 137
@@ -615,7 +518,7 @@ test "what the station has nothing for is lost at once, and stays lost" {
     succeed("add A --keeps 30d")
     expect run_command("promote {at(-70h - 30m)}").exit_code == 0
     feed_for(2)
-    expect missing_rows("A") == ["{hour} 1h0m0s lost"] and requests() == ["A {hour}"]
+    expect missing_rows("A") == ["{hour} 1h0m0s lost"] and requests() == [("A", span(-71h, -70h))]
     expect run_command("check --within 30d") == CommandResult { stdout: "ok\n" }
   })
 }
@@ -624,7 +527,7 @@ test "closing part of its own hole ends a retrieval's failures, with data or an 
   has_data = each(true, false)
   with_daemon(_ => {
     Exec.register("fetch", Script { code: 1 })
-    add_missing("A", -10h, -9h)
+    add_missing("A", [span(-10h, -9h)])
     feed_for(2)
     expect printed_by("check --within 3d")[1].ends_with("live 2 exit 1")
 
@@ -643,7 +546,7 @@ test "closing part of its own hole ends a retrieval's failures, with data or an 
       "-9h20m0s -9h0m0s 20m0s pending",
     ]
     expect printed_by("check --within 3d")[1].ends_with("live 0 -")
-    expect requests()[3..] == [if has_data { "A -9h20m0s -9h0m0s" } else { "A -10h0m0s -9h40m0s" }]
+    expect requests()[3..] == [("A", if has_data { span(-560m, -9h) } else { span(-10h, -580m) })]
   })
 }
 
@@ -655,9 +558,9 @@ test "a none line is enough if the command exits with 0, or leaves no hole open"
       steps: [:sleep(5s), :stdout("none {between(-580m, -540m)}\n")],
     })
 
-    add_missing("A", -10h, -9h)
+    add_missing("A", [span(-10h, -9h)])
     wait(2s)
-    expect requests() == ["A -10h0m0s -9h0m0s", "A -9h40m0s -9h0m0s"]
+    expect requests() == [("A", span(-10h, -9h)), ("A", span(-580m, -9h))]
     expect printed_by("check --within 3d")[1].ends_with("live 0 -")
 
     // `check` lists the station again once its feed is behind.
@@ -670,12 +573,12 @@ test "a none line is enough if the command exits with 0, or leaves no hole open"
 test "one line covers a whole outage, at just its own station" {
   with_daemon(_ => {
     Exec.register_once("fetch", Script { steps: [:stdout("none {between(-20h, -8h)}\n")] })
-    add_missing("A", -20h, -8h)
-    add_missing("B", -20h, -8h)
+    add_missing("A", [span(-20h, -8h)])
+    add_missing("B", [span(-20h, -8h)])
     feed_for(3)
     expect missing_rows("A") == ["-20h0m0s -8h0m0s 12h0m0s lost"]
     expect missing_rows("B") == ["-20h0m0s -8h0m0s 12h0m0s pending"]
-    expect requests() == ["A -20h0m0s -19h0m0s", "B -20h0m0s -19h0m0s"]
+    expect requests() == [("A", span(-20h, -19h)), ("B", span(-20h, -19h))]
   })
 }
 
@@ -686,7 +589,7 @@ test "a faulty none line is logged, and closes nothing" {
       steps: [:stdout(faulty.map(rest => "none {rest}").join("\n"))],
     })
 
-    add_missing("A", -10h, -9h)
+    add_missing("A", [span(-10h, -9h)])
     wait(3s)
     expect missing_rows("A") == ["-10h0m0s -9h0m0s 1h0m0s pending"]
     expect printed_by("holes")[1].contains("waiting until")
@@ -699,7 +602,7 @@ test "a faulty none line is logged, and closes nothing" {
 
 test "only a retrieval can say none" {
   with_daemon(_ => {
-    add_missing("A", -10h, -9h)
+    add_missing("A", [span(-10h, -9h)])
     line = "none A {between(-10h, -9h)}"
     stderr = "gapfill: line 1: expected live or late, a station, a time and a later time\n"
     expect run_command("intake", input: "{line}\n") == CommandResult { exit_code: 1, stderr }
@@ -711,7 +614,7 @@ test "only a retrieval can say none" {
 test "a none line that can't be saved leaves its hole to be asked for again" {
   with_daemon(process => {
     Exec.register("fetch", Script { steps: [:sleep(5s), :stdout("none {between(-10h, -9h)}\n")] })
-    add_missing("A", -10h, -9h)
+    add_missing("A", [span(-10h, -9h)])
     set_disk_fault(:full)
     expect becomes_true(10s, () => process.stderr().contains("couldn't be saved"))
     expect missing_rows("A") == ["-10h0m0s -9h0m0s 1h0m0s pending"]
@@ -731,15 +634,15 @@ test "after its second failure a station gives up one turn, unless it's promoted
       Exec.register_once("fetch", Script { steps: [:sleep(5m), :stdout(line)] }, ["B"])
     }
 
-    add_missing("A", -71h, -70h)
-    add_missing("B", -40h, -10h)
+    add_missing("A", [span(-71h, -70h)])
+    add_missing("B", [span(-40h, -10h)])
     feed_for(8, ["A", "B"])
     if is_promoted {
       expect run_command("promote {at(-70h - 30m)} A").exit_code == 0
     }
 
     feed_for(8, ["A", "B"])
-    expect requests()[..6].map(request => request[..1]).join(" ")
+    expect requests()[..6].map(request => request.0).join(" ")
       == if is_promoted { "A B A B A B" } else { "A B A B B A" }
     expect missing_rows("A") == []
   })
@@ -748,7 +651,7 @@ test "after its second failure a station gives up one turn, unless it's promoted
 test "a station that's named twice has one row, where it's first named" {
   with_station(_ => {
     succeed("add B --keeps 3h")
-    command = each("status", "promote {stamp("08:00")}")
+    command = each("status", "promote {at(-1h)}")
     expect printed_by("{command} B A B")[1..].map(row => row[..1]) == ["B", "A"]
   })
 }
@@ -810,10 +713,8 @@ test "demoting clears its whole span, even where another promotion overlaps it" 
 test "a request that keeps failing is never split" {
   with_daemon(options: "--retry 1s", scene: _ => {
     Exec.register("fetch", Script { code: 1 })
-    succeed("add A --keeps 3d --since {at(-60m)}")
-    succeed("late A {between(-59m, -58m)}")
-    succeed("live A {between(-10m, 0s)}")
+    add_missing("A", [span(-60m, -59m), span(-58m, -10m)])
     expect becomes_true(1m, () => requests().size >= 4)
-    expect requests()[..4].all(request => request == "A -1h0m0s -10m0s")
+    expect requests()[..4].all(request => request == ("A", span(-60m, -10m)))
   })
 }
