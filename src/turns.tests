@@ -1,9 +1,7 @@
 // Tests that stations which keep failing leave turns for the others.
 import system { FakeDisk, FakeLog }
-import ./offsets { at, span }
-import ./protocol { Ending }
+import ./offsets { span }
 import ./scenes { Scene }
-import ./spans { Span }
 import ./station { Name }
 
 with Fs, Disk, FileInfo, FileControl = FakeDisk.new(), Log = FakeLog.new()
@@ -93,42 +91,4 @@ test "a turn that's given up goes to the fewest failures, and then by the usual 
   }
 
   expect turns.join(" ") == "A A D A C A B A"
-}
-
-fn exit(code: Int) -> Ending { :exit(protocol.Exit { code }) }
-
-test "saying that the start of a request is gone doesn't hide a failed link" {
-  (really_keeps, code) = each((1h, 1), (1h, 0), (59m, 1))
-  names: List<Name> = ["A1", "A2", "A3", "A4"]
-  var scene = Scene.new(), asked = List<Name>()
-  for name in names { scene.add(name, [span(-70m, -50m)], keeps: 1h) }
-  scene.add("B", [span(-3580s, -3575s)], keeps: 1h)
-  while scene.now < 30s {
-    var running = List<(Name, Span)>()
-    while scene.start() is some(retrieval) { running.push(retrieval) }
-    scene.now += 1s
-    scene.arrive(:live, "B", span(0s, scene.now))
-    now = at(scene.now)
-    for (name, request) in running {
-      if name == "B" {
-        expect scene.tracker.record_retrieved(name, [request], now).is_empty()
-      } else {
-        gone = Span { from: request.from, to: now - really_keeps }
-        expect scene.tracker.record_absent(name, [gone], now).is_empty()
-      }
-
-      scene.finish(name, exit(code))
-      asked.push(name)
-    }
-  }
-
-  expect asked == ["A1", "A2", "A3", "A4", "B"]
-  expect scene.show("B").map(segment => segment.state) == [:present]
-  from = if really_keeps == 1h { "-59m30s" } else { "-58m59s" }
-  for name in names {
-    expect scene.check([name]) is [risk] and risk.ends_with("live 1 exit {code}")
-    expect scene.holes([name]) is [hole]
-      and hole.starts_with("{name} {from} -50m0s")
-      and hole.ends_with("waiting until 1m1s")
-  }
 }

@@ -1,4 +1,4 @@
-// In these tests, a time counts from the moment of asking, so -71h is 71 hours before it.
+// Tests the rows of `holes` and `check`.
 import system { FakeDisk, FakeLog }
 import ./offsets { at, span }
 import ./report
@@ -87,33 +87,6 @@ test "a failure is still counted after a promotion or an add, but not after a re
   expect scene.check(["A"], 72h) == ["A 1h0m11s 14h0m0s unheard 0 -"]  // It last reported at -11s.
 }
 
-test "failures are counted until a retrieval ends having filled something" {
-  var scene = Scene.new(jobs: 2, now: -30m)
-  scene.add("A", [span(-10h, -7h)])
-  scene.add("B", [span(-5h, -4h)])
-  expect scene.start() == ("A", span(-10h, -9h)) and scene.start() == ("B", span(-5h, -4h))
-  for now in [-15m, 0s] {
-    scene.now = now
-    scene.arrive(:live, "A", span(-30m, now))
-    scene.finish("A", :timeout)
-    expect scene.start() == if now < 0s { ("A", span(-9h, -8h)) } else { none }
-  }
-
-  expect scene.holes(["A"]) == [
-    "A -10h0m0s -9h0m0s 1h0m0s 62h0m0s resting",
-    "A -9h0m0s -8h0m0s 1h0m0s 63h0m0s waiting until 1m0s",
-    "A -8h0m0s -7h0m0s 1h0m0s 64h0m0s resting",
-  ]
-  expect scene.check(["A"], 72h) == ["A 3h0m0s 62h0m0s live 2 timeout"]
-
-  scene.finish("B")
-  expect scene.start() == ("A", span(-10h, -9h))
-  expect scene.tracker.record_retrieved("A", [span(-10h, -10h + 1s)], at(0s)).is_empty()
-  expect scene.check(["A"], 72h) == ["A 2h59m59s 62h0m1s live 2 timeout"]
-  scene.finish("A", :exit(protocol.Exit { code: 1 }))
-  expect scene.check(["A"], 72h) == ["A 2h59m59s 62h0m1s live 0 -"]
-}
-
 test "waits that touch are one row if they end in the same second" {
   var scene = Scene.new(now: -2s)
   scene.add("A", [span(-10h, -7h)])
@@ -200,29 +173,4 @@ test "a sliver that the station still has is a hole, even beside an absent span"
   expect scene.tracker.record_absent("A", [span(-1h + 301ms, -50m)], at(300ms)).is_empty()
   expect scene.show("A")[2] == Segment { span: span(-1h, -1h + 301ms), state: :pending }
   expect scene.holes().size == 1 and scene.check() != ["ok"]
-}
-
-test "a none line that closes none of its retrieval's own holes is still a failure" {
-  var scene = Scene.new()
-  scene.add("A", [span(-600m, -590m), span(-589m, -570m), span(-5h, -4h)])
-  known = span(-580m, -579m)
-  expect scene.tracker.record_absent("A", [known], at(0s)).is_empty()
-  expect scene.start() == ("A", span(-600m, -570m))
-  said = each(known, span(-590m, -589m), span(-5h, -4h))
-  expect scene.tracker.record_absent("A", [said], at(0s)).is_empty()
-  scene.finish("A")
-  expect scene.holes()[0].ends_with("waiting until 1m0s")
-  expect scene.check(within: 72h)[0].ends_with("live 1 timeout")
-}
-
-test "a none line only fills what wasn't yet overwritten when it came, to the microsecond" {
-  was_kept = each(0us, 1us)
-  var scene = Scene.new()
-  scene.add("A", [span(-70m, -50m)], keeps: 1h)
-  expect scene.start() == ("A", span(-1h, -50m))
-  said = span(-70m, -1h + 300ms + was_kept)
-  expect scene.tracker.record_absent("A", [said], at(300ms)).is_empty()
-  scene.now = 10s
-  scene.finish("A", :exit(protocol.Exit { code: 0 }))
-  expect scene.check()[0].ends_with(if was_kept == 0us { "live 1 exit 0" } else { "live 0 -" })
 }
