@@ -6,34 +6,13 @@ Each case has a daemon and a folder of its own, and they run side by side.
 import contextlib
 import os
 import signal
-import subprocess
 import tempfile
 import time
-from concurrent.futures import ThreadPoolExecutor
 from itertools import product
 from pathlib import Path
 
-PROGRAM = os.environ["PROGRAM"]
-NOW = int(time.time())
-
-
-def ago(hours, minutes=0):
-    return time.strftime("%Y-%m-%dT%H:%M:%SZ", time.gmtime(NOW - hours * 3600 - minutes * 60))
-
-
-def becomes_true(test):
-    deadline = time.monotonic() + 30
-    while not test():
-        if time.monotonic() > deadline:
-            return False
-        time.sleep(0.1)
-    return True
-
-
-def write_script(path, body):
-    # If we wrote it ourselves, another thread's child could have it open, and it couldn't be run.
-    script = f"#!/bin/bash\n{body}\n"
-    subprocess.run(["sh", "-c", 'cat > "$0" && chmod +x "$0"', path], input=script, text=True, check=True)
+import harness
+from harness import ago, becomes_true, run_side_by_side, write_script
 
 
 def processes():
@@ -47,28 +26,7 @@ def processes():
     return parents
 
 
-class Daemon:
-    def __init__(self, command, *options, folder=None, name="fetch", socket=None, variable=None):
-        self.folder = folder or Path(tempfile.mkdtemp(dir=".")).resolve()
-        self.options = ["--state", f"{name}.state", "--fetch", f"./{name}", *options]
-        self.program = [PROGRAM, "--socket", socket] if socket else [PROGRAM]
-        if variable:
-            self.program = ["env", f"GAPFILL_SOCKET={variable}", *self.program]
-        write_script(self.folder / name, command)
-
-    def __enter__(self):
-        serve = [*self.program, "serve", *self.options]
-        self.process = subprocess.Popen(serve, cwd=self.folder, stderr=subprocess.DEVNULL)
-        assert becomes_true(lambda: self.run("status").returncode == 0)
-        return self
-
-    def __exit__(self, *_):
-        self.process.kill()
-        self.process.wait()
-
-    def run(self, *arguments):
-        return subprocess.run([*self.program, *arguments], cwd=self.folder, capture_output=True, text=True)
-
+class Daemon(harness.Daemon):
     def add(self, name):
         """Adds a live station that misses -71h to -70h."""
         self.run("add", name, "--keeps", "3d", "--since", ago(71)).check_returncode()
@@ -248,7 +206,4 @@ CASES = [
     *product([check_late_line], PRINTERS, ENDINGS, ["nothing", "timeout", "stop"]),
 ]
 
-with ThreadPoolExecutor(len(CASES)) as pool:
-    runs = [(case, pool.submit(*case)) for case in CASES]
-failed = [(check.__name__, *arguments, run.exception()) for (check, *arguments), run in runs if run.exception()]
-assert not failed, "\n".join(map(repr, failed))
+run_side_by_side(CASES)
