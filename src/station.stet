@@ -127,7 +127,7 @@ pub fn Station.holes(self, end: Moment, now: Moment) -> SpanSet {
     result.covers(t) == (@since <= t < end and t < now and @state_at(t, now) is :pending)
   }
 
-  @holes_among(SpanSet.between(@since, end), now)
+  @unreported(@kept_before(end, now))
 }
 
 // Returns what's pending of `times`. It only visits the history that overlaps them.
@@ -136,9 +136,15 @@ pub fn Station.holes_among(self, times: SpanSet, now: Moment) -> SpanSet {
     result.covers(t) == (times.covers(t) and @since <= t < now and @state_at(t, now) is :pending)
   }
 
-  kept = SpanSet.between(max(@since, @oldest_kept(now)), now)
-  times.intersection(kept).minus(@absent).minus(@received)
+  @unreported(times.intersection(@kept_before(now, now)))
 }
+
+// Returns the part of the timeline before `end` that hasn't been overwritten.
+fn Station.kept_before(self, end: Moment, now: Moment) -> SpanSet {
+  SpanSet.between(max(@since, @oldest_kept(now)), min(end, now))
+}
+
+fn Station.unreported(self, times: SpanSet) -> SpanSet { times.minus(@absent).minus(@received) }
 
 // Returns the part of the timeline that's between `from` and `to`. The whole of it runs from
 // `since` to `now`.
