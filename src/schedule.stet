@@ -70,6 +70,11 @@ pub type Outcome = success | failure
 
 // Data for any of its holes is enough. A `none` line isn't, if the command then broke off.
 fn Attempt.outcome(self, station: Station, ending: Ending, now: Moment) -> Outcome {
+  // However the command ended, that alone never makes it a success.
+  claim if result is :success {
+    @has_absent_hole or any t: Moment { @holes.covers(t) and station.received.covers(t) }
+  }
+
   if @holes.overlaps(station.received) { return :success }
 
   still_open = station.holes_among(@holes, now)
